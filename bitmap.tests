@@ -1,0 +1,55 @@
+test "blank margins aren't part of a bitmap's bounds" {
+  bitmap = Bitmap.from_art("..... ..#.. .##.. .....", Point { x: 2, y: 3 })
+  expect bitmap.bounds == Rect { left: -1, top: -2, right: 1, bottom: 0 }
+  expect bitmap.has_ink(0, -2) and bitmap.has_ink(-1, -1) and not bitmap.has_ink(-1, -2)
+}
+
+test "a drawing with no ink is blank" {
+  expect Bitmap.from_art(each("", "...", ". .. .")) == Bitmap.blank()
+}
+
+test "a stray character is refused, and not taken for a blank" {
+  expect Bitmap.from_art("##.\n#.o") fails :bad_character(2, 1)
+}
+
+test "the limit is on the width of the ink, and not of the drawing" {
+  widest = "#".repeat(max_width)
+  expect Bitmap.from_art("........{widest}........").bounds.width() == 56
+  expect Bitmap.from_art("{widest}#") fails :too_wide(57)
+}
+
+test "bytes are read highest bit first, without their padding" {
+  bitmap = Bitmap.from_bytes([0b1000_0001, 0b0111_1111, 0b0100_0000, 0b1000_0000], 10)
+  expect bitmap == Bitmap.from_art("#......#.# .#......#.")
+  expect Bitmap.from_bytes([1, 2, 3], each(0, 10)) fails :partial_row
+}
+
+test "the farthest origin is accepted" {
+  bitmap = Bitmap.from_art("#", Point { x: -32768, y: 32767 })
+  expect bitmap.has_ink(32768, -32767)
+}
+
+test "a bitmap has just the ink that it was given, with some on each edge" (
+  rows: List<u8>,
+  origin: Point,
+) {
+  bitmap = Bitmap.from_bytes(rows, 8, origin)
+  var xs = List<Int>(), ys = List<Int>()
+  for y in -1..=rows.size {
+    for x in -1..=8 {
+      is_ink = 0 <= x < 8 and 0 <= y < rows.size and (rows[y] <<% x) >= 128
+      expect bitmap.has_ink(x - origin.x, y - origin.y) == is_ink
+      if is_ink {
+        xs.push(x - origin.x)
+        ys.push(y - origin.y)
+      }
+    }
+  }
+
+  if xs.is_empty() {
+    expect bitmap.bounds.is_empty()
+  } else {
+    expect xs.min() == bitmap.bounds.left and xs.max() == bitmap.bounds.right - 1
+    expect ys.min() == bitmap.bounds.top and ys.max() == bitmap.bounds.bottom - 1
+  }
+}

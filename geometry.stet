@@ -1,0 +1,34 @@
+// Positions and rectangles, in pixels. x grows to the right and y grows downward.
+
+// A position in a piece.
+pub data Point { x: i16 = 0, y: i16 = 0 }
+
+// The right and bottom edges are just outside the rectangle.
+pub data Rect { left: Int, top: Int, right: Int, bottom: Int }
+
+pub fn Rect.width(self) -> Int { @right - @left }
+
+pub fn Rect.height(self) -> Int { @bottom - @top }
+
+pub fn Rect.is_empty(self) -> Bool { @right <= @left or @bottom <= @top }
+
+pub fn Rect.has(self, x: Int, y: Int) -> Bool { @left <= x < @right and @top <= y < @bottom }
+
+pub fn Rect.moved(self, x: Int, y: Int) -> Rect {
+  Rect { left: @left + x, top: @top + y, right: @right + x, bottom: @bottom + y }
+}
+
+// Returns the smallest rectangle that has the pixels of both.
+pub fn Rect.union(self, other: Rect) -> Rect {
+  if other.is_empty() { return self }
+  if @is_empty() { return other }
+
+  Rect {
+    left: min(@left, other.left),
+    top: min(@top, other.top),
+    right: max(@right, other.right),
+    bottom: max(@bottom, other.bottom),
+  }
+}
+
+internal const nowhere = Rect { left: 0, top: 0, right: 0, bottom: 0 }
