@@ -3,11 +3,27 @@
 
 pub module
 
+import ./attach
 import ./bitmap
+import ./font
 import ./geometry
+import ./line
 
 pub type Point = geometry.Point
 pub type Rect = geometry.Rect
 
 pub type Bitmap = bitmap.Bitmap
 pub type BitmapError = bitmap.BitmapError
+
+pub type Font = font.Font
+pub type FontError = font.FontError
+pub type Style = font.Style
+pub type Thickness = font.Thickness
+pub type Advance = font.Advance
+pub type Letter = font.Letter
+pub type Headline = font.Headline
+pub type PieceId = font.PieceId
+
+pub type Part = attach.Part
+pub type Line = line.Line
+pub type LayoutError = attach.LayoutError
