@@ -3,6 +3,7 @@
 import ./attach { LayoutError, Part, place_defaults }
 import ./font { Font }
 import ./geometry { Rect, nowhere }
+import ./screen { Screen }
 import ./slot { Slot }
 
 // The font is frozen, so a line is always drawn with the pieces that it was laid out with.
@@ -17,6 +18,20 @@ pub type Line {
   // x = 0, and the top of the headline is y = 0.
   pub readonly bounds: Rect? = none,
 } where size <= slots.size
+
+// `too_few_bytes` has the number that the screen needs, and `does_not_fit` has the line's bounds.
+pub type DrawError = too_few_bytes(Int) | does_not_fit(Rect)
+
+DrawError is Shown {
+  fn text(self) -> Text {
+    match self {
+      :too_few_bytes(needed) => "the screen needs {needed} bytes"
+      :does_not_fit(bounds) => {
+        "a line of {bounds.width()} by {bounds.height()} pixels would be clipped there"
+      }
+    }
+  }
+}
 
 // Makes an empty line with room for `capacity` parts. Nothing after this allocates.
 pub fn Line.new(take font: Frozen<Font>, capacity: Size) -> Line {
@@ -34,6 +49,20 @@ pub fn Line.lay_out(edit self, parts: [Part]) fails LayoutError {
   place_defaults(@font.value, parts, edit @slots[..parts.size])
   @size = parts.size
   @bounds = measure(@font.value, @slots[..parts.size])
+}
+
+// Adds the line's ink to a screen, with the pen's start at x and the top of the headline at y. It
+// draws all of the line, or fails and draws none.
+pub fn Line.draw(self, screen: Screen, edit pixels: [u8], x: Int, y: Int) fails DrawError {
+  claim never allocates
+
+  if pixels.size < screen.byte_count() { fail :too_few_bytes(screen.byte_count()) }
+  bounds = @bounds else return
+  if not screen.fits(bounds, x, y) { fail :does_not_fit(bounds) }
+
+  for slot in @slots[..@size] {
+    screen.stamp(edit pixels, @font.shapes[slot.shape].ink, x + slot.x, y + slot.y)
+  }
 }
 
 // Whether the line has ink at a position. This looks at every part, so it's for spot checks.

@@ -8,6 +8,7 @@ import ./bitmap
 import ./font
 import ./geometry
 import ./line
+import ./screen
 
 pub type Point = geometry.Point
 pub type Rect = geometry.Rect
@@ -27,3 +28,7 @@ pub type PieceId = font.PieceId
 pub type Part = attach.Part
 pub type Line = line.Line
 pub type LayoutError = attach.LayoutError
+
+pub type Screen = screen.Screen
+pub type Ink = screen.Ink
+pub type DrawError = line.DrawError
