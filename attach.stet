@@ -4,17 +4,19 @@ import ./font { Font, PieceId }
 import ./slot { Slot }
 
 // Neighboring parts with the same `cluster` are one cluster. Any numbers will do, such as each
-// cluster's offset in the text.
+// cluster's offset in the text. Letters go from left to right, and each is followed by its marks.
 pub data Part { piece: PieceId, cluster: Int }
 
 // `no_room` has the capacity that is needed, and the others have the index of a part.
-pub type LayoutError = no_room(Size) | unknown_piece(Size)
+pub type LayoutError = no_room(Size) | unknown_piece(Size) | no_letter(Size) | no_anchor(Size)
 
 LayoutError is Shown {
   fn text(self) -> Text {
     match self {
       :no_room(needed) => "the line needs room for {needed} parts"
       :unknown_piece(part) => "part {part} isn't a piece of this font"
+      :no_letter(part) => "part {part} is a mark with no letter before it in its cluster"
+      :no_anchor(part) => "part {part} is a mark that its letter has no anchor for"
     }
   }
 }
@@ -22,14 +24,37 @@ LayoutError is Shown {
 internal fn place_defaults(font: Font, parts: [Part], edit slots: [Slot]) fails LayoutError {
   require slots.size == parts.size
 
-  var pen = 0, follows_headline = false
+  var pen = 0, letter = 0, follows_headline = false
   for index, part in parts {
     piece = font.pieces.get(part.piece.index) else fail :unknown_piece(index)
-    crosses_gap = index > 0 and part.cluster != parts[index - 1].cluster
-    if crosses_gap { pen += font.style.cluster_gap }
-    is_joined = crosses_gap and follows_headline and piece.has_headline
-    slots[index] = Slot { shape: piece.first_shape + Int(is_joined), x: pen, y: 0 }
-    pen += piece.advance
-    follows_headline = piece.has_headline
+    starts_cluster = index == 0 or part.cluster != parts[index - 1].cluster
+    var shape: Int = piece.first_shape, x = 0, y = 0
+    match piece.role {
+      :letter(role) => {
+        if starts_cluster and index > 0 { pen += font.style.cluster_gap }
+        if starts_cluster and follows_headline and role.has_headline { shape += 1 }
+        x = pen
+        pen += role.advance
+        letter = index
+        follows_headline = role.has_headline
+      }
+      :mark(role) => {
+        if starts_cluster { fail :no_letter(index) }
+        (x, y) = find_anchor(font, slots[letter..index], role.anchor) else fail :no_anchor(index)
+      }
+    }
+
+    slots[index] = Slot { piece: part.piece.index, letter, shape, x, y }
   }
+}
+
+// `stack` is a letter and the marks that it has so far. The latest to offer the anchor wins.
+fn find_anchor(font: Font, stack: [Slot], number: Int) -> (Int, Int)? {
+  for slot in reverse stack {
+    for anchor in font.pieces[slot.piece].anchors {
+      if anchor.number == number { return (slot.x + anchor.x, slot.y + anchor.y) }
+    }
+  }
+
+  none
 }

@@ -19,9 +19,28 @@ pub type Advance = u16 where it >= 1
 // for spaces, digits and punctuation.
 pub type Headline = full | open(u16, u16) | absent
 
+// A point where marks attach, measured from its piece's origin. The names are the font's own
+// choice.
+pub data Anchor { name: Text, x: i16, y: i16 }
+
 // A piece that moves the pen: a letter, a half form, a vowel's stem or a space. Its origin goes on
 // the pen, in the top row of the headline.
-pub data Letter { bitmap: Bitmap, advance: Advance, headline: Headline = :full }
+pub data Letter {
+  bitmap: Bitmap,
+  advance: Advance,
+  headline: Headline = :full,
+  anchors: List<Anchor> = [],
+}
+
+// A piece that belongs to a letter. By default its origin goes on the anchor named by
+// `attaches_to`.
+pub data Mark {
+  bitmap: Bitmap,
+  attaches_to: Text,
+
+  // Later marks on the same letter use these in place of the letter's, and so stack on this one.
+  anchors: List<Anchor> = [],
+}
 
 // Names a piece in the font that returned it.
 pub type PieceId { internal readonly index: Size }
@@ -32,16 +51,24 @@ pub type Font {
   pub readonly style: Style,
   internal readonly pieces: List<Piece> = [],
   internal readonly shapes: List<Shape> = [],
+
+  // Anchors are numbered as their names are first seen, so that a layout compares no text.
+  anchor_numbers: Map<Text, Int> = Map(),
 }
 
-// A letter's shape is at `first_shape`. If it has a headline, the next shape is the same with the
-// headline carried back across the cluster gap.
-internal data Piece { first_shape: Size, advance: Int, has_headline: Bool }
+// A piece's usual shape is at `first_shape`. If it's a letter with a headline, the next shape is
+// the same with the headline carried back across the cluster gap.
+internal data Piece { first_shape: Size, anchors: List<NumberedAnchor>, role: Role }
+
+internal type Role = letter(LetterRole) | mark(MarkRole)
+internal data LetterRole { advance: Int, has_headline: Bool }
+internal data MarkRole { anchor: Int }
+internal data NumberedAnchor { number: Int, x: Int, y: Int }
 
 // One way to draw a piece.
 internal data Shape { ink: Bitmap }
 
-pub type FontError = letter_too_wide(Int) | bad_opening
+pub type FontError = letter_too_wide(Int) | bad_opening | blank_mark | repeated_anchor(Text)
 
 FontError is Shown {
   fn text(self) -> Text {
@@ -50,13 +77,14 @@ FontError is Shown {
         "with its headline and the gap, the letter is {width} wide, and the limit is {max_width}"
       }
       :bad_opening => "the opening in the headline has to be some of the letter's own columns"
+      :blank_mark => "a mark with no ink would never be seen"
+      :repeated_anchor(name) => "the piece has two anchors named {name}"
     }
   }
 }
 
 pub fn Font.new(style: Style = Style {}) -> Font { Font { style } }
 
-// A letter that's refused leaves the font as it was.
 pub fn Font.add_letter(edit self, letter: Letter) -> PieceId fails FontError {
   if letter.headline is :open(from, to) and not from < to <= letter.advance { fail :bad_opening }
   has_headline = letter.headline is not :absent
@@ -66,9 +94,38 @@ pub fn Font.add_letter(edit self, letter: Letter) -> PieceId fails FontError {
     [letter.bitmap]
   }
 
-  @pieces.push(Piece { first_shape: @shapes.size, advance: letter.advance, has_headline })
-  for ink in take inks { @shapes.push(Shape { ink }) }
+  role = LetterRole { advance: letter.advance, has_headline }
+  @add_piece(inks.map(ink => Shape { ink }), letter.anchors, :letter(role))
+}
+
+pub fn Font.add_mark(edit self, mark: Mark) -> PieceId fails FontError {
+  if mark.bitmap.bounds.is_empty() { fail :blank_mark }
+
+  role = MarkRole { anchor: @anchor_number(mark.attaches_to) }
+  @add_piece([Shape { ink: mark.bitmap }], mark.anchors, :mark(role))
+}
+
+fn Font.add_piece(
+  edit self,
+  take shapes: List<Shape>,
+  anchors: [Anchor],
+  take role: Role,
+) -> PieceId {
+  var numbered = List<NumberedAnchor>()
+  for anchor in anchors {
+    number = @anchor_number(anchor.name)
+    if numbered.any(other => other.number == number) { fail FontError.repeated_anchor(anchor.name) }
+    numbered.push(NumberedAnchor { number, x: anchor.x, y: anchor.y })
+  }
+
+  @pieces.push(Piece { first_shape: @shapes.size, anchors: numbered, role })
+  @shapes.append(shapes)
   PieceId { index: @pieces.size - 1 }
+}
+
+fn Font.anchor_number(edit self, name: Str) -> Int {
+  next = @anchor_numbers.size
+  @anchor_numbers.get_or_insert(name, next)
 }
 
 // Returns a letter's ink together with a headline that starts `lead` columns before the pen.

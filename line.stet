@@ -19,6 +19,15 @@ pub type Line {
   pub readonly bounds: Rect? = none,
 } where size <= slots.size
 
+// Where one part of a line went.
+pub data Placement {
+  // The index of the letter that a mark is on. A letter has its own index.
+  letter: Int,
+
+  // The bounds of the part's ink, or none if it has none.
+  bounds: Rect?,
+}
+
 // `too_few_bytes` has the number that the screen needs, and `does_not_fit` has the line's bounds.
 pub type DrawError = too_few_bytes(Int) | does_not_fit(Rect)
 
@@ -49,6 +58,13 @@ pub fn Line.lay_out(edit self, parts: [Part]) fails LayoutError {
   place_defaults(@font.value, parts, edit @slots[..parts.size])
   @size = parts.size
   @bounds = measure(@font.value, @slots[..parts.size])
+}
+
+pub fn Line.placement(self, part: Int) -> Placement {
+  require 0 <= part < @size
+
+  slot = @slots[part]
+  Placement { letter: slot.letter, bounds: measure(@font.value, @slots[part..=part]) }
 }
 
 // Adds the line's ink to a screen, with the pen's start at x and the top of the headline at y. It

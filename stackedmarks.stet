@@ -23,10 +23,13 @@ pub type Thickness = font.Thickness
 pub type Advance = font.Advance
 pub type Letter = font.Letter
 pub type Headline = font.Headline
+pub type Anchor = font.Anchor
+pub type Mark = font.Mark
 pub type PieceId = font.PieceId
 
 pub type Part = attach.Part
 pub type Line = line.Line
+pub type Placement = line.Placement
 pub type LayoutError = attach.LayoutError
 
 pub type Screen = screen.Screen

@@ -1,0 +1,68 @@
+import stackedmarks { Anchor, Bitmap, Font, Letter, Mark, Rect, Style }
+import ./helpers { art, laid_out, picture }
+
+fn stem() -> Letter {
+  Letter {
+    bitmap: art("..... ..#.. ..#.."),
+    advance: 5,
+    anchors: [Anchor { name: "above", x: 2, y: -1 }, Anchor { name: "below", x: 2, y: 3 }],
+  }
+}
+
+fn dot() -> Mark { Mark { bitmap: art("#"), attaches_to: "above" } }
+
+fn cup() -> Mark { Mark { bitmap: art("###", 1, 0), attaches_to: "below" } }
+
+test "a mark goes on the last letter before it, and is inside the line's bounds" {
+  var font = Font.new(Style { cluster_gap: 1 })
+  (a, dot_id, cup_id) = (font.add_letter(stem()), font.add_mark(dot()), font.add_mark(cup()))
+  line = laid_out(font, [[a, cup_id, a, dot_id], [a, dot_id, cup_id]])
+  expect picture(line) == """
+    .......#.....#..
+    ################
+    ..#....#.....#..
+    ..#....#.....#..
+    .###........###.
+    """
+  expect List.filled_by(7, part => line.placement(part).letter) == [0, 0, 2, 2, 4, 4, 4]
+  expect line.placement(3).bounds == Rect { left: 7, top: -1, right: 8, bottom: 0 }
+}
+
+test "marks stack on a mark that offers their anchor, but only on the same letter" {
+  var font = Font.new()
+  (a, dot_id, cup_id) = (font.add_letter(stem()), font.add_mark(dot()), font.add_mark(cup()))
+  bar = font.add_mark(Mark {
+    bitmap: art("###", 1, 0),
+    attaches_to: "above",
+    anchors: [Anchor { name: "above", x: 0, y: -2 }],
+  })
+
+  expect picture(laid_out(font, [[a, bar, cup_id, bar, dot_id, a, dot_id]])) == """
+    ..#.......
+    ..........
+    .###......
+    ..........
+    .###...#..
+    ##########
+    ..#....#..
+    ..#....#..
+    .###......
+    """
+}
+
+test "a mark never falls back on another cluster's letter, or an earlier one in its own" {
+  var font = Font.new()
+  (a, dot_id) = (font.add_letter(stem()), font.add_mark(dot()))
+  bare = font.add_letter(Letter { ..stem(), anchors: [] })
+  expect laid_out(font, [[dot_id]]) fails :no_letter(0)
+  expect laid_out(font, [[a], [dot_id]]) fails :no_letter(1)
+  expect laid_out(font, [[a, bare, dot_id]]) fails :no_anchor(2)
+}
+
+test "a mark that couldn't be seen, or an anchor that's ambiguous, is refused" {
+  var font = Font.new()
+  expect font.add_mark(Mark { ..dot(), bitmap: Bitmap.blank() }) fails :blank_mark
+  twice = stem().anchors + [Anchor { name: "above", x: 0, y: 0 }]
+  expect font.add_letter(Letter { ..stem(), anchors: twice }) fails :repeated_anchor("above")
+  expect font.add_mark(Mark { ..dot(), anchors: twice }) fails :repeated_anchor("above")
+}
