@@ -24,10 +24,11 @@ LayoutError is Shown {
 internal fn place_defaults(font: Font, parts: [Part], edit slots: [Slot]) fails LayoutError {
   require slots.size == parts.size
 
-  var pen = 0, letter = 0, follows_headline = false
+  var pen = 0, cluster = 0, letter = 0, reach_right = Int.min_value(), follows_headline = false
   for index, part in parts {
     piece = font.pieces.get(part.piece.index) else fail :unknown_piece(index)
     starts_cluster = index == 0 or part.cluster != parts[index - 1].cluster
+    if starts_cluster { cluster = index }
     var shape: Int = piece.first_shape, x = 0, y = 0
     match piece.role {
       :letter(role) => {
@@ -44,7 +45,20 @@ internal fn place_defaults(font: Font, parts: [Part], edit slots: [Slot]) fails 
       }
     }
 
-    slots[index] = Slot { piece: part.piece.index, letter, shape, x, y }
+    area = font.shapes[shape].area.moved(x, y)
+    reach_right = max(reach_right, area.right)
+    is_mark = letter != index
+    slots[index] = Slot {
+      piece: part.piece.index,
+      is_mark,
+      cluster,
+      letter,
+      shape,
+      x,
+      y,
+      area,
+      reach_right,
+    }
   }
 }
 

@@ -55,6 +55,36 @@ pub fn Bitmap.has_ink(self, x: Int, y: Int) -> Bool {
   @bounds.has(x, y) and (@rows[y - @bounds.top] >> (63 - (x - @bounds.left))) & 1 == 1
 }
 
+// Whether two bitmaps share a pixel of ink, when b's origin is at x and y from a's.
+internal fn overlap(a: Bitmap, b: Bitmap, x: Int, y: Int) -> Bool {
+  moved = b.bounds.moved(x, y)
+  if not a.bounds.meets(moved) { return false }
+
+  // Whichever starts further right is shifted right, to line up with the other.
+  a_shift = max(a.bounds.left - moved.left, 0)
+  b_shift = max(moved.left - a.bounds.left, 0)
+  for row in max(a.bounds.top, moved.top)..min(a.bounds.bottom, moved.bottom) {
+    if (a.rows[row - a.bounds.top] >> a_shift) & (b.rows[row - moved.top] >> b_shift) != 0 {
+      return true
+    }
+  }
+
+  false
+}
+
+// Returns the ink and every pixel within `distance` of it, counting diagonal steps as one.
+internal fn Bitmap.spread(self, distance: Int) -> Bitmap {
+  traced(@bounds.grown(distance), (x, y) => {
+    for near_y in y - distance..=y + distance {
+      for near_x in x - distance..=x + distance {
+        if @has_ink(near_x, near_y) { return true }
+      }
+    }
+
+    false
+  })
+}
+
 fn from_pixels(width: Int, height: Int, origin: Point, is_ink: fn(Int, Int) -> Bool) -> Bitmap {
   area =
     Rect { left: 0, top: 0, right: width, bottom: height }.moved(-Int(origin.x), -Int(origin.y))

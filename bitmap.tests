@@ -53,3 +53,26 @@ test "a bitmap has just the ink that it was given, with some on each edge" (
     expect ys.min() == bitmap.bounds.top and ys.max() == bitmap.bounds.bottom - 1
   }
 }
+
+test "shifted row masks find an overlap just when two pixels coincide" (
+  a_rows: [u8; 6],
+  b_rows: [u8; 6],
+) {
+  a = Bitmap.from_bytes(a_rows, 16)
+  b = Bitmap.from_bytes(b_rows, 9, Point { x: 2, y: 1 })
+  for y in -3..=5 {
+    for x in -8..=19 {
+      coincide = List
+        .filled_by(48, at => (at % 16, at / 16))
+        .any(((column, row)) => a.has_ink(column, row) and b.has_ink(column - x, row - y))
+      expect overlap(a, b, x, y) == coincide
+    }
+  }
+}
+
+test "the two ends of the widest rows can overlap" {
+  halo = Bitmap.from_art("#".repeat(max_width)).spread(4)
+  expect halo.bounds == Rect { left: -4, top: -4, right: 60, bottom: 5 }
+  expect overlap(halo, halo, each(-63, 63), each(-8, 8))
+  expect not overlap(halo, halo, each(-64, 64), 0)
+}

@@ -9,9 +9,16 @@ pub data Style {
 
   // Blank columns between clusters. The headline is carried across them.
   cluster_gap: u8 = 0,
+
+  // The blank pixels that a mark keeps from other marks, and from other clusters' letters.
+  clearance: Clearance = 1,
 }
 
 pub type Thickness = u8 where it >= 1
+
+// A mark of the greatest width, with this much on each side, just fills a row mask.
+pub type Clearance = u8 where it <= 4
+
 pub type Advance = u16 where it >= 1
 
 // The headline is drawn for a letter, across its whole advance, so its bitmap needn't have one.
@@ -66,7 +73,16 @@ internal data MarkRole { anchor: Int }
 internal data NumberedAnchor { number: Int, x: Int, y: Int }
 
 // One way to draw a piece.
-internal data Shape { ink: Bitmap }
+internal data Shape {
+  ink: Bitmap,
+
+  // For a mark, its ink spread by the clearance. For a letter, its body, which is the ink outside
+  // the headline's rows.
+  fence: Bitmap,
+
+  // The bounds of both.
+  area: Rect,
+}
 
 pub type FontError = letter_too_wide(Int) | bad_opening | blank_mark | repeated_anchor(Text)
 
@@ -95,14 +111,14 @@ pub fn Font.add_letter(edit self, letter: Letter) -> PieceId fails FontError {
   }
 
   role = LetterRole { advance: letter.advance, has_headline }
-  @add_piece(inks.map(ink => Shape { ink }), letter.anchors, :letter(role))
+  @add_piece(inks.map(ink => letter_shape(ink, @style)), letter.anchors, :letter(role))
 }
 
 pub fn Font.add_mark(edit self, mark: Mark) -> PieceId fails FontError {
   if mark.bitmap.bounds.is_empty() { fail :blank_mark }
 
   role = MarkRole { anchor: @anchor_number(mark.attaches_to) }
-  @add_piece([Shape { ink: mark.bitmap }], mark.anchors, :mark(role))
+  @add_piece([mark_shape(mark.bitmap, @style)], mark.anchors, :mark(role))
 }
 
 fn Font.add_piece(
@@ -126,6 +142,16 @@ fn Font.add_piece(
 fn Font.anchor_number(edit self, name: Str) -> Int {
   next = @anchor_numbers.size
   @anchor_numbers.get_or_insert(name, next)
+}
+
+fn letter_shape(ink: Bitmap, style: Style) -> Shape {
+  body = traced(ink.bounds, (x, y) => ink.has_ink(x, y) and not 0 <= y < style.headline_thickness)
+  Shape { ink, fence: body, area: ink.bounds }
+}
+
+fn mark_shape(ink: Bitmap, style: Style) -> Shape {
+  fence = ink.spread(style.clearance)
+  Shape { ink, area: fence.bounds, fence }
 }
 
 // Returns a letter's ink together with a headline that starts `lead` columns before the pen.

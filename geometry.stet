@@ -18,6 +18,15 @@ pub fn Rect.moved(self, x: Int, y: Int) -> Rect {
   Rect { left: @left + x, top: @top + y, right: @right + x, bottom: @bottom + y }
 }
 
+// Whether two rectangles that aren't empty share a pixel.
+internal fn Rect.meets(self, other: Rect) -> Bool {
+  (@left < other.right) & (other.left < @right) & (@top < other.bottom) & (other.top < @bottom)
+}
+
+internal fn Rect.grown(self, by: Int) -> Rect {
+  Rect { left: @left - by, top: @top - by, right: @right + by, bottom: @bottom + by }
+}
+
 // Returns the smallest rectangle that has the pixels of both.
 pub fn Rect.union(self, other: Rect) -> Rect {
   if other.is_empty() { return self }

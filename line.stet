@@ -1,6 +1,7 @@
 // A line of clusters, which can be laid out again and again in the same memory.
 
 import ./attach { LayoutError, Part, place_defaults }
+import ./collide { Collision, flag_collisions, last_collision }
 import ./font { Font }
 import ./geometry { Rect, nowhere }
 import ./screen { Screen }
@@ -17,6 +18,9 @@ pub type Line {
   // The smallest rectangle that has all of the ink, or none if there's no ink. The pen starts at
   // x = 0, and the top of the headline is y = 0.
   pub readonly bounds: Rect? = none,
+
+  // One of the collisions that are left, or none if the line is clear.
+  pub readonly collision: Collision? = none,
 } where size <= slots.size
 
 // Where one part of a line went.
@@ -26,10 +30,12 @@ pub data Placement {
 
   // The bounds of the part's ink, or none if it has none.
   bounds: Rect?,
+
+  collides: Bool,
 }
 
 // `too_few_bytes` has the number that the screen needs, and `does_not_fit` has the line's bounds.
-pub type DrawError = too_few_bytes(Int) | does_not_fit(Rect)
+pub type DrawError = too_few_bytes(Int) | does_not_fit(Rect) | collision(Collision)
 
 DrawError is Shown {
   fn text(self) -> Text {
@@ -38,6 +44,7 @@ DrawError is Shown {
       :does_not_fit(bounds) => {
         "a line of {bounds.width()} by {bounds.height()} pixels would be clipped there"
       }
+      :collision(pair) => "parts {pair.first} and {pair.second} collide"
     }
   }
 }
@@ -53,9 +60,11 @@ pub fn Line.lay_out(edit self, parts: [Part]) fails LayoutError {
 
   @size = 0
   @bounds = none
+  @collision = none
   if parts.size > @slots.size { fail :no_room(parts.size) }
 
   place_defaults(@font.value, parts, edit @slots[..parts.size])
+  @collision = flag_collisions(@font.value, edit @slots[..parts.size])
   @size = parts.size
   @bounds = measure(@font.value, @slots[..parts.size])
 }
@@ -64,12 +73,34 @@ pub fn Line.placement(self, part: Int) -> Placement {
   require 0 <= part < @size
 
   slot = @slots[part]
-  Placement { letter: slot.letter, bounds: measure(@font.value, @slots[part..=part]) }
+  bounds = measure(@font.value, @slots[part..=part])
+  Placement { letter: slot.letter, bounds, collides: slot.collides }
+}
+
+// Calls `visit` once for each pair of parts that collide.
+pub fn Line.each_collision<E>(self, visit: fn(Collision) fails E) fails E {
+  for second, slot in @slots[..@size] {
+    if not slot.collides { continue }
+    var end = second
+    while last_collision(@font.value, @slots, slot, end) is some(first) {
+      visit(Collision { first, second })
+      end = first
+    }
+  }
 }
 
 // Adds the line's ink to a screen, with the pen's start at x and the top of the headline at y. It
 // draws all of the line, or fails and draws none.
 pub fn Line.draw(self, screen: Screen, edit pixels: [u8], x: Int, y: Int) fails DrawError {
+  claim never allocates
+
+  if @collision is some(pair) { fail :collision(pair) }
+  @draw_despite_collisions(screen, edit pixels, x, y)
+}
+
+// The same, but a part that collides is drawn whole in its default place, over whatever is there.
+pub fn Line.draw_despite_collisions(self, screen: Screen, edit pixels: [u8], x: Int, y: Int)
+    fails DrawError {
   claim never allocates
 
   if pixels.size < screen.byte_count() { fail :too_few_bytes(screen.byte_count()) }

@@ -1,13 +1,23 @@
 // What's known about each part of a line.
 
+import ./geometry { Rect, nowhere }
+
 internal data Slot {
   piece: Int = 0,
+  is_mark: Bool = false,
 
-  // The index of the letter that a mark is on. A letter has its own index.
+  // The indexes of its cluster's first part, and of the letter that it's on or is.
+  cluster: Int = 0,
   letter: Int = 0,
 
-  // The shape that's drawn, and where its origin goes.
+  // The shape that's drawn, where its origin goes, and its area there.
   shape: Int = 0,
   x: Int = 0,
   y: Int = 0,
+  area: Rect = nowhere,
+
+  // No area of this part or an earlier one goes further right, so a search to the left stops here.
+  reach_right: Int = 0,
+
+  collides: Bool = false,
 }

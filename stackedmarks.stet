@@ -5,6 +5,7 @@ pub module
 
 import ./attach
 import ./bitmap
+import ./collide
 import ./font
 import ./geometry
 import ./line
@@ -20,6 +21,7 @@ pub type Font = font.Font
 pub type FontError = font.FontError
 pub type Style = font.Style
 pub type Thickness = font.Thickness
+pub type Clearance = font.Clearance
 pub type Advance = font.Advance
 pub type Letter = font.Letter
 pub type Headline = font.Headline
@@ -30,6 +32,7 @@ pub type PieceId = font.PieceId
 pub type Part = attach.Part
 pub type Line = line.Line
 pub type Placement = line.Placement
+pub type Collision = collide.Collision
 pub type LayoutError = attach.LayoutError
 
 pub type Screen = screen.Screen

@@ -33,3 +33,9 @@ pub fn picture(line: Line) -> Text {
 
   rows.join("\n")
 }
+
+pub fn collisions(line: Line) -> List<(Int, Int)> {
+  var pairs = List<(Int, Int)>()
+  line.each_collision(pair => pairs.push((pair.first, pair.second)))
+  pairs.sorted()
+}
