@@ -44,16 +44,26 @@ internal inline fn last_collision(font: Font, slots: [Slot], part: Slot, end: In
   none
 }
 
-// Flags every part that collides with another, and returns the first collision. The flags have to
-// start out clear.
-internal fn flag_collisions(font: Font, edit slots: [Slot]) -> Collision? {
-  var found: Collision? = none
+// Returns a part that the one at `index` would collide with, if it were placed as `part` is.
+internal fn find_blocker(font: Font, slots: [Slot], part: Slot, index: Int) -> Int? {
+  if last_collision(font, slots, part, index) is some(earlier) { return earlier }
+  for later in index + 1..slots.size {
+    if slots[later].reach_left >= part.area.right { break }
+    if collide(font, part, slots[later]) { return later }
+  }
+
+  none
+}
+
+// Flags every part that collides with another, and returns whether there are any.
+internal fn flag_collisions(font: Font, edit slots: [Slot]) -> Bool {
+  var found = false
   for second in 1..slots.size {
     var end = second
     while last_collision(font, slots, slots[second], end) is some(first) {
       slots[first].collides = true
       slots[second].collides = true
-      if found is none { found = Collision { first, second } }
+      found = true
       end = first
     }
   }

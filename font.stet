@@ -1,7 +1,7 @@
 // The user's pieces, prepared once so that laying out a line only has to look them up.
 
 import ./bitmap { Bitmap, max_width, traced }
-import ./geometry { Rect }
+import ./geometry { Rect, nowhere }
 
 pub data Style {
   // The headline is rows 0 and down, so ink above it has a negative y.
@@ -45,9 +45,26 @@ pub data Mark {
   bitmap: Bitmap,
   attaches_to: Text,
 
+  // Narrower forms, best first. If the mark collides, these are tried before any nudge.
+  variants: List<Bitmap> = [],
+
+  nudge: Nudge = Nudge {},
+
   // Later marks on the same letter use these in place of the letter's, and so stack on this one.
+  // They're measured from this mark's default place, so moving it never drags a mark that's clear.
   anchors: List<Anchor> = [],
 }
+
+// How far a mark may be moved each way. One that has to touch its letter should have no nudges.
+pub data Nudge {
+  left: NudgeLimit = 0,
+  right: NudgeLimit = 0,
+  up: NudgeLimit = 0,
+  down: NudgeLimit = 0,
+}
+
+// Nudges are small, and every position within the limits may have to be tried.
+pub type NudgeLimit = u8 where it <= 8
 
 // Names a piece in the font that returned it.
 pub type PieceId { internal readonly index: Size }
@@ -63,13 +80,19 @@ pub type Font {
   anchor_numbers: Map<Text, Int> = Map(),
 }
 
-// A piece's usual shape is at `first_shape`. If it's a letter with a headline, the next shape is
-// the same with the headline carried back across the cluster gap.
+// A piece's usual shape is at `first_shape`, and a mark's variants follow it. If it's a letter with
+// a headline, the next shape is the same with the headline carried back across the cluster gap.
 internal data Piece { first_shape: Size, anchors: List<NumberedAnchor>, role: Role }
 
 internal type Role = letter(LetterRole) | mark(MarkRole)
 internal data LetterRole { advance: Int, has_headline: Bool }
-internal data MarkRole { anchor: Int }
+
+// The choices are in order of preference, starting with the default. `reach` has all their areas.
+internal data MarkRole { anchor: Int, choices: List<Choice>, reach: Rect }
+
+// A shape for a mark, and how far it's nudged from the anchor.
+internal data Choice { shape: Int, x: Int, y: Int }
+
 internal data NumberedAnchor { number: Int, x: Int, y: Int }
 
 // One way to draw a piece.
@@ -115,10 +138,27 @@ pub fn Font.add_letter(edit self, letter: Letter) -> PieceId fails FontError {
 }
 
 pub fn Font.add_mark(edit self, mark: Mark) -> PieceId fails FontError {
-  if mark.bitmap.bounds.is_empty() { fail :blank_mark }
+  var shapes: List<Shape> = [mark_shape(mark.bitmap, @style)]
+  for variant in mark.variants { shapes.push(mark_shape(variant, @style)) }
 
-  role = MarkRole { anchor: @anchor_number(mark.attaches_to) }
-  @add_piece([mark_shape(mark.bitmap, @style)], mark.anchors, :mark(role))
+  choices = choices_in_order(@shapes.size, shapes.size, mark.nudge)
+  var reach = nowhere
+  for choice in choices {
+    reach = reach.union(shapes[choice.shape - @shapes.size].area.moved(choice.x, choice.y))
+  }
+
+  role = MarkRole { anchor: @anchor_number(mark.attaches_to), choices, reach }
+  @add_piece(shapes, mark.anchors, :mark(role))
+}
+
+// A letter has no choices.
+internal fn Font.choices(self, piece: Int) -> [Choice] {
+  if @pieces[piece].role is :mark(role) { role.choices } else { [] }
+}
+
+// A mark doesn't move the pen.
+internal fn Font.advance(self, piece: Int) -> Int {
+  if @pieces[piece].role is :letter(role) { role.advance } else { 0 }
 }
 
 fn Font.add_piece(
@@ -149,7 +189,22 @@ fn letter_shape(ink: Bitmap, style: Style) -> Shape {
   Shape { ink, fence: body, area: ink.bounds }
 }
 
+// The shortest nudge comes first, and then the earliest variant. Of the rest, a sideways nudge
+// comes before one that makes the line taller, then left before right, and up before down.
+fn choices_in_order(first_shape: Int, shape_count: Int, nudge: Nudge) -> List<Choice> {
+  var choices = List<Choice>()
+  for shape in first_shape..first_shape + shape_count {
+    for x in -Int(nudge.left)..=Int(nudge.right) {
+      for y in -Int(nudge.up)..=Int(nudge.down) { choices.push(Choice { shape, x, y }) }
+    }
+  }
+
+  choices.sorted_by(c => (c.x.abs() + c.y.abs(), c.shape, c.y.abs(), c.x, c.y))
+}
+
 fn mark_shape(ink: Bitmap, style: Style) -> Shape {
+  if ink.bounds.is_empty() { fail FontError.blank_mark }
+
   fence = ink.spread(style.clearance)
   Shape { ink, area: fence.bounds, fence }
 }

@@ -3,7 +3,8 @@
 import ./attach { LayoutError, Part, place_defaults }
 import ./collide { Collision, flag_collisions, last_collision }
 import ./font { Font }
-import ./geometry { Rect, nowhere }
+import ./geometry { Point, Rect, nowhere }
+import ./resolve { resolve }
 import ./screen { Screen }
 import ./slot { Slot }
 
@@ -27,6 +28,10 @@ pub type Line {
 pub data Placement {
   // The index of the letter that a mark is on. A letter has its own index.
   letter: Int,
+
+  // Which of a mark's variants is drawn, or none for its usual bitmap, and how far it was nudged.
+  variant: Int? = none,
+  nudge: Point = Point {},
 
   // The bounds of the part's ink, or none if it has none.
   bounds: Rect?,
@@ -64,7 +69,10 @@ pub fn Line.lay_out(edit self, parts: [Part]) fails LayoutError {
   if parts.size > @slots.size { fail :no_room(parts.size) }
 
   place_defaults(@font.value, parts, edit @slots[..parts.size])
-  @collision = flag_collisions(@font.value, edit @slots[..parts.size])
+  if flag_collisions(@font.value, edit @slots[..parts.size]) {
+    @collision = resolve(@font.value, edit @slots[..parts.size])
+  }
+
   @size = parts.size
   @bounds = measure(@font.value, @slots[..parts.size])
 }
@@ -74,7 +82,15 @@ pub fn Line.placement(self, part: Int) -> Placement {
 
   slot = @slots[part]
   bounds = measure(@font.value, @slots[part..=part])
-  Placement { letter: slot.letter, bounds, collides: slot.collides }
+  var placement = Placement { letter: slot.letter, bounds, collides: slot.collides }
+  if slot.is_mark {
+    choice = @font.choices(slot.piece)[slot.choice]
+    placement.nudge = Point { x: i16(choice.x), y: i16(choice.y) }
+    first_variant = @font.pieces[slot.piece].first_shape + 1
+    if slot.shape >= first_variant { placement.variant = slot.shape - first_variant }
+  }
+
+  placement
 }
 
 // Calls `visit` once for each pair of parts that collide.

@@ -10,6 +10,9 @@ internal data Slot {
   cluster: Int = 0,
   letter: Int = 0,
 
+  // Which of a mark's choices it has. The default is 0.
+  choice: Int = 0,
+
   // The shape that's drawn, where its origin goes, and its area there.
   shape: Int = 0,
   x: Int = 0,
@@ -18,6 +21,9 @@ internal data Slot {
 
   // No area of this part or an earlier one goes further right, so a search to the left stops here.
   reach_right: Int = 0,
+
+  // The same for a search to the right. It's only worked out for a line that has a collision.
+  reach_left: Int = 0,
 
   collides: Bool = false,
 }

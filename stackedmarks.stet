@@ -27,6 +27,8 @@ pub type Letter = font.Letter
 pub type Headline = font.Headline
 pub type Anchor = font.Anchor
 pub type Mark = font.Mark
+pub type Nudge = font.Nudge
+pub type NudgeLimit = font.NudgeLimit
 pub type PieceId = font.PieceId
 
 pub type Part = attach.Part

@@ -1,0 +1,98 @@
+import stackedmarks { Anchor, Bitmap, Font, Letter, Line, Mark, Nudge, Point }
+import ./helpers { art, collisions, laid_out, picture }
+
+fn stem() -> Letter {
+  Letter { bitmap: art("..... ..#.."), advance: 5, anchors: [Anchor { name: "top", x: 2, y: -2 }] }
+}
+
+fn dot(nudge: Nudge, x: i16 = 0) -> Mark {
+  Mark { bitmap: art("#", -x, 0), attaches_to: "top", nudge }
+}
+
+// Two of these touch when they're on neighboring letters.
+fn bar() -> Mark { Mark { bitmap: art("#####", 2, 0), attaches_to: "top" } }
+
+fn nudges(line: Line) -> List<(Int, Int)> {
+  List.filled_by(line.size, part => {
+    nudge = line.placement(part).nudge
+    (Int(nudge.x), Int(nudge.y))
+  })
+}
+
+test "the later of two marks takes a narrower variant, ahead of any nudge" {
+  var font = Font.new()
+  a = font.add_letter(stem())
+  variants: List<Bitmap> = [art("####", 2, 0), art("###", 1, 0), art("#")]
+  wide = font.add_mark(Mark { ..bar(), variants, nudge: Nudge { right: 2, up: 2 } })
+  line = laid_out(font, [[a, wide], [a, wide]])
+  expect picture(line) == """
+    #####.###.
+    ..........
+    ##########
+    ..#....#..
+    """
+  expect line.placement(1).variant is none and line.placement(3).variant == 1
+  expect line.collision is none
+}
+
+test "a mark takes the shortest nudge, sideways if it can, and the bounds follow it" {
+  var font = Font.new()
+  a = font.add_letter(stem())
+  free = font.add_mark(dot(Nudge { left: 3, right: 3, up: 3 }))
+  expect picture(laid_out(font, [[a, free, free, free, free]])) == """
+    ..#..
+    .....
+    #.#.#
+    .....
+    #####
+    ..#..
+    """
+}
+
+test "an earlier mark gives way to a later one that can't move" {
+  var font = Font.new()
+  a = font.add_letter(stem())
+  (free, fixed) = (font.add_mark(dot(Nudge { up: 2 })), font.add_mark(dot(Nudge {})))
+  expect nudges(laid_out(font, [[a, free, fixed]])) == [(0, 0), (0, -2), (0, 0)]
+}
+
+test "a nudge never takes the default place of a later mark" {
+  var font = Font.new()
+  a = font.add_letter(stem())
+  fixed = font.add_mark(dot(Nudge {}))
+  free = font.add_mark(dot(Nudge { left: 2, right: 2 }))
+  on_left = font.add_mark(dot(Nudge { up: 2 }, -2))
+  expect nudges(laid_out(font, [[a, fixed, free, on_left]])) == [(0, 0), (0, 0), (2, 0), (0, 0)]
+}
+
+test "a mark goes back to its default once what was in the way has moved" {
+  var font = Font.new()
+  a = font.add_letter(stem())
+  fixed = font.add_mark(dot(Nudge {}, -1))
+  middle = font.add_mark(dot(Nudge { up: 2 }))
+  last = font.add_mark(dot(Nudge { right: 1 }, 1))
+  expect nudges(laid_out(font, [[a, fixed, middle, last]])) == [(0, 0), (0, 0), (0, -2), (0, 0)]
+}
+
+test "a collision is reported sooner than move a mark over the next letter" {
+  var font = Font.new()
+  a = font.add_letter(stem())
+  (wide, free) = (font.add_mark(bar()), font.add_mark(dot(Nudge { left: 8, right: 8 })))
+  line = laid_out(font, [[a], [a, wide, free], [a]])
+  expect collisions(line) == [(2, 3)]
+  expect line.placement(3).nudge == Point {}
+}
+
+test "a mark is nudged out of its letter, unless a clear mark is stacked in the way" {
+  var font = Font.new()
+  tall = font.add_letter(Letter { ..stem(), bitmap: art("..#.. ..#..", 0, 2) })
+  anchors: List<Anchor> = [Anchor { name: "top", x: 0, y: -2 }]
+  stacking = font.add_mark(Mark { ..dot(Nudge { up: 1 }), anchors })
+  expect nudges(laid_out(font, [[tall, stacking]])) == [(0, 0), (0, -1)]
+  expect collisions(laid_out(font, [[tall, stacking, stacking]])) == [(0, 1)]
+}
+
+test "a variant with no ink is refused, since choosing it would drop the mark" {
+  var font = Font.new()
+  expect font.add_mark(Mark { ..bar(), variants: [Bitmap.blank()] }) fails :blank_mark
+}
