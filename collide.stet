@@ -45,11 +45,22 @@ internal inline fn last_collision(font: Font, slots: [Slot], part: Slot, end: In
 }
 
 // Returns a part that the one at `index` would collide with, if it were placed as `part` is.
-internal fn find_blocker(font: Font, slots: [Slot], part: Slot, index: Int) -> Int? {
-  if last_collision(font, slots, part, index) is some(earlier) { return earlier }
+internal fn find_blocker(
+  font: Font,
+  slots: [Slot],
+  part: Slot,
+  index: Int,
+  except: Int? = none,
+) -> Int? {
+  var end = index
+  while last_collision(font, slots, part, end) is some(earlier) {
+    if earlier != except { return earlier }
+    end = earlier
+  }
+
   for later in index + 1..slots.size {
     if slots[later].reach_left >= part.area.right { break }
-    if collide(font, part, slots[later]) { return later }
+    if later != except and collide(font, part, slots[later]) { return later }
   }
 
   none

@@ -45,7 +45,7 @@ pub data Mark {
   bitmap: Bitmap,
   attaches_to: Text,
 
-  // Narrower forms, best first. If the mark collides, these are tried before any nudge.
+  // Narrower forms, from the best to the narrowest. They are tried before any nudge.
   variants: List<Bitmap> = [],
 
   nudge: Nudge = Nudge {},
@@ -88,7 +88,8 @@ internal type Role = letter(LetterRole) | mark(MarkRole)
 internal data LetterRole { advance: Int, has_headline: Bool }
 
 // The choices are in order of preference, starting with the default. `reach` has all their areas.
-internal data MarkRole { anchor: Int, choices: List<Choice>, reach: Rect }
+// `last_variant` is the choice that has the narrowest shape and no nudge.
+internal data MarkRole { anchor: Int, choices: List<Choice>, last_variant: Int, reach: Rect }
 
 // A shape for a mark, and how far it's nudged from the anchor.
 internal data Choice { shape: Int, x: Int, y: Int }
@@ -147,7 +148,8 @@ pub fn Font.add_mark(edit self, mark: Mark) -> PieceId fails FontError {
     reach = reach.union(shapes[choice.shape - @shapes.size].area.moved(choice.x, choice.y))
   }
 
-  role = MarkRole { anchor: @anchor_number(mark.attaches_to), choices, reach }
+  anchor = @anchor_number(mark.attaches_to)
+  role = MarkRole { anchor, choices, last_variant: mark.variants.size, reach }
   @add_piece(shapes, mark.anchors, :mark(role))
 }
 

@@ -1,7 +1,7 @@
 // Moves marks that collide to a variant or a nudge that's clear.
 //
-// A mark only ever moves to a place that's clear of every other part as it stands. So a part that's
-// clear stays clear, and a mark that still collides is in its default place.
+// A mark is only ever left in a new place that's clear of every other part as it stands. So a part
+// that's clear stays clear, and a mark that still collides is in its default place.
 
 import ./collide { Collision, find_blocker }
 import ./font { Font }
@@ -10,8 +10,13 @@ import ./slot { Slot }
 // Resolves what it can of the flagged collisions, and returns one that's left.
 internal fn resolve(font: Font, edit slots: [Slot]) -> Collision? {
   widen_reach(font, edit slots)
-  settle(font, edit slots)
-  recheck_flags(font, edit slots)
+
+  // Each round leaves fewer marks colliding than the one before.
+  loop {
+    settle(font, edit slots)
+    left = try recheck_flags(font, edit slots)
+    if not move_pairs(font, edit slots) and not narrow_together(font, edit slots) { return left }
+  }
 }
 
 // Makes each part's reach cover everywhere that the flagged marks could go.
@@ -41,14 +46,20 @@ fn possible_columns(font: Font, slot: Slot) -> (Int, Int) {
 // two marks that collide, the earlier keeps its place if it can. This ends, because a mark stops
 // colliding at most once, and after that only moves to choices that it prefers.
 fn settle(font: Font, edit slots: [Slot]) {
+  until_still(edit slots, (edit all, index) => improve(font, edit all, index))
+}
+
+// Offers each part to `try_move`, from last to first, until it has declined them all as they stand.
+inline fn until_still(edit slots: [Slot], try_move: fn(edit [Slot], Int) -> Bool) {
   var end = slots.size
   while end > 0 {
     end -= 1
-    vacated_right = slots[end].area.right
-    if not improve(font, edit slots, end) { continue }
+    old_right = slots[end].area.right
+    if not try_move(edit slots, end) { continue }
 
-    // A later mark may prefer the space that this one has left.
-    while end < slots.size and slots[end].reach_left < vacated_right { end += 1 }
+    // Only the later parts that are within reach of the move need another look.
+    right = max(old_right, slots[end].area.right)
+    while end < slots.size and slots[end].reach_left < right { end += 1 }
   }
 }
 
@@ -69,16 +80,75 @@ fn improve(font: Font, edit slots: [Slot], index: Int) -> Bool {
   false
 }
 
+// Two marks may each have to give a little. Returns whether any pair was moved.
+fn move_pairs(font: Font, edit slots: [Slot]) -> Bool {
+  var has_moved = false
+  for index in reverse 0..slots.size {
+    if is_stuck(font, slots, index) and move_with_partner(font, edit slots, index) {
+      has_moved = true
+    }
+  }
+
+  has_moved
+}
+
+// Looks for a choice that only one stuck mark is in the way of, and that leaves that mark a way
+// out.
+fn move_with_partner(font: Font, edit slots: [Slot], index: Int) -> Bool {
+  before = slots[index]
+  for choice in 1..font.choices(before.piece).size {
+    moved = with_choice(font, slots, index, choice) else continue
+    partner = find_blocker(font, slots, moved, index) else continue
+    if find_blocker(font, slots, moved, index, except: partner) is not none { continue }
+    if not is_stuck(font, slots, partner) { continue }
+
+    slots[index] = moved
+    if improve(font, edit slots, partner) { return true }
+    slots[index] = before
+  }
+
+  false
+}
+
+// A flag isn't enough, since what the mark collided with may have moved since it was set.
+fn is_stuck(font: Font, slots: [Slot], index: Int) -> Bool {
+  slot = slots[index]
+  slot.is_mark and slot.collides and find_blocker(font, slots, slot, index) is not none
+}
+
+// A run of wide marks may only fit if all of them are narrow. This gives every flagged mark its
+// last variant, and then puts back those that still collide. Returns whether any stayed narrow.
+fn narrow_together(font: Font, edit slots: [Slot]) -> Bool {
+  for index in 0..slots.size {
+    if slots[index].collides and font.pieces[slots[index].piece].role is :mark(role) {
+      slots[index] = Slot { ..placed(font, slots[index], role.last_variant), collides: true }
+    }
+  }
+
+  until_still(edit slots, (edit all, index) => {
+    if all[index].choice == 0 or not is_stuck(font, all, index) { return false }
+    all[index] = Slot { ..placed(font, all[index], 0), collides: true }
+    true
+  })
+
+  slots.any(slot => slot.collides and slot.choice != 0)
+}
+
 // Returns a mark as it would be with one of its choices, or none if that takes it off its letter.
 inline fn with_choice(font: Font, slots: [Slot], index: Int, number: Int) -> Slot? {
   slot = slots[index]
   choices = font.choices(slot.piece)
-  (choice, current) = (choices[number], choices[slot.choice])
-  (anchor_x, anchor_y) = (slot.x - current.x, slot.y - current.y)
   letter = slots[slot.letter]
-  if not stays_on_letter(anchor_x - letter.x, choice.x, font.advance(letter.piece)) { return none }
+  anchor = slot.x - choices[slot.choice].x - letter.x
+  if not stays_on_letter(anchor, choices[number].x, font.advance(letter.piece)) { return none }
 
-  (x, y) = (anchor_x + choice.x, anchor_y + choice.y)
+  placed(font, slot, number)
+}
+
+inline fn placed(font: Font, slot: Slot, number: Int) -> Slot {
+  choices = font.choices(slot.piece)
+  (choice, current) = (choices[number], choices[slot.choice])
+  (x, y) = (slot.x - current.x + choice.x, slot.y - current.y + choice.y)
   area = font.shapes[choice.shape].area.moved(x, y)
   Slot { ..slot, choice: number, shape: choice.shape, x, y, area, collides: false }
 }

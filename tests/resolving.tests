@@ -92,6 +92,32 @@ test "a mark is nudged out of its letter, unless a clear mark is stacked in the 
   expect collisions(laid_out(font, [[tall, stacking, stacking]])) == [(0, 1)]
 }
 
+test "two marks move apart when neither can go far enough alone" {
+  var font = Font.new()
+  a = font.add_letter(stem())
+  shy = font.add_mark(dot(Nudge { left: 1, right: 1 }))
+  line = laid_out(font, [[a, shy, shy]])
+  expect nudges(line) == [(0, 0), (1, 0), (-1, 0)] and line.collision is none
+}
+
+test "a run of wide marks is narrowed when no one or two of them would be enough" {
+  var font = Font.new()
+  a = font.add_letter(stem())
+  wide = font.add_mark(Mark { ..bar(), bitmap: art("#######", 3, 0), variants: [art("###", 1, 0)] })
+  expect picture(laid_out(font, [[a, wide], [a, wide], [a, wide], [a, wide]])) == """
+    .###..###..###..###.
+    ....................
+    ####################
+    ..#....#....#....#..
+    """
+
+  // If the run ends in a mark that can't make room, narrowing is no use, and is undone.
+  fixed = font.add_mark(Mark { ..bar(), bitmap: art("#######", 3, 0) })
+  line = laid_out(font, [[a, fixed], [a, wide], [a, wide], [a, wide]])
+  expect collisions(line) == [(1, 3), (3, 5), (5, 7)]
+  expect [3, 5, 7].all(part => line.placement(part).variant is none)
+}
+
 test "a variant with no ink is refused, since choosing it would drop the mark" {
   var font = Font.new()
   expect font.add_mark(Mark { ..bar(), variants: [Bitmap.blank()] }) fails :blank_mark
