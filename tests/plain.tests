@@ -1,0 +1,133 @@
+// A plain version of the rules, in which ink is a list of pixels and every pair of parts is
+// compared. It calls nothing in the package.
+
+pub data Pixel { x: Int, y: Int }
+
+// Anchors are named by their index. A letter offers all of them, and a mark may offer its own
+// again.
+pub data PlainLetter {
+  ink: List<Pixel>,
+  advance: Int,
+  hangs: Bool,
+  opening: Int?,
+  anchors: List<Pixel>,
+}
+
+pub data PlainMark {
+  forms: List<List<Pixel>>,
+  anchor: Int,
+  offers: Pixel?,
+  least_nudge: Pixel,
+  greatest_nudge: Pixel,
+}
+
+// A letter and the marks on it.
+pub data Stack { letter: PlainLetter, marks: List<PlainMark>, starts_cluster: Bool }
+
+pub data Sample { thickness: Int, gap: Int, clearance: Int, stacks: List<Stack> }
+
+// One place that a part may have. Form 0 is the usual one.
+pub data Option { form: Int, nudge: Pixel, ink: List<Pixel> }
+
+// The options are in order of preference. A letter has just one.
+pub data PlainPart { cluster: Int, letter: Int, is_mark: Bool, options: List<Option> }
+
+const still = Pixel { x: 0, y: 0 }
+
+fn Pixel.plus(self, other: Pixel) -> Pixel { Pixel { x: @x + other.x, y: @y + other.y } }
+
+pub fn Sample.parts(self) -> List<PlainPart> {
+  var parts = List<PlainPart>(), pen = 0, cluster = 0
+  for index, stack in @stacks {
+    letter = stack.letter
+    var headline_start = pen
+    if index > 0 and stack.starts_cluster {
+      cluster += 1
+      pen += @gap
+      if not @stacks[index - 1].letter.hangs { headline_start = pen }
+    }
+
+    origin = Pixel { x: pen, y: 0 }
+    var ink = letter.ink.map(pixel => pixel.plus(origin))
+    for x in headline_start..pen + letter.advance {
+      if not letter.hangs or letter.opening == x - pen { continue }
+      for y in 0..@thickness { ink.push(Pixel { x, y }) }
+    }
+
+    owner = parts.size
+    options: List<Option> = [Option { form: 0, nudge: still, ink }]
+    parts.push(PlainPart { cluster, letter: owner, is_mark: false, options })
+
+    var anchors = letter.anchors.map(anchor => anchor.plus(origin))
+    for mark in stack.marks {
+      anchor = anchors[mark.anchor]
+      if mark.offers is some(offset) { anchors[mark.anchor] = anchor.plus(offset) }
+      mark_options = options_for(mark, anchor, pen, pen + letter.advance - 1)
+      parts.push(PlainPart { cluster, letter: owner, is_mark: true, options: mark_options })
+    }
+
+    pen += letter.advance
+  }
+
+  parts
+}
+
+fn options_for(
+  mark: PlainMark,
+  anchor: Pixel,
+  first_column: Int,
+  last_column: Int,
+) -> List<Option> {
+  var options = List<Option>()
+  for x in mark.least_nudge.x..=mark.greatest_nudge.x {
+    if x < 0 and anchor.x + x < first_column { continue }
+    if x > 0 and anchor.x + x > last_column { continue }
+    for y in mark.least_nudge.y..=mark.greatest_nudge.y {
+      nudge = Pixel { x, y }
+      for form, ink in mark.forms {
+        options.push(Option { form, nudge, ink: ink.map(pixel => pixel.plus(anchor).plus(nudge)) })
+      }
+    }
+  }
+
+  options.sorted_by(option => {
+    Pixel { x, y } = option.nudge
+    (x.abs() + y.abs(), option.form, y.abs(), x, y)
+  })
+}
+
+// Whether two parts collide, when they have the given options.
+pub fn Sample.collide(self, a: PlainPart, a_option: Int, b: PlainPart, b_option: Int) -> Bool {
+  for p in a.options[a_option].ink {
+    for q in b.options[b_option].ink {
+      distance = max((p.x - q.x).abs(), (p.y - q.y).abs())
+      if distance > @clearance { continue }
+
+      in_headline =
+        (not a.is_mark and 0 <= p.y < @thickness) or (not b.is_mark and 0 <= q.y < @thickness)
+      are_strangers = a.cluster != b.cluster and not in_headline
+      is_collision = match Int(a.is_mark) + Int(b.is_mark) {
+        2 => true
+        1 => distance == 0 or are_strangers
+        else => distance == 0 and are_strangers
+      }
+
+      if is_collision { return true }
+    }
+  }
+
+  false
+}
+
+// The parts that one would collide with if it had `option`, and the others had theirs in `chosen`.
+pub fn Sample.blockers(
+  self,
+  parts: [PlainPart],
+  chosen: [Int],
+  part: Int,
+  option: Int,
+) -> List<Int> {
+  List
+    .filled_by(parts.size, other => other)
+    .filter(other => other != part and @collide(parts[part], option, parts[other], chosen[other]))
+}

@@ -1,0 +1,130 @@
+// Checks the rules in NOTES.md on random lines, against the plain version.
+
+import stackedmarks { Line, Rect, Screen }
+import ./helpers { collisions }
+import ./plain { Pixel, PlainPart, Sample }
+import ./samples { random_sample, real_line }
+
+// Returns the option that each part took. It has to be one that the plain version allows.
+fn chosen_options(line: Line, parts: [PlainPart]) -> List<Int> {
+  expect line.size == parts.size
+  List.filled_by(parts.size, part => {
+    placement = line.placement(part)
+    form = if placement.variant is some(variant) { variant + 1 } else { 0 }
+    nudge = Pixel { x: placement.nudge.x, y: placement.nudge.y }
+    parts[part].options.find_where(option => option.form == form and option.nudge == nudge)
+      else panic("part {part} was moved off its letter, or beyond its limits")
+  })
+}
+
+fn bounds_of(ink: [Pixel]) -> Rect? {
+  (xs, ys) = (ink.map(pixel => pixel.x), ink.map(pixel => pixel.y))
+  Rect {
+    left: try xs.min(),
+    top: try ys.min(),
+    right: (try xs.max()) + 1,
+    bottom: (try ys.max()) + 1,
+  }
+}
+
+// The screen is exactly as large as the bounds, so this also shows that nothing is clipped.
+fn expect_ink(line: Line, parts: [PlainPart], chosen: [Int]) {
+  var ink = List<Pixel>()
+  for index, part in parts {
+    own_ink = part.options[chosen[index]].ink
+    expect line.placement(index).letter == part.letter
+    expect line.placement(index).bounds == bounds_of(own_ink)
+    ink.extend(own_ink)
+  }
+
+  expect line.bounds == bounds_of(ink)
+  bounds = line.bounds else return
+  screen = Screen.new(u16(bounds.width()), u16(bounds.height()))
+  var drawn = List.filled(screen.byte_count(), u8(0))
+  var expected = List.filled(screen.byte_count(), u8(0))
+  line.draw_despite_collisions(screen, edit drawn, -bounds.left, -bounds.top)
+  for pixel in ink {
+    (x, y) = (pixel.x - bounds.left, pixel.y - bounds.top)
+    expected[y * screen.stride + x / 8] |= u8(128) >> (x % 8)
+  }
+
+  expect drawn == expected
+}
+
+fn expect_reports(line: Line, sample: Sample, parts: [PlainPart], chosen: [Int]) {
+  var pairs = List<(Int, Int)>()
+  for part, option in chosen {
+    blockers = sample.blockers(parts, chosen, part, option)
+    expect line.placement(part).collides == not blockers.is_empty()
+    for other in blockers {
+      if part < other { pairs.push((part, other)) }
+    }
+  }
+
+  expect collisions(line) == pairs
+  expect if line.collision is some(pair) {
+    pairs.has((pair.first, pair.second))
+  } else {
+    pairs.is_empty()
+  }
+}
+
+fn expect_best_choices(line: Line, sample: Sample, parts: [PlainPart], chosen: [Int]) {
+  defaults = List.filled(parts.size, 0)
+  for index, part in parts {
+    // The default is kept if it was clear before anything moved, and if it's clear now.
+    if sample.blockers(parts, defaults, index, 0).is_empty() { expect chosen[index] == 0 }
+    first_clear = List
+      .filled_by(part.options.size, option => option)
+      .find_where(option => sample.blockers(parts, chosen, index, option).is_empty())
+    expect chosen[index] == (first_clear else 0)
+    expect line.placement(index).collides == (first_clear is none)
+  }
+}
+
+// No two marks are left colliding if they could both have been made clear.
+fn expect_no_pair_could_move(line: Line, sample: Sample, parts: [PlainPart], chosen: [Int]) {
+  stuck = List.filled_by(parts.size, part => part).filter(part => line.placement(part).collides)
+  for a in stuck {
+    for option in 0..parts[a].options.size {
+      [b] = sample.blockers(parts, chosen, a, option)[..] else continue
+      if not stuck.has(b) { continue }
+      var moved = chosen.list()
+      moved[a] = option
+      for way_out in 0..parts[b].options.size {
+        expect not sample.blockers(parts, moved, b, way_out).is_empty()
+      }
+    }
+  }
+}
+
+fn check(seed: Int) -> Line {
+  sample = random_sample(seed)
+  parts = sample.parts()
+  line = real_line(sample)
+  chosen = chosen_options(line, parts)
+  expect_ink(line, parts, chosen)
+  expect_reports(line, sample, parts, chosen)
+  expect_best_choices(line, sample, parts, chosen)
+  expect_no_pair_could_move(line, sample, parts, chosen)
+  line
+}
+
+test "a random line keeps every rule" (seed: Int) { _ = check(seed) }
+
+test "so do a thousand fixed ones, which have plenty of each outcome" {
+  set_time_limit(120s)
+  var narrowed = 0, nudged = 0, colliding = 0, clear_lines = 0
+  for seed in 0..1000 {
+    line = check(seed)
+    clear_lines += Int(line.size > 4 and line.collision is none)
+    for part in 0..line.size {
+      placement = line.placement(part)
+      narrowed += Int(placement.variant is not none)
+      nudged += Int(placement.nudge.x != 0 or placement.nudge.y != 0)
+      colliding += Int(placement.collides)
+    }
+  }
+
+  expect narrowed > 100 and nudged > 100 and colliding > 100 and clear_lines > 100
+}
