@@ -9,7 +9,8 @@ pub data Collision { first: Int, second: Int }
 
 // The rule for what collides:
 // - A mark can't share a pixel with anything, and has to keep the font's clearance from other marks
-//   and from the bodies of other clusters' letters. It may touch its own cluster and the headline.
+//   and from the bodies of other clusters' letters. It may touch the headline, and unless it's
+//   detached, its own cluster's letters.
 // - The bodies of two clusters' letters can't share a pixel. Those of one cluster may, as a half
 //   form is meant to run into the next letter.
 internal inline fn collide(font: Font, a: Slot, b: Slot) -> Bool {
@@ -30,8 +31,8 @@ fn mark_collides(font: Font, mark: Slot, other: Slot) -> Bool {
   (x, y) = (other.x - mark.x, other.y - mark.y)
   if other.is_mark { return overlap(own.fence, theirs.ink, x, y) }
 
-  overlap(own.ink, theirs.ink, x, y)
-    or (mark.cluster != other.cluster and overlap(own.fence, theirs.fence, x, y))
+  keeps_away = own.is_detached or mark.cluster != other.cluster
+  overlap(own.ink, theirs.ink, x, y) or (keeps_away and overlap(own.fence, theirs.fence, x, y))
 }
 
 // Returns the last part before `end` that collides with the given one.

@@ -50,6 +50,9 @@ pub data Mark {
 
   nudge: Nudge = Nudge {},
 
+  // Whether it keeps the clearance from its own cluster's letters too, as a dot has to.
+  is_detached: Bool = false,
+
   // Later marks on the same letter use these in place of the letter's, and so stack on this one.
   // They're measured from this mark's default place, so moving it never drags a mark that's clear.
   anchors: List<Anchor> = [],
@@ -106,6 +109,8 @@ internal data Shape {
 
   // The bounds of both.
   area: Rect,
+
+  is_detached: Bool = false,
 }
 
 pub type FontError = letter_too_wide(Int) | bad_opening | blank_mark | repeated_anchor(Text)
@@ -139,8 +144,8 @@ pub fn Font.add_letter(edit self, letter: Letter) -> PieceId fails FontError {
 }
 
 pub fn Font.add_mark(edit self, mark: Mark) -> PieceId fails FontError {
-  var shapes: List<Shape> = [mark_shape(mark.bitmap, @style)]
-  for variant in mark.variants { shapes.push(mark_shape(variant, @style)) }
+  var shapes: List<Shape> = [mark_shape(mark.bitmap, mark.is_detached, @style)]
+  for variant in mark.variants { shapes.push(mark_shape(variant, mark.is_detached, @style)) }
 
   choices = choices_in_order(@shapes.size, shapes.size, mark.nudge)
   var reach = nowhere
@@ -204,11 +209,11 @@ fn choices_in_order(first_shape: Int, shape_count: Int, nudge: Nudge) -> List<Ch
   choices.sorted_by(c => (c.x.abs() + c.y.abs(), c.shape, c.y.abs(), c.x, c.y))
 }
 
-fn mark_shape(ink: Bitmap, style: Style) -> Shape {
+fn mark_shape(ink: Bitmap, is_detached: Bool, style: Style) -> Shape {
   if ink.bounds.is_empty() { fail FontError.blank_mark }
 
   fence = ink.spread(style.clearance)
-  Shape { ink, area: fence.bounds, fence }
+  Shape { ink, area: fence.bounds, fence, is_detached }
 }
 
 // Returns a letter's ink together with a headline that starts `lead` columns before the pen.

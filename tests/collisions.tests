@@ -44,6 +44,16 @@ test "a mark may touch the headline and its own cluster, but not another cluster
   expect collisions(laid_out(font, [[a, beside_next_stem], [a]])) == [(1, 2)]
 }
 
+test "a detached mark may touch the headline, but not the body of its own letter" {
+  var font = Font.new()
+  a = font.add_letter(stem())
+  on_headline =
+    font.add_mark(Mark { bitmap: art("#", 0, 1), attaches_to: "top", is_detached: true })
+  beside_stem =
+    font.add_mark(Mark { bitmap: art("#", 1, -2), attaches_to: "top", is_detached: true })
+  expect collisions(laid_out(font, [[a, on_headline, beside_stem]])) == [(0, 2)]
+}
+
 test "a mark can't hide in its own letter, or in the headline between clusters" {
   var font = Font.new(Style { cluster_gap: 1 })
   a = font.add_letter(stem())

@@ -17,6 +17,7 @@ pub data PlainMark {
   forms: List<List<Pixel>>,
   anchor: Int,
   offers: Pixel?,
+  is_detached: Bool,
   least_nudge: Pixel,
   greatest_nudge: Pixel,
 }
@@ -30,7 +31,13 @@ pub data Sample { thickness: Int, gap: Int, clearance: Int, stacks: List<Stack> 
 pub data Option { form: Int, nudge: Pixel, ink: List<Pixel> }
 
 // The options are in order of preference. A letter has just one.
-pub data PlainPart { cluster: Int, letter: Int, is_mark: Bool, options: List<Option> }
+pub data PlainPart {
+  cluster: Int,
+  letter: Int,
+  is_mark: Bool,
+  is_detached: Bool = false,
+  options: List<Option>,
+}
 
 const still = Pixel { x: 0, y: 0 }
 
@@ -63,7 +70,13 @@ pub fn Sample.parts(self) -> List<PlainPart> {
       anchor = anchors[mark.anchor]
       if mark.offers is some(offset) { anchors[mark.anchor] = anchor.plus(offset) }
       mark_options = options_for(mark, anchor, pen, pen + letter.advance - 1)
-      parts.push(PlainPart { cluster, letter: owner, is_mark: true, options: mark_options })
+      parts.push(PlainPart {
+        cluster,
+        letter: owner,
+        is_mark: true,
+        is_detached: mark.is_detached,
+        options: mark_options,
+      })
     }
 
     pen += letter.advance
@@ -105,11 +118,11 @@ pub fn Sample.collide(self, a: PlainPart, a_option: Int, b: PlainPart, b_option:
 
       in_headline =
         (not a.is_mark and 0 <= p.y < @thickness) or (not b.is_mark and 0 <= q.y < @thickness)
-      are_strangers = a.cluster != b.cluster and not in_headline
+      keep_apart = (a.cluster != b.cluster or a.is_detached or b.is_detached) and not in_headline
       is_collision = match Int(a.is_mark) + Int(b.is_mark) {
         2 => true
-        1 => distance == 0 or are_strangers
-        else => distance == 0 and are_strangers
+        1 => distance == 0 or keep_apart
+        else => distance == 0 and keep_apart
       }
 
       if is_collision { return true }

@@ -49,6 +49,7 @@ fn random_mark(edit rng: Rng) -> PlainMark {
     forms,
     anchor: rng.below(2),
     offers,
+    is_detached: rng.chance(0.3),
     least_nudge: random_pixel(edit rng, -limit, 0, -limit, 0),
     greatest_nudge: random_pixel(edit rng, 0, limit, 0, limit),
   }
@@ -86,6 +87,7 @@ fn real_mark(mark: PlainMark) -> Mark {
     bitmap: real_bitmap(mark.forms[0]),
     attaches_to: "{mark.anchor}",
     variants: mark.forms[1..].map(real_bitmap),
+    is_detached: mark.is_detached,
     nudge: Nudge {
       left: u8(-mark.least_nudge.x),
       right: u8(mark.greatest_nudge.x),
