@@ -1,0 +1,70 @@
+// Draws the labels of a Nepali form on a monochrome screen, and prints the screen.
+
+import stackedmarks { Line, Screen }
+import ./nepali
+
+// Each label's meaning, and its clusters in the order that they're drawn.
+const labels: List<(Text, Text)> = [
+  ("तपाईंको पूरा नाम (your full name)", "ta pa+stem ii+dot ka+stem+e _ pa+uu ra+stem _ na+stem ma"),
+  ("थर (surname)", "tha ra"),
+  ("जन्म मिति (date of birth)", "ja n+ma _ stem+hook+ma stem+hook+ta"),
+  ("उमेर (age)", "u ma+e ra"),
+  ("गाउँ ठेगाना (village address)", "ga+stem u+moon _ ttha+e ga+stem na+stem"),
+  ("वार्षिक कर (annual tax)", "va+stem stem+hook+ssa+reph ka _ ka ra"),
+]
+
+const margin = 2
+
+fn main() {
+  typeface = nepali.load()
+  screen = Screen.new(96, 92)
+  var pixels = List.filled(screen.byte_count(), u8(0))
+  var line = Line.new(typeface.font, 32)
+
+  var top = margin
+  for (title, spelling) in labels {
+    line.lay_out(typeface.spell(spelling))
+    bounds = line.bounds else continue
+
+    // The bounds are exact, so this packs the labels with just the margin between their ink.
+    line.draw(screen, edit pixels, margin - bounds.left, top - bounds.top)
+    top += bounds.height() + margin
+
+    Console.print("{title}: {bounds.width()} by {bounds.height()}")
+    print_moves(line)
+  }
+
+  print_screen(screen, pixels)
+}
+
+fn print_moves(line: Line) {
+  for part in 0..line.size {
+    placement = line.placement(part)
+    if placement.variant is some(variant) { Console.print("  part {part} took variant {variant}") }
+    (x, y) = (placement.nudge.x, placement.nudge.y)
+    if x != 0 or y != 0 { Console.print("  part {part} was nudged by {x}, {y}") }
+  }
+}
+
+// Each character shows two rows of pixels.
+fn print_screen(screen: Screen, pixels: [u8]) {
+  for y in 0..Int(screen.height) by 2 {
+    var text = Text()
+    for x in 0..Int(screen.width) {
+      text.add(blocks(is_set(screen, pixels, x, y), is_set(screen, pixels, x, y + 1)))
+    }
+
+    Console.print(text.trim_end())
+  }
+}
+
+fn is_set(screen: Screen, pixels: [u8], x: Int, y: Int) -> Bool {
+  (pixels[y * screen.stride + x / 8] >> (7 - x % 8)) & 1 == 1
+}
+
+table blocks(upper: Bool, lower: Bool) -> Str {
+  true  | true  => "█"
+  true  | false => "▀"
+  false | true  => "▄"
+  false | false => " "
+}
