@@ -23,9 +23,16 @@ LayoutError is Shown {
 
 internal fn place_defaults(font: Font, parts: [Part], edit slots: [Slot]) fails LayoutError {
   require slots.size == parts.size
+  claim if succeeds { are_attached(font, parts, slots) }
 
   var pen = 0, cluster = 0, letter = 0, reach_right = Int.min_value(), follows_headline = false
   for index, part in parts {
+    invariant every done in 0..index {
+      is_attached(font, parts, done, slots[done].piece, slots[done].letter)
+    }
+
+    invariant if index > 0 { letter == slots[index - 1].letter }
+
     piece = font.pieces.get(part.piece.index) else fail :unknown_piece(index)
     starts_cluster = index == 0 or part.cluster != parts[index - 1].cluster
     if starts_cluster { cluster = index }
@@ -71,4 +78,24 @@ fn find_anchor(font: Font, stack: [Slot], number: Int) -> (Int, Int)? {
   }
 
   none
+}
+
+internal spec fn are_attached(font: Font, parts: [Part], slots: [Slot]) -> Bool {
+  slots.size == parts.size
+    and every index, slot in slots { is_attached(font, parts, index, slot.piece, slot.letter) }
+}
+
+// Whether `piece` is the one that the part at `index` asked for, and `letter` is the last letter up
+// to there, with no change of cluster in between.
+spec fn is_attached(font: Font, parts: [Part], index: Int, piece: Int, letter: Int) -> Bool {
+  0 <= letter <= index < parts.size
+    and piece == parts[index].piece.index
+    and is_letter(font, parts[letter])
+    and every mark in letter + 1..index + 1 {
+      not is_letter(font, parts[mark]) and parts[mark].cluster == parts[letter].cluster
+    }
+}
+
+spec fn is_letter(font: Font, part: Part) -> Bool {
+  font.pieces.get(part.piece.index) is some(piece) and piece.role is :letter(_)
 }

@@ -2,7 +2,7 @@
 
 import ./bitmap { overlap }
 import ./font { Font }
-import ./slot { Slot }
+import ./slot { Slot, same_parts }
 
 // The indexes of two parts that collide, with the earlier one first.
 pub data Collision { first: Int, second: Int }
@@ -69,6 +69,8 @@ internal fn find_blocker(
 
 // Flags every part that collides with another, and returns whether there are any.
 internal fn flag_collisions(font: Font, edit slots: [Slot]) -> Bool {
+  claim same_parts(old slots, slots)
+
   var found = false
   for second in 1..slots.size {
     var end = second

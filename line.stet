@@ -1,6 +1,6 @@
 // A line of clusters, which can be laid out again and again in the same memory.
 
-import ./attach { LayoutError, Part, place_defaults }
+import ./attach { LayoutError, Part, are_attached, place_defaults }
 import ./collide { Collision, flag_collisions, last_collision }
 import ./font { Font }
 import ./geometry { Point, Rect, nowhere }
@@ -62,6 +62,11 @@ pub fn Line.new(take font: Frozen<Font>, capacity: Size) -> Line {
 // Replaces the line's contents. If the parts are refused, the line is left empty.
 pub fn Line.lay_out(edit self, parts: [Part]) fails LayoutError {
   claim never allocates
+  claim @size == if succeeds { parts.size } else { 0 }
+
+  // No part is dropped or swapped, and each mark is on the last letter before it, in its cluster.
+  claim if succeeds { are_attached(@font.value, parts, @slots[..@size]) }
+  claim encloses_tightly(@bounds, @font.value, @slots[..@size])
 
   @size = 0
   @bounds = none
@@ -79,6 +84,7 @@ pub fn Line.lay_out(edit self, parts: [Part]) fails LayoutError {
 
 pub fn Line.placement(self, part: Int) -> Placement {
   require 0 <= part < @size
+  claim never allocates
 
   slot = @slots[part]
   bounds = measure(@font.value, @slots[part..=part])
@@ -109,6 +115,8 @@ pub fn Line.each_collision<E>(self, visit: fn(Collision) fails E) fails E {
 // draws all of the line, or fails and draws none.
 pub fn Line.draw(self, screen: Screen, edit pixels: [u8], x: Int, y: Int) fails DrawError {
   claim never allocates
+  claim fails == (@collision is not none or @is_refused(screen, old pixels.size, x, y))
+  claim if fails { pixels == old pixels }
 
   if @collision is some(pair) { fail :collision(pair) }
   @draw_despite_collisions(screen, edit pixels, x, y)
@@ -118,6 +126,8 @@ pub fn Line.draw(self, screen: Screen, edit pixels: [u8], x: Int, y: Int) fails 
 pub fn Line.draw_despite_collisions(self, screen: Screen, edit pixels: [u8], x: Int, y: Int)
     fails DrawError {
   claim never allocates
+  claim fails == @is_refused(screen, old pixels.size, x, y)
+  claim if fails { pixels == old pixels }
 
   if pixels.size < screen.byte_count() { fail :too_few_bytes(screen.byte_count()) }
   bounds = @bounds else return
@@ -126,6 +136,16 @@ pub fn Line.draw_despite_collisions(self, screen: Screen, edit pixels: [u8], x: 
   for slot in @slots[..@size] {
     screen.stamp(edit pixels, @font.shapes[slot.shape].ink, x + slot.x, y + slot.y)
   }
+}
+
+// Whether the buffer is too small for the screen, or any of the line's bounds would be off it.
+pub spec fn Line.is_refused(self, screen: Screen, byte_count: Int, x: Int, y: Int) -> Bool {
+  byte_count < screen.stride * screen.height
+    or (@bounds is some(bounds)
+      and not (0 <= x + bounds.left
+        and x + bounds.right <= screen.width
+        and 0 <= y + bounds.top
+        and y + bounds.bottom <= screen.height))
 }
 
 // Whether the line has ink at a position. This looks at every part, so it's for spot checks.
@@ -137,10 +157,48 @@ pub fn Line.has_ink(self, x: Int, y: Int) -> Bool {
 }
 
 fn measure(font: Font, slots: [Slot]) -> Rect? {
+  claim encloses_tightly(result, font, slots)
+
   var bounds = nowhere
-  for slot in slots {
+  for index, slot in slots {
+    invariant encloses_tightly(if bounds.is_empty() { none } else { bounds }, font, slots[..index])
+
     bounds = bounds.union(font.shapes[slot.shape].ink.bounds.moved(slot.x, slot.y))
   }
 
   if bounds.is_empty() { none } else { bounds }
+}
+
+// Whether `bounds` has each part's bitmap inside it, and one of them against each of its edges.
+spec fn encloses_tightly(bounds: Rect?, font: Font, slots: [Slot]) -> Bool {
+  outer = bounds else return every slot in slots { not is_inked(font, slot) }
+  (every slot in slots {
+    if is_inked(font, slot) {
+      outer.left <= slot.x + own_bounds(font, slot).left
+        and outer.top <= slot.y + own_bounds(font, slot).top
+        and outer.right >= slot.x + own_bounds(font, slot).right
+        and outer.bottom >= slot.y + own_bounds(font, slot).bottom
+    }
+  })
+    and (any slot in slots {
+      is_inked(font, slot) and outer.left == slot.x + own_bounds(font, slot).left
+    })
+    and (any slot in slots {
+      is_inked(font, slot) and outer.top == slot.y + own_bounds(font, slot).top
+    })
+    and (any slot in slots {
+      is_inked(font, slot) and outer.right == slot.x + own_bounds(font, slot).right
+    })
+    and (any slot in slots {
+      is_inked(font, slot) and outer.bottom == slot.y + own_bounds(font, slot).bottom
+    })
+}
+
+spec fn own_bounds(font: Font, slot: Slot) -> Rect {
+  font.shapes.get(slot.shape)?.ink.bounds else nowhere
+}
+
+spec fn is_inked(font: Font, slot: Slot) -> Bool {
+  bounds = own_bounds(font, slot)
+  bounds.left < bounds.right and bounds.top < bounds.bottom
 }

@@ -5,10 +5,12 @@
 
 import ./collide { Collision, find_blocker }
 import ./font { Font }
-import ./slot { Slot }
+import ./slot { Slot, same_parts }
 
 // Resolves what it can of the flagged collisions, and returns one that's left.
 internal fn resolve(font: Font, edit slots: [Slot]) -> Collision? {
+  claim same_parts(old slots, slots)
+
   widen_reach(font, edit slots)
 
   // Each round leaves fewer marks colliding than the one before.

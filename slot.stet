@@ -27,3 +27,10 @@ internal data Slot {
 
   collides: Bool = false,
 }
+
+// Whether a change left every part with its piece and its letter.
+internal spec fn same_parts(before: [Slot], after: [Slot]) -> Bool {
+  after.size == before.size and every index, slot in after {
+    slot.piece == before[index].piece and slot.letter == before[index].letter
+  }
+}
