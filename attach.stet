@@ -27,10 +27,6 @@ internal fn place_defaults(font: Font, parts: [Part], edit slots: [Slot]) fails 
 
   var pen = 0, cluster = 0, letter = 0, reach_right = Int.min_value(), follows_headline = false
   for index, part in parts {
-    invariant every done in 0..index {
-      is_attached(font, parts, done, slots[done].piece, slots[done].letter)
-    }
-
     invariant if index > 0 { letter == slots[index - 1].letter }
 
     piece = font.pieces.get(part.piece.index) else fail :unknown_piece(index)

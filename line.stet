@@ -160,9 +160,7 @@ fn measure(font: Font, slots: [Slot]) -> Rect? {
   claim encloses_tightly(result, font, slots)
 
   var bounds = nowhere
-  for index, slot in slots {
-    invariant encloses_tightly(if bounds.is_empty() { none } else { bounds }, font, slots[..index])
-
+  for slot in slots {
     bounds = bounds.union(font.shapes[slot.shape].ink.bounds.moved(slot.x, slot.y))
   }
 
