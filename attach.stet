@@ -23,6 +23,7 @@ LayoutError is Shown {
 
 internal fn place_defaults(font: Font, parts: [Part], edit slots: [Slot]) fails LayoutError {
   require slots.size == parts.size
+  claim succeeds == are_well_formed(font, parts)
   claim if succeeds { are_attached(font, parts, slots) }
 
   var pen = 0, cluster = 0, letter = 0, reach_right = Int.min_value(), follows_headline = false
@@ -67,6 +68,8 @@ internal fn place_defaults(font: Font, parts: [Part], edit slots: [Slot]) fails 
 
 // `stack` is a letter and the marks that it has so far. The latest to offer the anchor wins.
 fn find_anchor(font: Font, stack: [Slot], number: Int) -> (Int, Int)? {
+  claim (result is not none) == any slot in stack { offers(font, slot.piece, number) }
+
   for slot in reverse stack {
     for anchor in font.pieces[slot.piece].anchors {
       if anchor.number == number { return (slot.x + anchor.x, slot.y + anchor.y) }
@@ -84,14 +87,37 @@ internal spec fn are_attached(font: Font, parts: [Part], slots: [Slot]) -> Bool 
 // Whether `piece` is the one that the part at `index` asked for, and `letter` is the last letter up
 // to there, with no change of cluster in between.
 spec fn is_attached(font: Font, parts: [Part], index: Int, piece: Int, letter: Int) -> Bool {
-  0 <= letter <= index < parts.size
-    and piece == parts[index].piece.index
+  are_marks_after(font, parts, letter, index)
     and is_letter(font, parts[letter])
-    and every mark in letter + 1..index + 1 {
-      not is_letter(font, parts[mark]) and parts[mark].cluster == parts[letter].cluster
-    }
+    and piece == parts[index].piece.index
 }
 
 spec fn is_letter(font: Font, part: Part) -> Bool {
   font.pieces.get(part.piece.index) is some(piece) and piece.role is :letter(_)
+}
+
+internal spec fn are_well_formed(font: Font, parts: [Part]) -> Bool {
+  every index in 0..parts.size { is_well_formed(font, parts, index) }
+}
+
+// Whether the font has a part's piece, and if it's a mark, its anchor is offered by an earlier part
+// of its cluster, with no other letter in between.
+spec fn is_well_formed(font: Font, parts: [Part], index: Int) -> Bool {
+  part = parts.get(index) else return false
+  piece = font.pieces.get(part.piece.index) else return false
+  :mark(role) = piece.role else return true
+  any host in 0..index {
+    offers(font, parts[host].piece.index, role.anchor) and are_marks_after(font, parts, host, index)
+  }
+}
+
+spec fn offers(font: Font, piece: Int, number: Int) -> Bool {
+  font.pieces.get(piece) is some(found) and any anchor in found.anchors { anchor.number == number }
+}
+
+// Whether the parts that follow `first`, up to and including `last`, are all marks in its cluster.
+spec fn are_marks_after(font: Font, parts: [Part], first: Int, last: Int) -> Bool {
+  0 <= first <= last < parts.size and every mark in first + 1..last + 1 {
+    not is_letter(font, parts[mark]) and parts[mark].cluster == parts[first].cluster
+  }
 }

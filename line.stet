@@ -1,6 +1,6 @@
 // A line of clusters, which can be laid out again and again in the same memory.
 
-import ./attach { LayoutError, Part, are_attached, place_defaults }
+import ./attach { LayoutError, Part, are_attached, are_well_formed, place_defaults }
 import ./collide { Collision, flag_collisions, last_collision }
 import ./font { Font }
 import ./geometry { Point, Rect, nowhere }
@@ -62,6 +62,7 @@ pub fn Line.new(take font: Frozen<Font>, capacity: Size) -> Line {
 // Replaces the line's contents. If the parts are refused, the line is left empty.
 pub fn Line.lay_out(edit self, parts: [Part]) fails LayoutError {
   claim never allocates
+  claim succeeds == (parts.size <= old @slots.size and are_well_formed(@font.value, parts))
   claim @size == if succeeds { parts.size } else { 0 }
 
   // No part is dropped or swapped, and each mark is on the last letter before it, in its cluster.
