@@ -3,7 +3,7 @@
 import stackedmarks { Line, Rect, Screen }
 import ./helpers { collisions }
 import ./plain { Pixel, PlainPart, Sample }
-import ./samples { random_sample, real_line }
+import ./samples { random_sample, real_line, sliding_sample }
 
 // Returns the option that each part took. It has to be one that the plain version allows.
 fn chosen_options(line: Line, parts: [PlainPart]) -> List<Int> {
@@ -98,8 +98,7 @@ fn expect_no_pair_could_move(line: Line, sample: Sample, parts: [PlainPart], cho
   }
 }
 
-fn check(seed: Int) -> Line {
-  sample = random_sample(seed)
+fn check(sample: Sample) -> Line {
   parts = sample.parts()
   line = real_line(sample)
   chosen = chosen_options(line, parts)
@@ -110,13 +109,16 @@ fn check(seed: Int) -> Line {
   line
 }
 
-test "a random line keeps every rule" (seed: Int) { _ = check(seed) }
+test "a random line keeps every rule" (seed: Int) {
+  _ = check(random_sample(seed))
+  _ = check(sliding_sample(seed))
+}
 
 test "so do a thousand fixed ones, which have plenty of each outcome" {
   set_time_limit(120s)
   var narrowed = 0, nudged = 0, colliding = 0, clear_lines = 0
   for seed in 0..1000 {
-    line = check(seed)
+    line = check(random_sample(seed))
     clear_lines += Int(line.size > 4 and line.collision is none)
     for part in 0..line.size {
       placement = line.placement(part)
@@ -127,4 +129,9 @@ test "so do a thousand fixed ones, which have plenty of each outcome" {
   }
 
   expect narrowed > 100 and nudged > 100 and colliding > 100 and clear_lines > 100
+}
+
+test "and so do lines whose marks slide toward each other" {
+  set_time_limit(120s)
+  for seed in 0..4000 { _ = check(sliding_sample(seed)) }
 }

@@ -16,6 +16,29 @@ pub fn random_sample(seed: Int) -> Sample {
   Sample { thickness: 1 + rng.below(2), gap: rng.below(3), clearance: rng.below(3), stacks }
 }
 
+// Small marks in a single row, which can only slide along it. They often meet away from their
+// default places, which random_sample's seldom do.
+pub fn sliding_sample(seed: Int) -> Sample {
+  var rng = random.new(seed)
+  stacks = List.filled_by(pick(edit rng, 2, 6), _ => {
+    advance = pick(edit rng, 3, 8)
+    anchors = List.filled_by(2, _ => random_pixel(edit rng, 0, advance - 1, -3, -3))
+    marks = List.filled_by(rng.below(4), _ => PlainMark {
+      forms: List.filled_by(pick(edit rng, 1, 2), _ => [random_pixel(edit rng, -3, 3, 0, 0)]),
+      anchor: rng.below(2),
+      offers: none,
+      is_detached: false,
+      least_nudge: random_pixel(edit rng, -4, 0, 0, 0),
+      greatest_nudge: random_pixel(edit rng, 0, 4, 0, 0),
+    })
+
+    letter = PlainLetter { ink: [], advance, hangs: true, opening: none, anchors }
+    Stack { letter, marks, starts_cluster: true }
+  })
+
+  Sample { thickness: 1, gap: 0, clearance: pick(edit rng, 1, 3), stacks }
+}
+
 // Returns a number from low to high, inclusive.
 fn pick(edit rng: Rng, low: Int, high: Int) -> Int { low + rng.below(high - low + 1) }
 

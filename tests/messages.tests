@@ -1,0 +1,13 @@
+import stackedmarks { BitmapError, Collision, DrawError, FontError, LayoutError, Rect }
+
+test "a failure's message says what to mend" {
+  expect "{BitmapError.too_wide(57)}" == "the ink is 57 pixels wide, and the limit is 56"
+  expect "{BitmapError.bad_character(2, 1)}" == "column 2 of row 1 is neither # nor ."
+  expect "{FontError.repeated_anchor("top")}" == "the piece has two anchors named top"
+  expect "{LayoutError.no_room(9)}" == "the line needs room for 9 parts"
+  expect "{LayoutError.no_letter(3)}" == "part 3 is a mark with no letter before it in its cluster"
+  expect "{DrawError.collision(Collision { first: 1, second: 4 })}" == "parts 1 and 4 collide"
+
+  bounds = Rect { left: -1, top: -4, right: 9, bottom: 3 }
+  expect "{DrawError.does_not_fit(bounds)}" == "a line of 10 by 7 pixels would be clipped there"
+}
