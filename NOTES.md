@@ -19,3 +19,25 @@ SPEC.md is a brief, so these were decided here. The owner may want them otherwis
 5. The headline runs unbroken through a word.
 6. A line's measured bounds are exactly the bounds of its ink.
 7. Laying out, measuring and drawing a line allocate no memory.
+
+## Other rules that a user would notice
+- A mark collides if it shares a pixel with anything, or comes within the clearance of another mark
+  or of another cluster's letter. Diagonal neighbors count as touching. It may touch the headline,
+  and unless it's `is_detached`, the letters of its own cluster.
+- Letters collide if they're in different clusters and share a pixel outside the headline's rows.
+  That's reported, but letters are never moved.
+- The package draws the headline across each letter's whole advance, and across the gap between two
+  clusters if the letters on both sides have one. That counts toward a letter's 56 pixels of width.
+- A mark's choices are its default, then its variants in order, then nudges from the shortest. Ties
+  go to the earlier variant, then sideways before vertical, left before right, and up before down.
+- Of two marks that collide, the later moves if it can.
+- A nudge can't take a mark's origin outside its letter's advance, or further out if it starts there.
+- If no mark can move alone, two are moved together, and failing that, all that collide are tried at
+  their last variants. The search goes no further, so a collision is reported even if some other
+  arrangement of three or more marks would have cleared it.
+- A mark that still collides is left in its default place, with its usual bitmap.
+- A stacked mark's default is measured from the default place of the mark under it, and doesn't
+  follow that mark when it moves.
+- A mark or a variant with no ink is refused, since it would look like a dropped mark.
+- A layout that's refused leaves the line empty. A line with no ink has no bounds, and fits anywhere.
+- Drawing adds ink, and never clears the background.

@@ -10,7 +10,8 @@ pub data Style {
   // Blank columns between clusters. The headline is carried across them.
   cluster_gap: u8 = 0,
 
-  // The blank pixels that a mark keeps from other marks, and from other clusters' letters.
+  // The blank pixels that a mark keeps from other marks, and from other clusters' letters. With
+  // 0 they may touch, but still can't overlap.
   clearance: Clearance = 1,
 }
 
