@@ -10,6 +10,9 @@ SPEC.md is a brief, so these were decided here. The owner may want them otherwis
 - **Is a line with an unresolved collision drawn?** Only when the caller asks for that by name.
 - **May a mark that's clear be moved to make room for another?** No, since the default is kept
   "whenever it is clear". The other mark's collision is reported.
+- **When is a mark still on its own letter?** While the middle of its ink is over the letter or on
+  its edge, so up to half of a mark may overhang. A default place is the font's design, and is kept
+  even if it's further off, as the hook of ि is. Such a mark can't be moved further still.
 
 ## Rules that must always hold
 1. Every mark that I give is drawn, whole. A line that doesn't fit is refused, and never clipped.
@@ -31,7 +34,8 @@ SPEC.md is a brief, so these were decided here. The owner may want them otherwis
 - A mark's choices are its default, then its variants in order, then nudges from the shortest. Ties
   go to the earlier variant, then sideways before vertical, left before right, and up before down.
 - Of two marks that collide, the later moves if it can.
-- A nudge can't take a mark's origin outside its letter's advance, or further out if it starts there.
+- No nudge or variant takes a mark's origin, the middle of its ink, or the whole of its ink outside
+  its letter's advance, or further out if it starts there. The collision is reported instead.
 - If no mark can move alone, two are moved together, and failing that, all that collide are tried at
   their last variants. The search goes no further, so a collision is reported even if some other
   arrangement of three or more marks would have cleared it.

@@ -123,7 +123,8 @@ fn is_stuck(font: Font, slots: [Slot], index: Int) -> Bool {
 fn narrow_together(font: Font, edit slots: [Slot]) -> Bool {
   for index in 0..slots.size {
     if slots[index].collides and font.pieces[slots[index].piece].role is :mark(role) {
-      slots[index] = Slot { ..placed(font, slots[index], role.last_variant), collides: true }
+      narrow = with_choice(font, slots, index, role.last_variant) else continue
+      slots[index] = Slot { ..narrow, collides: true }
     }
   }
 
@@ -139,12 +140,10 @@ fn narrow_together(font: Font, edit slots: [Slot]) -> Bool {
 // Returns a mark as it would be with one of its choices, or none if that takes it off its letter.
 inline fn with_choice(font: Font, slots: [Slot], index: Int, number: Int) -> Slot? {
   slot = slots[index]
-  choices = font.choices(slot.piece)
   letter = slots[slot.letter]
-  anchor = slot.x - choices[slot.choice].x - letter.x
-  if not stays_on_letter(anchor, choices[number].x, font.advance(letter.piece)) { return none }
-
-  placed(font, slot, number)
+  (usual, moved) = (placed(font, slot, 0), placed(font, slot, number))
+  (first, last) = (letter.x, letter.x + font.advance(letter.piece) - 1)
+  if stays_on_letter(font, usual, moved, first, last) { moved } else { none }
 }
 
 inline fn placed(font: Font, slot: Slot, number: Int) -> Slot {
@@ -155,10 +154,25 @@ inline fn placed(font: Font, slot: Slot, number: Int) -> Slot {
   Slot { ..slot, choice: number, shape: choice.shape, x, y, area, collides: false }
 }
 
-// A nudge can't take a mark's origin out of its letter's columns, where it would seem to belong to
-// a neighbor. If the font put the anchor outside them, the mark can only come closer.
-fn stays_on_letter(anchor: Int, nudge: Int, advance: Int) -> Bool {
-  min(anchor, 0) <= anchor + nudge <= max(anchor, advance - 1)
+// A mark would seem to belong to a neighbor if its origin, the middle of its ink, or all of its ink
+// were moved out of its letter's columns, from `first` to `last`. If the font put one of those
+// outside them, it can only come closer.
+inline fn stays_on_letter(font: Font, usual: Slot, moved: Slot, first: Int, last: Int) -> Bool {
+  (was_left, was_right) = ink_columns(font, usual)
+  (left, right) = ink_columns(font, moved)
+
+  // These are doubled, since a middle may be between two columns. It may be on the letter's edge.
+  (was_middle, middle) = (was_left + was_right, left + right)
+  min(usual.x, first) <= moved.x <= max(usual.x, last)
+    and min(was_middle, 2 * first - 1) <= middle <= max(was_middle, 2 * last + 1)
+    and left <= max(was_left, last)
+    and right >= min(was_right, first)
+}
+
+// Returns the first and last columns in which a part has ink.
+inline fn ink_columns(font: Font, slot: Slot) -> (Int, Int) {
+  bounds = font.shapes[slot.shape].ink.bounds
+  (slot.x + bounds.left, slot.x + bounds.right - 1)
 }
 
 // Clears the flags of parts whose collisions have gone, and returns the first that's left.

@@ -91,6 +91,7 @@ fn options_for(
   first_column: Int,
   last_column: Int,
 ) -> List<Option> {
+  usual = mark.forms[0].map(pixel => pixel.plus(anchor))
   var options = List<Option>()
   for x in mark.least_nudge.x..=mark.greatest_nudge.x {
     if x < 0 and anchor.x + x < first_column { continue }
@@ -98,7 +99,9 @@ fn options_for(
     for y in mark.least_nudge.y..=mark.greatest_nudge.y {
       nudge = Pixel { x, y }
       for form, ink in mark.forms {
-        options.push(Option { form, nudge, ink: ink.map(pixel => pixel.plus(anchor).plus(nudge)) })
+        moved = ink.map(pixel => pixel.plus(anchor).plus(nudge))
+        if strays(usual, moved, first_column, last_column) { continue }
+        options.push(Option { form, nudge, ink: moved })
       }
     }
   }
@@ -107,6 +110,22 @@ fn options_for(
     Pixel { x, y } = option.nudge
     (x.abs() + y.abs(), option.form, y.abs(), x, y)
   })
+}
+
+// Whether a move took the middle of a mark's ink, or all of it, further outside its letter.
+fn strays(usual: [Pixel], moved: [Pixel], first_column: Int, last_column: Int) -> Bool {
+  (was_first, was_last) = columns_of(usual)
+  (first, last) = columns_of(moved)
+  (was_middle, middle) = (F64(was_first + was_last) / 2.0, F64(first + last) / 2.0)
+  (middle > F64(last_column) + 0.5 and middle > was_middle)
+    or (middle < F64(first_column) - 0.5 and middle < was_middle)
+    or (first > last_column and first > was_first)
+    or (last < first_column and last < was_last)
+}
+
+fn columns_of(ink: [Pixel]) -> (Int, Int) {
+  columns = ink.map(pixel => pixel.x).sorted()
+  (columns[0], columns[columns.size - 1])
 }
 
 // Whether two parts collide, when they have the given options.

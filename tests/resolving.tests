@@ -83,6 +83,46 @@ test "a collision is reported sooner than move a mark over the next letter" {
   expect line.placement(3).nudge == Point {}
 }
 
+test "that goes for a mark's ink, even while its origin is still on the letter" {
+  var font = Font.new()
+  a = font.add_letter(Letter { ..stem(), anchors: [Anchor { name: "top", x: 2, y: -1 }] })
+  offset = font.add_mark(each(dot(Nudge { right: 2 }, 2), dot(Nudge { left: 2 }, -2)))
+  line = laid_out(font, [[a], [a, offset, offset], [a]])
+  expect collisions(line) == [(2, 3)]
+  expect nudges(line).all(nudge => nudge == (0, 0))
+}
+
+test "a wide mark may overhang its letter, but its middle can't be moved off it" {
+  var font = Font.new()
+  a = font.add_letter(stem())
+  wide = font.add_mark(Mark { ..dot(Nudge { right: 8 }), bitmap: art("###") })
+  (on_left, on_anchor) = (font.add_mark(dot(Nudge {}, -1)), font.add_mark(dot(Nudge {})))
+  expect nudges(laid_out(font, [[a, on_left, wide], [a]]))[2] == (1, 0)
+  expect collisions(laid_out(font, [[a, on_anchor, wide], [a]])) == [(1, 2)]
+}
+
+test "a variant whose ink is over the next letter isn't taken, alone or in a run" {
+  var font = Font.new()
+  a = font.add_letter(stem())
+  fixed = font.add_mark(dot(Nudge {}))
+
+  // The middle of the longer one is further off its letter than the variant is.
+  bitmap = art(each("#", "#############"))
+  stray = font.add_mark(Mark { ..dot(Nudge {}), bitmap, variants: [art("...#")] })
+  line = laid_out(font, [[a, fixed, stray], [a]])
+  expect collisions(line) == [(1, 2)] and line.placement(2).variant is none
+}
+
+test "a mark that its font puts beyond its letter may come closer, but go no further" {
+  var font = Font.new()
+  a = font.add_letter(stem())
+  fixed = font.add_mark(dot(Nudge {}, 6))
+  (inward, outward) =
+    (font.add_mark(dot(Nudge { left: 2 }, 6)), font.add_mark(dot(Nudge { right: 2 }, 6)))
+  expect nudges(laid_out(font, [[a, fixed, inward]])) == [(0, 0), (0, 0), (-2, 0)]
+  expect collisions(laid_out(font, [[a, fixed, outward]])) == [(1, 2)]
+}
+
 test "a mark is nudged out of its letter, unless a clear mark is stacked in the way" {
   var font = Font.new()
   tall = font.add_letter(Letter { ..stem(), bitmap: art("..#.. ..#..", 0, 2) })
