@@ -17,8 +17,8 @@ fn add_dot(edit font: Font, x: i16, y: i16) -> PieceId {
 }
 
 test "marks collide when they're nearer than the clearance, even on a diagonal" {
-  clearance = each<Clearance>(0, 1, 2)
-  distance = i16(each(0..=3))
+  clearance = each<Clearance>(0, 1, 2, 3, 4)
+  distance = i16(each(0..=5))
   var font = Font.new(Style { clearance })
   a = font.add_letter(stem())
   (lower, upper) = (add_dot(edit font, 0, -1), add_dot(edit font, distance, -1 - distance))

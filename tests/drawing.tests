@@ -20,6 +20,16 @@ test "a screen may have padded rows, and zeros for ink" {
   expect pixels == [0x7f, 0xff, 0x1f, 0xff, 0xdf, 0xff]
 }
 
+test "ink that's drawn twice stays ink, in a whole word and in the screen's last bytes" {
+  ink = each(Ink.all)
+  screen = Screen { width: 3, height: 3, stride: each<u16>(1, 8), ink }
+  var pixels = List.filled(screen.byte_count(), if ink == :ones { u8(0) } else { u8(0xff) })
+  flag().draw(screen, edit pixels, 0, 1)
+  once = copy pixels
+  flag().draw(screen, edit pixels, 0, 1)
+  expect pixels == once
+}
+
 test "a line that's a pixel over any edge is refused, and nothing is drawn" {
   (x, y) = each((-1, 1), (1, 1), (0, 0), (0, 2), (Int.max_value(), 1), (0, Int.min_value()))
   var pixels = [u8(0); 3]

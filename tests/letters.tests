@@ -23,6 +23,14 @@ test "a thick headline is joined in all of its rows" {
     """
 }
 
+test "the headline is as thick as the font says, up to the limit" {
+  thickness = each(1, 2, 3, 4, 9, 255)
+  var font = Font.new(Style { headline_thickness: u8(thickness), cluster_gap: 1 })
+  bare = font.add_letter(Letter { bitmap: Bitmap.blank(), advance: 2 })
+  expect picture(laid_out(font, [[bare], [bare]]))
+    == List<Text>.filled(thickness, "#####").join("\n")
+}
+
 test "the headline stops at a space, and starts again with the next word" {
   var font = Font.new(Style { cluster_gap: 1 })
   a = font.add_letter(stem())

@@ -1,4 +1,4 @@
-import stackedmarks { Anchor, Bitmap, Font, Letter, Line, Mark, Nudge, Point }
+import stackedmarks { Anchor, Bitmap, Font, Letter, Line, Mark, Nudge, Point, Style }
 import ./helpers { art, collisions, laid_out, picture }
 
 fn stem() -> Letter {
@@ -47,6 +47,31 @@ test "a mark takes the shortest nudge, sideways if it can, and the bounds follow
     #####
     ..#..
     """
+}
+
+test "a mark is nudged as far as its limit in each direction, and no further" {
+  (x, y) = each((-1, 0), (1, 0), (0, -1), (0, 1))
+  (limit, needed) = (each(0..=8), each(1..=9))
+  var font = Font.new(Style { clearance: 0 })
+  a = font.add_letter(Letter {
+    bitmap: Bitmap.blank(),
+    advance: 21,
+    anchors: [Anchor { name: "top", x: 10, y: -20 }],
+  })
+
+  side = 2 * needed - 1
+  square = art(("#".repeat(side) + " ").repeat(side), i16(needed - 1), i16(needed - 1))
+  block = font.add_mark(Mark { bitmap: square, attaches_to: "top" })
+  free = font.add_mark(dot(Nudge {
+    left: u8(max(-x, 0) * limit),
+    right: u8(max(x, 0) * limit),
+    up: u8(max(-y, 0) * limit),
+    down: u8(max(y, 0) * limit),
+  }))
+
+  line = laid_out(font, [[a, block, free]])
+  expect (line.collision is none) == (needed <= limit)
+  expect nudges(line)[2] == if needed <= limit { (x * needed, y * needed) } else { (0, 0) }
 }
 
 test "an earlier mark gives way to a later one that can't move" {

@@ -1,9 +1,9 @@
 // Checks the rules in NOTES.md on random lines, against the plain version.
 
-import stackedmarks { Line, Rect, Screen }
+import stackedmarks { Ink, Line, Rect, Screen }
 import ./helpers { collisions }
 import ./plain { Pixel, PlainPart, Sample }
-import ./samples { random_sample, real_line, sliding_sample }
+import ./samples { extreme_sample, random_sample, real_line, sliding_sample }
 
 // Returns the option that each part took. It has to be one that the plain version allows.
 fn chosen_options(line: Line, parts: [PlainPart]) -> List<Int> {
@@ -39,16 +39,25 @@ fn expect_ink(line: Line, parts: [PlainPart], chosen: [Int]) {
 
   expect line.bounds == bounds_of(ink)
   bounds = line.bounds else return
-  screen = Screen.new(u16(bounds.width()), u16(bounds.height()))
-  var drawn = List.filled(screen.byte_count(), u8(0))
-  var expected = List.filled(screen.byte_count(), u8(0))
-  line.draw_despite_collisions(screen, edit drawn, -bounds.left, -bounds.top)
-  for pixel in ink {
-    (x, y) = (pixel.x - bounds.left, pixel.y - bounds.top)
-    expected[y * screen.stride + x / 8] |= u8(128) >> (x % 8)
-  }
+  size = Screen.new(u16(bounds.width()), u16(bounds.height()))
+  for kind in Ink.all {
+    screen = Screen { ..size, ink: kind }
 
-  expect drawn == expected
+    // The background is blank, full and speckled in turn, and nothing but the ink may change it.
+    for background in [u8(0), 0xff, 0x69] {
+      var drawn = List.filled(screen.byte_count(), background)
+      var expected = copy drawn
+      line.draw_despite_collisions(screen, edit drawn, -bounds.left, -bounds.top)
+      for pixel in ink {
+        (x, y) = (pixel.x - bounds.left, pixel.y - bounds.top)
+        edit byte = expected[y * screen.stride + x / 8]
+        bit = u8(128) >> (x % 8)
+        byte = if kind == :ones { byte | bit } else { byte & ~bit }
+      }
+
+      expect drawn == expected
+    }
+  }
 }
 
 fn expect_reports(line: Line, sample: Sample, parts: [PlainPart], chosen: [Int]) {
@@ -112,6 +121,11 @@ fn check(sample: Sample) -> Line {
 test "a random line keeps every rule" (seed: Int) {
   _ = check(random_sample(seed))
   _ = check(sliding_sample(seed))
+}
+
+test "so does one in a font with extreme settings" (seed: Int) {
+  set_time_limit(120s)
+  _ = check(extreme_sample(seed))
 }
 
 test "so do a thousand fixed ones, which have plenty of each outcome" {

@@ -39,6 +39,28 @@ pub fn sliding_sample(seed: Int) -> Sample {
   Sample { thickness: 1, gap: 0, clearance: pick(edit rng, 1, 3), stacks }
 }
 
+// Lines in fonts that use the whole range of each setting, so that marks are thrown far.
+pub fn extreme_sample(seed: Int) -> Sample {
+  var rng = random.new(seed)
+  thickness = if rng.chance(0.05) { 255 } else { pick(edit rng, 1, 6) }
+  stacks = List.filled_by(pick(edit rng, 1, 3), _ => {
+    letter = PlainLetter { ..random_letter(edit rng), advance: pick(edit rng, 7, 20) }
+    marks = List.filled_by(rng.below(3), _ => PlainMark {
+      ..random_mark(edit rng),
+      least_nudge: Pixel { x: -far_or_not(edit rng), y: -far_or_not(edit rng) },
+      greatest_nudge: Pixel { x: far_or_not(edit rng), y: far_or_not(edit rng) },
+    })
+
+    Stack { letter, marks, starts_cluster: rng.chance(0.7) }
+  })
+
+  Sample { thickness, gap: rng.below(12), clearance: pick(edit rng, 2, 4), stacks }
+}
+
+fn far_or_not(edit rng: Rng) -> Int {
+  if rng.chance(0.4) { pick(edit rng, 5, 8) } else { 0 }
+}
+
 // Returns a number from low to high, inclusive.
 fn pick(edit rng: Rng, low: Int, high: Int) -> Int { low + rng.below(high - low + 1) }
 
