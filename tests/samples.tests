@@ -1,8 +1,10 @@
 // Makes crowded lines in random fonts, and gives them to the package.
 
 import random { Rng }
-import stackedmarks { Anchor, Bitmap, Font, Headline, Letter, Line, Mark, Nudge, PieceId, Style }
-import ./helpers { art, laid_out }
+import stackedmarks {
+  Anchor, Bitmap, Font, Headline, Letter, Line, Mark, Nudge, Part, PieceId, Style,
+}
+import ./helpers { art, parts_of }
 import ./plain { Pixel, PlainLetter, PlainMark, Sample, Stack }
 
 pub fn random_sample(seed: Int) -> Sample {
@@ -100,7 +102,7 @@ fn random_mark(edit rng: Rng) -> PlainMark {
   }
 }
 
-pub fn real_line(sample: Sample) -> Line {
+pub fn real_parts(sample: Sample) -> (Font, List<Part>) {
   var font = Font.new(Style {
     headline_thickness: u8(sample.thickness),
     cluster_gap: u8(sample.gap),
@@ -115,7 +117,14 @@ pub fn real_line(sample: Sample) -> Line {
     for mark in stack.marks { cluster.push(font.add_mark(real_mark(mark))) }
   }
 
-  laid_out(font, clusters)
+  (font, parts_of(clusters))
+}
+
+pub fn real_line(sample: Sample) -> Line {
+  (font, parts) = real_parts(sample)
+  var line = Line.new(Frozen.of(font), parts.size)
+  line.lay_out(parts)
+  line
 }
 
 fn real_letter(letter: PlainLetter) -> Letter {
