@@ -151,6 +151,8 @@ pub spec fn Line.is_refused(self, screen: Screen, byte_count: Int, x: Int, y: In
 
 // Whether the line has ink at a position. This looks at every part, so it's for spot checks.
 pub fn Line.has_ink(self, x: Int, y: Int) -> Bool {
+  claim never allocates
+
   @slots[..@size].any(slot => {
     ink = @font.shapes[slot.shape].ink
     ink.bounds.moved(slot.x, slot.y).has(x, y) and ink.has_ink(x - slot.x, y - slot.y)

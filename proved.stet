@@ -1,0 +1,12 @@
+// This file is only here for its proofs, and the package's users can't import it.
+
+import ./line { Line }
+
+// `each_collision` can't claim this itself, since a caller's closure is free to allocate.
+pub fn count_collisions(line: Line) -> Int {
+  claim never allocates
+
+  var count = 0
+  line.each_collision(_ => count +%= 1)
+  count
+}
