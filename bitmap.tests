@@ -71,7 +71,7 @@ test "shifted row masks find an overlap just when two pixels coincide" (
 }
 
 test "the two ends of the widest rows can overlap" {
-  halo = Bitmap.from_art("#".repeat(max_width)).spread(4)
+  halo = spread(Bitmap.from_art("#".repeat(max_width)), 4)
   expect halo.bounds == Rect { left: -4, top: -4, right: 60, bottom: 5 }
   expect overlap(halo, halo, each(-63, 63), each(-8, 8))
   expect not overlap(halo, halo, each(-64, 64), 0)

@@ -1,6 +1,6 @@
 // The user's pieces, prepared once so that laying out a line only has to look them up.
 
-import ./bitmap { Bitmap, max_width, traced }
+import ./bitmap { Bitmap, Mask, max_width, spread, traced }
 import ./geometry { Rect, nowhere }
 
 pub data Style {
@@ -106,7 +106,7 @@ internal data Shape {
 
   // For a mark, its ink spread by the clearance. For a letter, its body, which is the ink outside
   // the headline's rows.
-  fence: Bitmap,
+  fence: Mask,
 
   // The bounds of both.
   area: Rect,
@@ -213,7 +213,7 @@ fn choices_in_order(first_shape: Int, shape_count: Int, nudge: Nudge) -> List<Ch
 fn mark_shape(ink: Bitmap, is_detached: Bool, style: Style) -> Shape {
   if ink.bounds.is_empty() { fail FontError.blank_mark }
 
-  fence = ink.spread(style.clearance)
+  fence = spread(ink, style.clearance)
   Shape { ink, area: fence.bounds, fence, is_detached }
 }
 

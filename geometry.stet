@@ -41,3 +41,15 @@ pub fn Rect.union(self, other: Rect) -> Rect {
 }
 
 internal const nowhere = Rect { left: 0, top: 0, right: 0, bottom: 0 }
+
+internal spec fn Rect.encloses(self, inner: Rect) -> Bool {
+  @left <= inner.left and inner.right <= @right and @top <= inner.top and inner.bottom <= @bottom
+}
+
+// Whether no edge is further than `limit` from the origin.
+internal spec fn Rect.is_within(self, limit: Int) -> Bool {
+  -limit <= @left <= limit
+    and -limit <= @right <= limit
+    and -limit <= @top <= limit
+    and -limit <= @bottom <= limit
+}

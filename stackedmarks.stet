@@ -11,6 +11,8 @@ import ./geometry
 import ./line
 import ./screen
 
+pub type Mask = bitmap.Mask
+
 pub type Point = geometry.Point
 pub type Rect = geometry.Rect
 
