@@ -37,11 +37,11 @@ internal fn place_defaults(font: Font, parts: [Part], edit slots: [Slot]) fails 
     match piece.role {
       :letter(role) => {
         if starts_cluster and index > 0 { pen += font.style.cluster_gap }
-        if starts_cluster and follows_headline and role.has_headline { shape += 1 }
+        if starts_cluster and follows_headline and role.has_headline() { shape += 1 }
         x = pen
         pen += role.advance
         letter = index
-        follows_headline = role.has_headline
+        follows_headline = role.has_headline()
       }
       :mark(role) => {
         if starts_cluster { fail :no_letter(index) }

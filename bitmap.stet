@@ -247,6 +247,7 @@ internal spec fn Mask.is_inked_near(self, x: Int, y: Int, distance: Int) -> Bool
 }
 
 internal spec fn is_spread(fence: Mask, ink: Mask, distance: Int) -> Bool {
+  opaque
   every y: Int {
     every x: Int { fence.is_inked(x, y) == ink.is_inked_near(x, y, distance) }
   }
