@@ -1,6 +1,6 @@
 // A line of clusters, which can be laid out again and again in the same memory.
 
-import ./attach { LayoutError, Part, are_attached, are_well_formed, place_defaults }
+import ./attach { LayoutError, Part, are_attached, are_well_formed, max_parts, place_defaults }
 import ./collide { Collision, flag_collisions, last_collision }
 import ./font { Font }
 import ./geometry { Point, Rect, nowhere }
@@ -22,7 +22,9 @@ pub type Line {
 
   // One of the collisions that are left, or none if the line is clear.
   pub readonly collision: Collision? = none,
-} where size <= slots.size
+} where size <= slots.size <= max_parts
+
+pub type Capacity = Size where it <= max_parts
 
 // Where one part of a line went.
 pub data Placement {
@@ -55,7 +57,7 @@ DrawError is Shown {
 }
 
 // Makes an empty line with room for `capacity` parts. Nothing after this allocates.
-pub fn Line.new(take font: Frozen<Font>, capacity: Size) -> Line {
+pub fn Line.new(take font: Frozen<Font>, capacity: Capacity) -> Line {
   Line { font, slots: List.filled(capacity, Slot {}) }
 }
 

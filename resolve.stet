@@ -38,7 +38,7 @@ fn widen_reach(font: Font, edit slots: [Slot]) {
 
 fn possible_columns(font: Font, slot: Slot) -> (Int, Int) {
   if slot.collides and font.pieces[slot.piece].role is :mark(role) {
-    (slot.x + role.reach.left, slot.x + role.reach.right)
+    (slot.home_x + role.reach.left, slot.home_x + role.reach.right)
   } else {
     (slot.area.left, slot.area.right)
   }
@@ -147,9 +147,8 @@ inline fn with_choice(font: Font, slots: [Slot], index: Int, number: Int) -> Slo
 }
 
 inline fn placed(font: Font, slot: Slot, number: Int) -> Slot {
-  choices = font.choices(slot.piece)
-  (choice, current) = (choices[number], choices[slot.choice])
-  (x, y) = (slot.x - current.x + choice.x, slot.y - current.y + choice.y)
+  choice = font.choices(slot.piece)[number]
+  (x, y) = (slot.home_x + choice.x, slot.home_y + choice.y)
   area = font.shapes[choice.shape].area.moved(x, y)
   Slot { ..slot, choice: number, shape: choice.shape, x, y, area, collides: false }
 }

@@ -1,5 +1,7 @@
 // What's known about each part of a line.
 
+import ./bitmap { farthest }
+import ./font { Font, is_letter_shape, is_mark_shape }
 import ./geometry { Rect, nowhere }
 
 internal data Slot {
@@ -9,6 +11,10 @@ internal data Slot {
   // The indexes of its cluster's first part, and of the letter that it's on or is.
   cluster: Int = 0,
   letter: Int = 0,
+
+  // Where its origin goes by default: the pen for a letter, and the anchor for a mark.
+  home_x: Int = 0,
+  home_y: Int = 0,
 
   // Which of a mark's choices it has. The default is 0.
   choice: Int = 0,
@@ -28,9 +34,57 @@ internal data Slot {
   collides: Bool = false,
 }
 
-// Whether a change left every part with its piece and its letter.
-internal spec fn same_parts(before: [Slot], after: [Slot]) -> Bool {
-  after.size == before.size and every index, slot in after {
-    slot.piece == before[index].piece and slot.letter == before[index].letter
+// Whether a slot's shape, position and area are what its piece, its home and its choice call for.
+internal spec fn is_placed(font: Font, slot: Slot) -> Bool {
+  piece = font.pieces.get(slot.piece) else return false
+  shape = font.shapes.get(slot.shape) else return false
+  -farthest <= slot.home_x <= farthest
+    and -farthest <= slot.home_y <= farthest
+    and slot.area.left == shape.area.left + slot.x
+    and slot.area.top == shape.area.top + slot.y
+    and slot.area.right == shape.area.right + slot.x
+    and slot.area.bottom == shape.area.bottom + slot.y
+    and match piece.role {
+      :letter(_) => {
+        not slot.is_mark
+          and is_letter_shape(shape, font.style)
+          and slot.choice == 0
+          and slot.x == slot.home_x
+          and slot.y == slot.home_y
+      }
+      :mark(role) => {
+        slot.is_mark
+          and is_mark_shape(shape, font.style)
+          and role.choices.get(slot.choice) is some(choice)
+          and slot.shape == choice.shape
+          and slot.x == slot.home_x + choice.x
+          and slot.y == slot.home_y + choice.y
+      }
+    }
+}
+
+internal spec fn are_placed(font: Font, slots: [Slot]) -> Bool {
+  every index, slot in slots { is_placed(font, slot) and 0 <= slot.letter <= index }
+}
+
+// Whether a search to the left can stop where `reach_right` says.
+internal spec fn can_search_left(slots: [Slot]) -> Bool {
+  every later in 0..slots.size {
+    every index in 0..later + 1 { slots[index].area.right <= slots[later].reach_right }
   }
+}
+
+// Whether a change left every part with its piece, its letter and its home, and moved no letter.
+internal spec fn same_parts(before: [Slot], after: [Slot]) -> Bool {
+  after.size == before.size and every index, slot in after { same_part(before[index], slot) }
+}
+
+internal spec fn same_part(before: Slot, after: Slot) -> Bool {
+  after.piece == before.piece
+    and after.is_mark == before.is_mark
+    and after.cluster == before.cluster
+    and after.letter == before.letter
+    and after.home_x == before.home_x
+    and after.home_y == before.home_y
+    and (after.is_mark or after.shape == before.shape)
 }

@@ -35,6 +35,7 @@ pub type PieceId = font.PieceId
 
 pub type Part = attach.Part
 pub type Line = line.Line
+pub type Capacity = line.Capacity
 pub type Placement = line.Placement
 pub type Collision = collide.Collision
 pub type LayoutError = attach.LayoutError

@@ -1,0 +1,33 @@
+// Lemmas about the parts that have been placed so far.
+
+part of attach
+
+// Only the last letter and its marks have to be searched for an anchor.
+proof fn hosts_are_in_the_stack(font: Font, parts: [Part], slots: [Slot], letter: Int, index: Int) {
+  require 0 <= index < parts.size, slots.size == parts.size
+  require every done in 0..index { slots[done].piece == parts[done].piece.index }
+  require index == 0 or is_attached(font, parts, index - 1, slots[index - 1].piece, letter)
+
+  spec piece = parts[index].piece.index
+  spec continues = index > 0 and parts[index].cluster == parts[index - 1].cluster
+  claim is_well_formed(font, parts, index)
+    == (font.pieces.get(piece) is some(found) and match found.role {
+      :letter(_) => true
+      :mark(role) => continues
+        and any slot in slots[letter..index] { offers(font, slot.piece, role.anchor) }
+    })
+
+  claim if is_letter(font, parts[index]) { is_attached(font, parts, index, piece, index) }
+  claim if continues and not is_letter(font, parts[index]) {
+    is_attached(font, parts, index, piece, letter)
+  }
+
+  unfold is_well_formed(font, parts, index)
+  if index > 0 {
+    unfold is_attached(font, parts, index - 1, slots[index - 1].piece, letter)
+    prove every host in 0..index {
+      are_marks_after(font, parts, host, index)
+        == (host >= letter and continues and not is_letter(font, parts[index]))
+    }
+  }
+}
