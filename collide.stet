@@ -1,8 +1,11 @@
 // Finds the parts of a line that collide.
 
-import ./bitmap { overlap }
-import ./font { Font }
-import ./slot { Slot, same_parts }
+part proofs/collide
+
+import ./bitmap { Mask, is_spread, overlap, share_a_pixel }
+import ./font { Font, Style, is_body }
+import ./pixels { Pixel, Spot, clash, clash_at, is_valid }
+import ./slot { Slot, are_placed, can_search_left, can_search_right, is_clear, is_placed }
 
 // The indexes of two parts that collide, with the earlier one first.
 pub data Collision { first: Int, second: Int }
@@ -14,6 +17,18 @@ pub data Collision { first: Int, second: Int }
 // - The bodies of two clusters' letters can't share a pixel. Those of one cluster may, as a half
 //   form is meant to run into the next letter.
 internal inline fn collide(font: Font, a: Slot, b: Slot) -> Bool {
+  proved require is_placed(font, a) and is_placed(font, b)
+  claim result == clash(font, a.spot(), b.spot())
+  claim never panics
+
+  proof {
+    if a.is_mark or not b.is_mark {
+      masks_find_clashes(font, a.spot(), b.spot())
+    } else {
+      masks_find_clashes(font, b.spot(), a.spot())
+    }
+  }
+
   if not a.area.meets(b.area) { return false }
   if a.is_mark {
     mark_collides(font, a, b)
@@ -37,6 +52,17 @@ fn mark_collides(font: Font, mark: Slot, other: Slot) -> Bool {
 
 // Returns the last part before `end` that collides with the given one.
 internal inline fn last_collision(font: Font, slots: [Slot], part: Slot, end: Int) -> Int? {
+  proved require 0 <= end <= slots.size and is_placed(font, part)
+  proved require are_placed(font, slots) and can_search_left(slots)
+  claim never panics
+  claim if result is some(found) {
+    0 <= found < end and clash(font, part.spot(), slots[found].spot())
+  }
+
+  claim every index in (result else -1) + 1..end {
+    not clash(font, part.spot(), slots[index].spot())
+  }
+
   for index, other in reverse slots[..end] {
     if other.reach_right <= part.area.left { break }
     if collide(font, part, other) { return index }
@@ -53,8 +79,29 @@ internal fn find_blocker(
   index: Int,
   except: Int? = none,
 ) -> Int? {
+  proved require 0 <= index < slots.size and is_placed(font, part)
+  proved require are_placed(font, slots) and can_search_left(slots) and can_search_right(slots)
+  claim never panics
+  claim terminates
+  claim if result is some(found) {
+    0 <= found < slots.size
+      and found != index
+      and found != except
+      and clash(font, part.spot(), slots[found].spot())
+  } else {
+    every other in 0..slots.size {
+      other == index or other == except or not clash(font, part.spot(), slots[other].spot())
+    }
+  }
+
   var end = index
   while last_collision(font, slots, part, end) is some(earlier) {
+    decreases end
+    invariant 0 <= end <= index
+    invariant every other in end..index {
+      other == except or not clash(font, part.spot(), slots[other].spot())
+    }
+
     if earlier != except { return earlier }
     end = earlier
   }
@@ -69,12 +116,42 @@ internal fn find_blocker(
 
 // Flags every part that collides with another, and returns whether there are any.
 internal fn flag_collisions(font: Font, edit slots: [Slot]) -> Bool {
-  claim same_parts(old slots, slots)
+  proved require are_placed(font, slots) and can_search_left(slots)
+  proved require every slot in slots { not slot.collides }
+  claim never panics
+  claim terminates
+  claim only_flags_differ(old slots, slots)
+  claim are_flagged(font, slots)
+  claim result == any slot in slots { slot.collides }
 
   var found = false
   for second in 1..slots.size {
+    invariant only_flags_differ(old slots, slots)
+    invariant found == any slot in slots { slot.collides }
+    invariant every index, slot in slots {
+      if slot.collides {
+        not is_clear(font, old slots, (old slots)[index].spot(), index)
+      }
+    }
+
+    invariant every later in 0..min(second, slots.size) {
+      has_flags(font, old slots, slots, later, 0)
+    }
+
     var end = second
     while last_collision(font, slots, slots[second], end) is some(first) {
+      decreases end
+      invariant 0 <= end <= second and only_flags_differ(old slots, slots)
+      invariant found == any slot in slots { slot.collides }
+      invariant every index, slot in slots {
+        if slot.collides {
+          not is_clear(font, old slots, (old slots)[index].spot(), index)
+        }
+      }
+
+      invariant every later in 0..second { has_flags(font, old slots, slots, later, 0) }
+      invariant has_flags(font, old slots, slots, second, end)
+
       slots[first].collides = true
       slots[second].collides = true
       found = true
@@ -83,4 +160,16 @@ internal fn flag_collisions(font: Font, edit slots: [Slot]) -> Bool {
   }
 
   found
+}
+
+// Whether the parts that are flagged are just those that collide.
+internal spec fn are_flagged(font: Font, slots: [Slot]) -> Bool {
+  every index, slot in slots {
+    slot.collides == not is_clear(font, slots, slot.spot(), index)
+  }
+}
+
+internal spec fn only_flags_differ(before: [Slot], after: [Slot]) -> Bool {
+  after.size == before.size
+    and every index, slot in after { slot == Slot { ..before[index], collides: slot.collides } }
 }

@@ -3,6 +3,7 @@
 import ./bitmap { farthest }
 import ./font { Font, is_letter_shape, is_mark_shape }
 import ./geometry { Rect, nowhere }
+import ./pixels { Spot, clash }
 
 internal data Slot {
   piece: Int = 0,
@@ -34,6 +35,15 @@ internal data Slot {
   collides: Bool = false,
 }
 
+internal spec fn Slot.spot(self) -> Spot {
+  Spot { shape: @shape, x: @x, y: @y, cluster: @cluster, is_mark: @is_mark }
+}
+
+// Whether the part at `index` would collide with nothing, if it were at `spot`.
+internal spec fn is_clear(font: Font, slots: [Slot], spot: Spot, index: Int) -> Bool {
+  every other, slot in slots { other == index or not clash(font, spot, slot.spot()) }
+}
+
 // Whether a slot's shape, position and area are what its piece, its home and its choice call for.
 internal spec fn is_placed(font: Font, slot: Slot) -> Bool {
   piece = font.pieces.get(slot.piece) else return false
@@ -50,7 +60,8 @@ internal spec fn is_placed(font: Font, slot: Slot) -> Bool {
           and is_letter_shape(shape, font.style)
           and slot.choice == 0
           and slot.x == slot.home_x
-          and slot.y == slot.home_y
+          and slot.y == 0
+          and slot.home_y == 0
       }
       :mark(role) => {
         slot.is_mark
@@ -71,6 +82,12 @@ internal spec fn are_placed(font: Font, slots: [Slot]) -> Bool {
 internal spec fn can_search_left(slots: [Slot]) -> Bool {
   every later in 0..slots.size {
     every index in 0..later + 1 { slots[index].area.right <= slots[later].reach_right }
+  }
+}
+
+internal spec fn can_search_right(slots: [Slot]) -> Bool {
+  every index in 0..slots.size {
+    every earlier in 0..index + 1 { slots[earlier].reach_left <= slots[index].area.left }
   }
 }
 

@@ -1,0 +1,48 @@
+// Says what ink and collisions are, a pixel at a time. Only claims use this, and it shares nothing
+// with the code that they check.
+
+part proofs/pixels
+
+import ./bitmap { farthest }
+import ./font { Font, is_letter_shape, is_mark_shape }
+
+internal spec data Pixel { x: Int, y: Int }
+
+// One place that a part has, or could have.
+internal spec data Spot { shape: Int, x: Int, y: Int, cluster: Int, is_mark: Bool }
+
+internal spec fn Spot.has_ink(self, font: Font, x: Int, y: Int) -> Bool {
+  font.shapes.get(@shape) is some(shape) and shape.ink.is_inked(x - @x, y - @y)
+}
+
+// Whether two parts collide.
+internal spec fn clash(font: Font, a: Spot, b: Spot) -> Bool {
+  opaque
+  any p: Pixel {
+    any q: Pixel { clash_at(font, a, b, p, q) }
+  }
+}
+
+// Whether a has ink at p, b has ink at q, and those are too close together.
+internal spec fn clash_at(font: Font, a: Spot, b: Spot, p: Pixel, q: Pixel) -> Bool {
+  opaque
+  if not a.has_ink(font, p.x, p.y) or not b.has_ink(font, q.x, q.y) { return false }
+
+  (clearance, thickness) = (Int(font.style.clearance), Int(font.style.headline_thickness))
+  is_same = p.x == q.x and p.y == q.y
+  is_near = -clearance <= p.x - q.x <= clearance and -clearance <= p.y - q.y <= clearance
+  in_headline = (not a.is_mark and 0 <= p.y < thickness) or (not b.is_mark and 0 <= q.y < thickness)
+  keep_apart =
+    not in_headline and (a.cluster != b.cluster or a.is_detached(font) or b.is_detached(font))
+  if a.is_mark and b.is_mark {
+    is_near
+  } else if a.is_mark or b.is_mark {
+    is_same or (is_near and keep_apart)
+  } else {
+    is_same and keep_apart
+  }
+}
+
+spec fn Spot.is_detached(self, font: Font) -> Bool {
+  font.shapes.get(@shape) is some(shape) and shape.is_detached
+}
