@@ -169,6 +169,16 @@ internal spec fn are_flagged(font: Font, slots: [Slot]) -> Bool {
   }
 }
 
+// Whether `found` is two parts that collide, or none if no two do.
+internal spec fn reports(font: Font, slots: [Slot], found: Collision?) -> Bool {
+  pair = found else return every index, slot in slots { is_clear(font, slots, slot.spot(), index) }
+  is_collision(font, slots, pair.first, pair.second)
+}
+
+internal spec fn is_collision(font: Font, slots: [Slot], first: Int, second: Int) -> Bool {
+  0 <= first < second < slots.size and clash(font, slots[first].spot(), slots[second].spot())
+}
+
 internal spec fn only_flags_differ(before: [Slot], after: [Slot]) -> Bool {
   after.size == before.size
     and every index, slot in after { slot == Slot { ..before[index], collides: slot.collides } }

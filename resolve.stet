@@ -3,40 +3,108 @@
 // A mark is only ever left in a new place that's clear of every other part as it stands. So a part
 // that's clear stays clear, and a mark that still collides is in its default place.
 
-import ./collide { Collision, find_blocker }
+part proofs/resolve
+
+import ./choices { are_resolved, has_best_choice, keeps_to_letter, may_take }
+import ./collide { Collision, are_flagged, find_blocker, only_flags_differ, reports }
 import ./font { Font }
-import ./slot { Slot, same_parts }
+import ./pixels { clash, is_valid }
+import ./slot {
+  Slot, are_placed, can_search_left, can_search_right, is_clear, is_placed, same_part, same_parts,
+}
 
 // Resolves what it can of the flagged collisions, and returns one that's left.
 internal fn resolve(font: Font, edit slots: [Slot]) -> Collision? {
-  claim same_parts(old slots, slots)
+  proved require are_placed(font, slots) and are_flagged(font, slots)
+  proved require every slot in slots { slot.choice == 0 }
+  claim never panics
+  claim terminates
+  claim same_parts(old slots, slots) and are_placed(font, slots) and can_search_left(slots)
+  claim are_flagged(font, slots) and reports(font, slots, result)
+  claim are_resolved(font, slots)
+  claim every index, slot in slots { (old slots)[index].collides or slot.choice == 0 }
 
   widen_reach(font, edit slots)
-
-  // Each round leaves fewer marks colliding than the one before.
+  spec widened = slots
+  proof starting(font, old slots, slots)
   loop {
+    decreases slots.count(slot => is_waiting(slot))
+    invariant is_workable(font, slots)
+      and only_waiting_collide(font, slots)
+      and follows(widened, slots)
+
+    spec start = slots
     settle(font, edit slots)
-    left = try recheck_flags(font, edit slots)
+    spec settled = slots
+    left = recheck_flags(font, edit slots)
+    spec checked = slots
+    proof {
+      following(start, settled, checked)
+      following(widened, start, checked)
+      finishing(font, checked)
+    }
+
+    if left is none { return none }
     if not move_pairs(font, edit slots) and not narrow_together(font, edit slots) { return left }
+    proof {
+      following(widened, checked, slots)
+      fewer_wait(start, checked)
+      fewer_wait(checked, slots)
+    }
   }
 }
 
 // Makes each part's reach cover everywhere that the flagged marks could go.
 fn widen_reach(font: Font, edit slots: [Slot]) {
+  proved require are_placed(font, slots)
+  claim never panics
+  claim only_reach_differs(old slots, slots) and reach_is_in_order(slots)
+  claim every slot in slots {
+    covers_left(font, slot, slot.collides) and covers_right(font, slot, slot.collides)
+  }
+
   var right = Int.min_value()
-  for edit slot in slots {
-    right = max(right, possible_columns(font, slot).1)
-    slot.reach_right = right
+  for index in 0..slots.size {
+    invariant only_reach_differs(old slots, slots)
+    invariant every done in 0..index {
+      covers_right(font, slots[done], slots[done].collides) and slots[done].reach_right <= right
+    }
+
+    invariant every later in 0..index {
+      every done in 0..later { slots[done].reach_right <= slots[later].reach_right }
+    }
+
+    right = max(right, possible_columns(font, slots[index]).1)
+    slots[index].reach_right = right
   }
 
   var left = Int.max_value()
-  for edit slot in reverse slots {
-    left = min(left, possible_columns(font, slot).0)
-    slot.reach_left = left
+  for index in reverse 0..slots.size {
+    invariant only_reach_differs(old slots, slots)
+    invariant every slot in slots { covers_right(font, slot, slot.collides) }
+    invariant every later in 0..slots.size {
+      every done in 0..later { slots[done].reach_right <= slots[later].reach_right }
+    }
+
+    invariant every done in index..slots.size {
+      covers_left(font, slots[done], slots[done].collides) and slots[done].reach_left >= left
+    }
+
+    invariant every later in index..slots.size {
+      every done in index..later { slots[done].reach_left <= slots[later].reach_left }
+    }
+
+    left = min(left, possible_columns(font, slots[index]).0)
+    slots[index].reach_left = left
   }
 }
 
 fn possible_columns(font: Font, slot: Slot) -> (Int, Int) {
+  proved require is_placed(font, slot)
+  claim never panics
+  claim covers_left(font, Slot { ..slot, reach_left: result.0 }, slot.collides)
+  claim covers_right(font, Slot { ..slot, reach_right: result.1 }, slot.collides)
+
   if slot.collides and font.pieces[slot.piece].role is :mark(role) {
     (slot.home_x + role.reach.left, slot.home_x + role.reach.right)
   } else {
@@ -48,33 +116,82 @@ fn possible_columns(font: Font, slot: Slot) -> (Int, Int) {
 // two marks that collide, the earlier keeps its place if it can. This ends, because a mark stops
 // colliding at most once, and after that only moves to choices that it prefers.
 fn settle(font: Font, edit slots: [Slot]) {
-  until_still(edit slots, (edit all, index) => improve(font, edit all, index))
-}
+  proved require is_workable(font, slots) and only_waiting_collide(font, slots)
+  claim never panics
+  claim terminates
+  claim is_workable(font, slots) and only_waiting_collide(font, slots) and follows(old slots, slots)
+  claim are_settled(font, slots, 0)
 
-// Offers each part to `try_move`, from last to first, until it has declined them all as they stand.
-inline fn until_still(edit slots: [Slot], try_move: fn(edit [Slot], Int) -> Bool) {
   var end = slots.size
   while end > 0 {
-    end -= 1
-    old_right = slots[end].area.right
-    if not try_move(edit slots, end) { continue }
+    decreases (moves_left(font, slots), end)
+    invariant 0 <= end <= slots.size and are_settled(font, slots, end)
+    invariant is_workable(font, slots)
+      and only_waiting_collide(font, slots)
+      and follows(old slots, slots)
 
-    // Only the later parts that are within reach of the move need another look.
-    right = max(old_right, slots[end].area.right)
-    while end < slots.size and slots[end].reach_left < right { end += 1 }
+    spec before = slots
+    index = end - 1
+    old_right = slots[index].area.right
+    end = if improve(font, edit slots, index) {
+      end_of_reach(slots, index, old_right)
+    } else {
+      index
+    }
+
+    proof {
+      following(old slots, before, slots)
+      improving(font, before, slots, index)
+      staying_settled(font, before, slots, index, max(end, index + 1))
+    }
   }
+}
+
+// After a part has moved, only those before the index that this returns need another look.
+fn end_of_reach(slots: [Slot], index: Int, old_right: Int) -> Int {
+  proved require 0 <= index < slots.size and reach_is_in_order(slots)
+  claim never panics
+  claim terminates
+  claim index < result <= slots.size
+  claim every later in result..slots.size {
+    slots[later].reach_left >= max(old_right, slots[index].area.right)
+  }
+
+  right = max(old_right, slots[index].area.right)
+  var end = index + 1
+  while end < slots.size and slots[end].reach_left < right { end += 1 }
+  end
 }
 
 // Gives a mark the first of its choices that's clear, and returns whether it moved.
 fn improve(font: Font, edit slots: [Slot], index: Int) -> Bool {
+  proved require 0 <= index < slots.size and is_workable(font, slots)
+  claim never panics
+  claim terminates
+  claim is_workable(font, slots) and is_improved(font, old slots, slots, index)
+  claim has_best_choice(font, slots, index)
+  claim result == (slots[index].choice != (old slots)[index].choice)
+  claim moves_left(font, slots) + Int(result) <= moves_left(font, old slots)
+
   slot = slots[index]
   if not slot.collides and slot.choice == 0 { return false }
 
   choices = font.choices(slot.piece)
   for choice in 0..if slot.collides { choices.size } else { slot.choice } {
+    invariant slots == old slots
+    invariant every earlier in 0..choice {
+      not may_take(font, slots, index, earlier)
+        or not is_clear(font, slots, slot.spot_with(font, earlier), index)
+    }
+
     moved = with_choice(font, slots, index, choice) else continue
     if find_blocker(font, slots, moved, index) is none {
       slots[index] = moved
+      proof {
+        moving(font, old slots, slots, index)
+        taking_the_first(font, old slots, slots, index)
+      }
+
       return choice != slot.choice
     }
   }
@@ -84,9 +201,22 @@ fn improve(font: Font, edit slots: [Slot], index: Int) -> Bool {
 
 // Two marks may each have to give a little. Returns whether any pair was moved.
 fn move_pairs(font: Font, edit slots: [Slot]) -> Bool {
+  proved require is_workable(font, slots) and only_waiting_collide(font, slots)
+  claim never panics
+  claim terminates
+  claim is_workable(font, slots) and only_waiting_collide(font, slots) and follows(old slots, slots)
+  claim if result { frees_one(old slots, slots) } else { slots == old slots }
+
   var has_moved = false
   for index in reverse 0..slots.size {
+    invariant is_workable(font, slots)
+      and only_waiting_collide(font, slots)
+      and follows(old slots, slots)
+    invariant if has_moved { frees_one(old slots, slots) } else { slots == old slots }
+
+    spec before = slots
     if is_stuck(font, slots, index) and move_with_partner(font, edit slots, index) {
+      proof following(old slots, before, slots)
       has_moved = true
     }
   }
@@ -97,15 +227,29 @@ fn move_pairs(font: Font, edit slots: [Slot]) -> Bool {
 // Looks for a choice that only one stuck mark is in the way of, and that leaves that mark a way
 // out.
 fn move_with_partner(font: Font, edit slots: [Slot], index: Int) -> Bool {
+  proved require is_workable(font, slots) and only_waiting_collide(font, slots)
+  proved require 0 <= index < slots.size and not is_clear(font, slots, slots[index].spot(), index)
+  claim never panics
+  claim terminates
+  claim is_workable(font, slots) and only_waiting_collide(font, slots) and follows(old slots, slots)
+  claim if result { frees_one(old slots, slots) } else { slots == old slots }
+
   before = slots[index]
+  prove is_waiting(before)
   for choice in 1..font.choices(before.piece).size {
+    invariant slots == old slots
+
     moved = with_choice(font, slots, index, choice) else continue
     partner = find_blocker(font, slots, moved, index) else continue
     if find_blocker(font, slots, moved, index, except: partner) is not none { continue }
     if not is_stuck(font, slots, partner) { continue }
 
     slots[index] = moved
-    if improve(font, edit slots, partner) { return true }
+    spec halfway = slots
+    proof moving(font, old slots, slots, index)
+    has_moved = improve(font, edit slots, partner)
+    proof moving_a_pair(font, old slots, halfway, slots, index, partner)
+    if has_moved { return true }
     slots[index] = before
   }
 
@@ -114,6 +258,14 @@ fn move_with_partner(font: Font, edit slots: [Slot], index: Int) -> Bool {
 
 // A flag isn't enough, since what the mark collided with may have moved since it was set.
 fn is_stuck(font: Font, slots: [Slot], index: Int) -> Bool {
+  proved require 0 <= index < slots.size and is_workable(font, slots)
+  claim never panics
+  claim terminates
+  claim result
+    == (slots[index].is_mark
+      and slots[index].collides
+      and not is_clear(font, slots, slots[index].spot(), index))
+
   slot = slots[index]
   slot.is_mark and slot.collides and find_blocker(font, slots, slot, index) is not none
 }
@@ -121,32 +273,76 @@ fn is_stuck(font: Font, slots: [Slot], index: Int) -> Bool {
 // A run of wide marks may only fit if all of them are narrow. This gives every flagged mark its
 // last variant, and then puts back those that still collide. Returns whether any stayed narrow.
 fn narrow_together(font: Font, edit slots: [Slot]) -> Bool {
+  proved require is_workable(font, slots) and only_waiting_collide(font, slots)
+  proved require every slot in slots { not is_on_trial(slot) }
+  claim never panics
+  claim terminates
+  claim is_workable(font, slots) and only_waiting_collide(font, slots) and follows(old slots, slots)
+  claim if result { frees_one(old slots, slots) } else { slots == old slots }
+
   for index in 0..slots.size {
+    invariant is_workable(font, slots) and only_flagged_moved(old slots, slots)
+
     if slots[index].collides and font.pieces[slots[index].piece].role is :mark(role) {
       narrow = with_choice(font, slots, index, role.last_variant) else continue
+      spec before = slots
       slots[index] = Slot { ..narrow, collides: true }
+      proof moving(font, before, slots, index)
     }
   }
 
-  until_still(edit slots, (edit all, index) => {
-    if all[index].choice == 0 or not is_stuck(font, all, index) { return false }
-    all[index] = Slot { ..placed(font, all[index], 0), collides: true }
-    true
-  })
-
+  put_back(font, edit slots)
+  proof narrowing(font, old slots, slots)
   slots.any(slot => slot.collides and slot.choice != 0)
+}
+
+// Returns each narrowed mark that collides to its default, from last to first, until none does.
+fn put_back(font: Font, edit slots: [Slot]) {
+  proved require is_workable(font, slots)
+  claim never panics
+  claim terminates
+  claim is_workable(font, slots) and only_flagged_moved(old slots, slots)
+  claim trials_are_clear(font, slots, 0)
+
+  var end = slots.size
+  while end > 0 {
+    decreases (slots.count(slot => is_on_trial(slot)), end)
+    invariant 0 <= end <= slots.size and trials_are_clear(font, slots, end)
+    invariant is_workable(font, slots) and only_flagged_moved(old slots, slots)
+
+    end -= 1
+    slot = slots[end]
+    if slot.choice == 0 or not is_stuck(font, slots, end) { continue }
+
+    spec before = slots
+    spec index = end
+    slots[end] = Slot { ..placed(font, slot, 0), collides: true }
+    proof moving(font, before, slots, end)
+    end = end_of_reach(slots, end, slot.area.right)
+    proof staying_clear(font, before, slots, index, end)
+  }
 }
 
 // Returns a mark as it would be with one of its choices, or none if that takes it off its letter.
 inline fn with_choice(font: Font, slots: [Slot], index: Int, number: Int) -> Slot? {
+  proved require are_placed(font, slots)
+  proved require 0 <= index < slots.size and 0 <= number < slots[index].choices(font).size
+  claim never panics
+  claim (result is not none) == may_take(font, slots, index, number)
+  claim if result is some(moved) { has_choice(font, slots[index], moved, number) }
+
   slot = slots[index]
   letter = slots[slot.letter]
   (usual, moved) = (placed(font, slot, 0), placed(font, slot, number))
-  (first, last) = (letter.x, letter.x + font.advance(letter.piece) - 1)
+  (first, last) = (letter.home_x, letter.home_x + font.advance(letter.piece) - 1)
   if stays_on_letter(font, usual, moved, first, last) { moved } else { none }
 }
 
 inline fn placed(font: Font, slot: Slot, number: Int) -> Slot {
+  proved require is_placed(font, slot) and 0 <= number < slot.choices(font).size
+  claim never panics
+  claim has_choice(font, slot, result, number)
+
   choice = font.choices(slot.piece)[number]
   (x, y) = (slot.home_x + choice.x, slot.home_y + choice.y)
   area = font.shapes[choice.shape].area.moved(x, y)
@@ -176,15 +372,32 @@ inline fn ink_columns(font: Font, slot: Slot) -> (Int, Int) {
 
 // Clears the flags of parts whose collisions have gone, and returns the first that's left.
 fn recheck_flags(font: Font, edit slots: [Slot]) -> Collision? {
+  proved require is_workable(font, slots) and only_waiting_collide(font, slots)
+  proved require are_settled(font, slots, 0)
+  claim never panics
+  claim terminates
+  claim is_workable(font, slots) and only_waiting_collide(font, slots) and follows(old slots, slots)
+  claim are_settled(font, slots, 0) and are_flagged(font, slots) and reports(font, slots, result)
+
   var found: Collision? = none
   for index in 0..slots.size {
+    invariant is_workable(font, slots) and is_rechecked(font, old slots, slots, index)
+    invariant if found is none {
+      every done in 0..index { not slots[done].collides }
+    } else {
+      reports(font, old slots, found)
+    }
+
+    spec before = slots
     if not slots[index].collides { continue }
     if find_blocker(font, slots, slots[index], index) is some(other) {
       if found is none { found = Collision { first: index, second: other } }
     } else {
       slots[index].collides = false
+      proof unflagging(font, before, slots, index)
     }
   }
 
+  proof rechecking(font, old slots, slots)
   found
 }

@@ -1,7 +1,7 @@
 // What's known about each part of a line.
 
 import ./bitmap { farthest }
-import ./font { Font, is_letter_shape, is_mark_shape }
+import ./font { Choice, Font, is_letter_shape, is_mark_shape }
 import ./geometry { Rect, nowhere }
 import ./pixels { Spot, clash }
 
@@ -37,6 +37,21 @@ internal data Slot {
 
 internal spec fn Slot.spot(self) -> Spot {
   Spot { shape: @shape, x: @x, y: @y, cluster: @cluster, is_mark: @is_mark }
+}
+
+// A letter has no choices.
+internal spec fn Slot.choices(self, font: Font) -> [Choice] {
+  if font.pieces.get(@piece) is some(piece) and piece.role is :mark(role) {
+    role.choices
+  } else {
+    []
+  }
+}
+
+// Where a part would be with one of its choices. Choice 0 is its default.
+internal spec fn Slot.spot_with(self, font: Font, number: Int) -> Spot {
+  choice = @choices(font).get(number) else return @spot()
+  Spot { ..@spot(), shape: choice.shape, x: @home_x + choice.x, y: @home_y + choice.y }
 }
 
 // Whether the part at `index` would collide with nothing, if it were at `spot`.
