@@ -3,7 +3,7 @@
 part proofs/attach
 
 import ./font { Font, LetterRole, PieceId }
-import ./slot { Slot, are_placed, can_search_left, is_placed }
+import ./slot { Slot, are_placed, can_search_left, is_placed, same_parts }
 
 // Neighboring parts with the same `cluster` are one cluster. Any numbers will do, such as each
 // cluster's offset in the text. Letters go from left to right, and each is followed by its marks.

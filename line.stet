@@ -1,12 +1,19 @@
 // A line of clusters, which can be laid out again and again in the same memory.
 
-import ./attach { LayoutError, Part, are_attached, are_well_formed, max_parts, place_defaults }
-import ./collide { Collision, flag_collisions, last_collision }
-import ./font { Font }
+part proofs/line
+
+import ./attach {
+  LayoutError, Part, are_at_home, are_attached, are_well_formed, homes_stay, letter_role, max_parts,
+  place_defaults,
+}
+import ./choices { advance_of, are_resolved }
+import ./collide { Collision, are_flagged, flag_collisions, last_collision, reports }
+import ./font { Font, is_in_headline }
 import ./geometry { Point, Rect, nowhere }
+import ./pixels { Pixel, clash }
 import ./resolve { resolve }
 import ./screen { Screen }
-import ./slot { Slot }
+import ./slot { Slot, are_placed, can_search_left, is_clear, is_placed, same_parts }
 
 // The font is frozen, so a line is always drawn with the pieces that it was laid out with.
 pub type Line {
@@ -23,6 +30,13 @@ pub type Line {
   // One of the collisions that are left, or none if the line is clear.
   pub readonly collision: Collision? = none,
 } where size <= slots.size <= max_parts
+  claim are_placed(@font.value, @slots[..@size]) and can_search_left(@slots[..@size])
+  // `collision` and the parts' flags tell of just the collisions that the ink has.
+  claim reports(@font.value, @slots[..@size], @collision)
+    and are_flagged(@font.value, @slots[..@size])
+  // Each mark has the first of its choices that's clear and on its letter, or else its default.
+  claim are_resolved(@font.value, @slots[..@size])
+  claim is_bounds_of_ink(@bounds, @font.value, @slots[..@size])
 
 pub type Capacity = Size where it <= max_parts
 
@@ -64,11 +78,14 @@ pub fn Line.new(take font: Frozen<Font>, capacity: Capacity) -> Line {
 // Replaces the line's contents. If the parts are refused, the line is left empty.
 pub fn Line.lay_out(edit self, parts: [Part]) fails LayoutError {
   claim never allocates
+  claim never panics
+  claim terminates
   claim succeeds == (parts.size <= old @slots.size and are_well_formed(@font.value, parts))
   claim @size == if succeeds { parts.size } else { 0 }
 
   // No part is dropped or swapped, and each mark is on the last letter before it, in its cluster.
   claim if succeeds { are_attached(@font.value, parts, @slots[..@size]) }
+  claim if succeeds { are_at_home(@font.value, parts, @slots[..@size]) }
   claim encloses_tightly(@bounds, @font.value, @slots[..@size])
 
   @size = 0
@@ -76,18 +93,42 @@ pub fn Line.lay_out(edit self, parts: [Part]) fails LayoutError {
   @collision = none
   if parts.size > @slots.size { fail :no_room(parts.size) }
 
-  place_defaults(@font.value, parts, edit @slots[..parts.size])
-  if flag_collisions(@font.value, edit @slots[..parts.size]) {
-    @collision = resolve(@font.value, edit @slots[..parts.size])
-  }
-
+  @collision = arrange(@font.value, parts, edit @slots[..parts.size])
   @size = parts.size
   @bounds = measure(@font.value, @slots[..parts.size])
+}
+
+// Gives every part its place, and returns a collision that's left.
+fn arrange(font: Font, parts: [Part], edit slots: [Slot]) -> Collision? fails LayoutError {
+  proved require slots.size == parts.size <= max_parts
+  claim never panics
+  claim terminates
+  claim succeeds == are_well_formed(font, parts)
+  claim if succeeds {
+    are_attached(font, parts, slots) and are_at_home(font, parts, slots)
+  }
+
+  claim if succeeds { are_placed(font, slots) and can_search_left(slots) }
+  claim if succeeds { reports(font, slots, result) and are_flagged(font, slots) }
+  claim if succeeds { are_resolved(font, slots) }
+
+  place_defaults(font, parts, edit slots)
+  spec defaults = slots
+  var collision: Collision? = none
+  if flag_collisions(font, edit slots) { collision = resolve(font, edit slots) }
+  proof homes_stay(font, parts, defaults, slots)
+  collision
 }
 
 pub fn Line.placement(self, part: Int) -> Placement {
   require 0 <= part < @size
   claim never allocates
+  claim never panics
+  claim result.letter == @slots[part].letter
+  claim result.collides == not is_clear(@font.value, @slots[..@size], @slots[part].spot(), part)
+  claim is_bounds_of_ink(result.bounds, @font.value, @slots[part..=part])
+  claim result.nudge.x == @slots[part].x - @slots[part].home_x
+  claim result.nudge.y == @slots[part].y - @slots[part].home_y
 
   slot = @slots[part]
   bounds = measure(@font.value, @slots[part..=part])
@@ -107,7 +148,7 @@ pub fn Line.each_collision<E>(self, visit: fn(Collision) fails E) fails E {
   for second, slot in @slots[..@size] {
     if not slot.collides { continue }
     var end = second
-    while last_collision(@font.value, @slots, slot, end) is some(first) {
+    while last_collision(@font.value, @slots[..@size], slot, end) is some(first) {
       visit(Collision { first, second })
       end = first
     }
@@ -154,6 +195,8 @@ pub spec fn Line.is_refused(self, screen: Screen, byte_count: Int, x: Int, y: In
 // Whether the line has ink at a position. This looks at every part, so it's for spot checks.
 pub fn Line.has_ink(self, x: Int, y: Int) -> Bool {
   claim never allocates
+  claim never panics
+  claim result == is_inked(@font.value, @slots[..@size], x, y)
 
   @slots[..@size].any(slot => {
     ink = @font.shapes[slot.shape].ink
@@ -162,7 +205,10 @@ pub fn Line.has_ink(self, x: Int, y: Int) -> Bool {
 }
 
 fn measure(font: Font, slots: [Slot]) -> Rect? {
+  proved require every slot in slots { is_placed(font, slot) }
+  claim never panics
   claim encloses_tightly(result, font, slots)
+  claim is_bounds_of_ink(result, font, slots) by { tight_bounds_fit_the_ink(result, font, slots) }
 
   var bounds = nowhere
   for slot in slots {
@@ -172,11 +218,31 @@ fn measure(font: Font, slots: [Slot]) -> Rect? {
   if bounds.is_empty() { none } else { bounds }
 }
 
+// Whether any part has ink at a position.
+spec fn is_inked(font: Font, slots: [Slot], x: Int, y: Int) -> Bool {
+  any slot in slots { slot.spot().has_ink(font, x, y) }
+}
+
+// Whether all of the ink is inside `bounds`, and some of it is against each edge.
+spec fn is_bounds_of_ink(bounds: Rect?, font: Font, slots: [Slot]) -> Bool {
+  opaque
+  outer = bounds else return every p: Pixel { not is_inked(font, slots, p.x, p.y) }
+  (every p: Pixel {
+    if is_inked(font, slots, p.x, p.y) {
+      outer.left <= p.x < outer.right and outer.top <= p.y < outer.bottom
+    }
+  })
+    and (any y in outer.top..outer.bottom { is_inked(font, slots, outer.left, y) })
+    and (any y in outer.top..outer.bottom { is_inked(font, slots, outer.right - 1, y) })
+    and (any x in outer.left..outer.right { is_inked(font, slots, x, outer.top) })
+    and (any x in outer.left..outer.right { is_inked(font, slots, x, outer.bottom - 1) })
+}
+
 // Whether `bounds` has each part's bitmap inside it, and one of them against each of its edges.
 spec fn encloses_tightly(bounds: Rect?, font: Font, slots: [Slot]) -> Bool {
-  outer = bounds else return every slot in slots { not is_inked(font, slot) }
+  outer = bounds else return every slot in slots { not has_any_ink(font, slot) }
   (every slot in slots {
-    if is_inked(font, slot) {
+    if has_any_ink(font, slot) {
       outer.left <= slot.x + own_bounds(font, slot).left
         and outer.top <= slot.y + own_bounds(font, slot).top
         and outer.right >= slot.x + own_bounds(font, slot).right
@@ -184,16 +250,16 @@ spec fn encloses_tightly(bounds: Rect?, font: Font, slots: [Slot]) -> Bool {
     }
   })
     and (any slot in slots {
-      is_inked(font, slot) and outer.left == slot.x + own_bounds(font, slot).left
+      has_any_ink(font, slot) and outer.left == slot.x + own_bounds(font, slot).left
     })
     and (any slot in slots {
-      is_inked(font, slot) and outer.top == slot.y + own_bounds(font, slot).top
+      has_any_ink(font, slot) and outer.top == slot.y + own_bounds(font, slot).top
     })
     and (any slot in slots {
-      is_inked(font, slot) and outer.right == slot.x + own_bounds(font, slot).right
+      has_any_ink(font, slot) and outer.right == slot.x + own_bounds(font, slot).right
     })
     and (any slot in slots {
-      is_inked(font, slot) and outer.bottom == slot.y + own_bounds(font, slot).bottom
+      has_any_ink(font, slot) and outer.bottom == slot.y + own_bounds(font, slot).bottom
     })
 }
 
@@ -201,7 +267,7 @@ spec fn own_bounds(font: Font, slot: Slot) -> Rect {
   font.shapes.get(slot.shape)?.ink.bounds else nowhere
 }
 
-spec fn is_inked(font: Font, slot: Slot) -> Bool {
+spec fn has_any_ink(font: Font, slot: Slot) -> Bool {
   bounds = own_bounds(font, slot)
   bounds.left < bounds.right and bounds.top < bounds.bottom
 }

@@ -31,3 +31,12 @@ proof fn hosts_are_in_the_stack(font: Font, parts: [Part], slots: [Slot], letter
     }
   }
 }
+
+internal proof fn homes_stay(font: Font, parts: [Part], before: [Slot], after: [Slot]) {
+  require are_at_home(font, parts, before), are_placed(font, before), same_parts(before, after)
+  claim are_at_home(font, parts, after)
+
+  prove every index in 0..after.size { is_at_home(font, parts, after, index) } by {
+    prove is_at_home(font, parts, before, index) and is_placed(font, before[index])
+  }
+}
