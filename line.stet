@@ -11,6 +11,10 @@ import ./collide { Collision, are_flagged, flag_collisions, last_collision, repo
 import ./font { Font, is_in_headline }
 import ./geometry { Point, Rect, nowhere }
 import ./pixels { Pixel, clash }
+import ./promises {
+  clear_defaults_are_kept, headlines_join, is_bounds_of_ink, is_headline_unbroken, is_inked,
+  marks_stay_over_letters, resolved_marks_stay, resolving_keeps_defaults,
+}
 import ./resolve { resolve }
 import ./screen { Screen }
 import ./slot { Slot, are_placed, can_search_left, is_clear, is_placed, same_parts }
@@ -36,6 +40,9 @@ pub type Line {
     and are_flagged(@font.value, @slots[..@size])
   // Each mark has the first of its choices that's clear and on its letter, or else its default.
   claim are_resolved(@font.value, @slots[..@size])
+  claim marks_stay_over_letters(@font.value, @slots[..@size])
+  claim clear_defaults_are_kept(@font.value, @slots[..@size])
+  claim is_headline_unbroken(@font.value, @slots[..@size])
   claim is_bounds_of_ink(@bounds, @font.value, @slots[..@size])
 
 pub type Capacity = Size where it <= max_parts
@@ -110,13 +117,27 @@ fn arrange(font: Font, parts: [Part], edit slots: [Slot]) -> Collision? fails La
 
   claim if succeeds { are_placed(font, slots) and can_search_left(slots) }
   claim if succeeds { reports(font, slots, result) and are_flagged(font, slots) }
-  claim if succeeds { are_resolved(font, slots) }
+  claim if succeeds {
+    are_resolved(font, slots) and marks_stay_over_letters(font, slots)
+  }
+
+  claim if succeeds {
+    clear_defaults_are_kept(font, slots) and is_headline_unbroken(font, slots)
+  }
 
   place_defaults(font, parts, edit slots)
   spec defaults = slots
   var collision: Collision? = none
-  if flag_collisions(font, edit slots) { collision = resolve(font, edit slots) }
-  proof homes_stay(font, parts, defaults, slots)
+  has_collisions = flag_collisions(font, edit slots)
+  spec flagged = slots
+  if has_collisions { collision = resolve(font, edit slots) }
+  proof {
+    homes_stay(font, parts, defaults, slots)
+    resolved_marks_stay(font, slots)
+    resolving_keeps_defaults(font, flagged, slots)
+    headlines_join(font, parts, slots)
+  }
+
   collision
 }
 
@@ -216,26 +237,6 @@ fn measure(font: Font, slots: [Slot]) -> Rect? {
   }
 
   if bounds.is_empty() { none } else { bounds }
-}
-
-// Whether any part has ink at a position.
-spec fn is_inked(font: Font, slots: [Slot], x: Int, y: Int) -> Bool {
-  any slot in slots { slot.spot().has_ink(font, x, y) }
-}
-
-// Whether all of the ink is inside `bounds`, and some of it is against each edge.
-spec fn is_bounds_of_ink(bounds: Rect?, font: Font, slots: [Slot]) -> Bool {
-  opaque
-  outer = bounds else return every p: Pixel { not is_inked(font, slots, p.x, p.y) }
-  (every p: Pixel {
-    if is_inked(font, slots, p.x, p.y) {
-      outer.left <= p.x < outer.right and outer.top <= p.y < outer.bottom
-    }
-  })
-    and (any y in outer.top..outer.bottom { is_inked(font, slots, outer.left, y) })
-    and (any y in outer.top..outer.bottom { is_inked(font, slots, outer.right - 1, y) })
-    and (any x in outer.left..outer.right { is_inked(font, slots, x, outer.top) })
-    and (any x in outer.left..outer.right { is_inked(font, slots, x, outer.bottom - 1) })
 }
 
 // Whether `bounds` has each part's bitmap inside it, and one of them against each of its edges.

@@ -1,0 +1,90 @@
+// Why the rules that a layout follows keep each promise.
+
+part of promises
+
+internal proof fn resolved_marks_stay(font: Font, slots: [Slot]) {
+  require are_placed(font, slots), are_resolved(font, slots)
+  claim marks_stay_over_letters(font, slots)
+
+  prove every slot in slots {
+    if slot.is_mark { stays_over(font, slot, slots[slot.letter]) }
+  } by {
+    one_mark_stays(font, slot, slots[slot.letter])
+  }
+}
+
+proof fn one_mark_stays(font: Font, mark: Slot, letter: Slot) {
+  require is_placed(font, mark), mark.is_mark
+
+  spec anchor = mark.home_x - letter.home_x
+
+  require mark.choice == 0 or is_on_letter(font, mark.piece, mark.choice, letter.piece, anchor)
+
+  claim stays_over(font, mark, letter)
+
+  ink = font.shapes[mark.shape].ink
+  prove every y in ink.bounds.top..ink.bounds.bottom {
+    if ink.is_inked(ink.bounds.left, y) {
+      has_ink_in_column(font, mark.spot(), mark.x + ink.bounds.left)
+    }
+  } by {
+    ink_in_column(font, mark.spot(), Pixel { x: mark.x + ink.bounds.left, y: mark.y + y })
+  }
+
+  prove every y in ink.bounds.top..ink.bounds.bottom {
+    if ink.is_inked(ink.bounds.right - 1, y) {
+      has_ink_in_column(font, mark.spot(), mark.x + ink.bounds.right - 1)
+    }
+  } by {
+    ink_in_column(font, mark.spot(), Pixel { x: mark.x + ink.bounds.right - 1, y: mark.y + y })
+  }
+}
+
+spec fn has_ink_in_column(font: Font, spot: Spot, x: Int) -> Bool {
+  any p: Pixel { p.x == x and spot.has_ink(font, p.x, p.y) }
+}
+
+proof fn ink_in_column(font: Font, spot: Spot, p: Pixel) {
+  require spot.has_ink(font, p.x, p.y)
+  claim has_ink_in_column(font, spot, p.x)
+}
+
+internal proof fn resolving_keeps_defaults(font: Font, before: [Slot], after: [Slot]) {
+  require are_placed(font, before),
+    are_flagged(font, before),
+    every slot in before { slot.choice == 0 }
+  require same_parts(before, after), are_placed(font, after), are_resolved(font, after)
+  require every index, slot in after { before[index].collides or slot.choice == 0 }
+  claim clear_defaults_are_kept(font, after)
+
+  prove every index, slot in after { slot.spot_with(font, 0) == before[index].spot() }
+  prove every index, slot in after { slot.choice == 0 or may_take(font, after, index, 0) }
+}
+
+internal proof fn headlines_join(font: Font, parts: [Part], slots: [Slot]) {
+  require are_placed(font, slots), are_at_home(font, parts, slots)
+  claim is_headline_unbroken(font, slots)
+
+  prove every index in 0..slots.size { has_its_headline(font, slots, index) } by {
+    one_headline_joins(font, parts, slots, index)
+  }
+}
+
+proof fn one_headline_joins(font: Font, parts: [Part], slots: [Slot], index: Int) {
+  require are_placed(font, slots), are_at_home(font, parts, slots), 0 <= index < slots.size
+  claim has_its_headline(font, slots, index)
+
+  slot = slots[index]
+  if letter_role(font, slot) is some(role) and role.headline is not :absent {
+    ink = font.shapes[slot.shape].ink
+    lead = slot.x - headline_start(font, slots, index)
+    prove has_whole_headline(ink, role, font.style, lead)
+    prove every y in 0..Int(font.style.headline_thickness) {
+      every x in slot.x - lead..slot.x + role.advance {
+        if is_in_headline(role, font.style, lead, x - slot.x, y) { is_inked(font, slots, x, y) }
+      }
+    } by {
+      prove ink.is_inked(x - slot.x, y)
+    }
+  }
+}
