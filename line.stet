@@ -12,8 +12,8 @@ import ./font { Font, is_in_headline }
 import ./geometry { Point, Rect, nowhere }
 import ./pixels { Pixel, clash }
 import ./promises {
-  clear_defaults_are_kept, headlines_join, is_bounds_of_ink, is_headline_unbroken, is_inked,
-  marks_stay_over_letters, resolved_marks_stay, resolving_keeps_defaults,
+  adds_ink, clear_defaults_are_kept, headlines_join, is_bounds_of_ink, is_headline_unbroken,
+  is_inked, marks_stay_over_letters, resolved_marks_stay, resolving_keeps_defaults,
 }
 import ./resolve { resolve }
 import ./screen { Screen }
@@ -44,6 +44,7 @@ pub type Line {
   claim clear_defaults_are_kept(@font.value, @slots[..@size])
   claim is_headline_unbroken(@font.value, @slots[..@size])
   claim is_bounds_of_ink(@bounds, @font.value, @slots[..@size])
+  claim encloses_tightly(@bounds, @font.value, @slots[..@size])
 
 pub type Capacity = Size where it <= max_parts
 
@@ -93,7 +94,6 @@ pub fn Line.lay_out(edit self, parts: [Part]) fails LayoutError {
   // No part is dropped or swapped, and each mark is on the last letter before it, in its cluster.
   claim if succeeds { are_attached(@font.value, parts, @slots[..@size]) }
   claim if succeeds { are_at_home(@font.value, parts, @slots[..@size]) }
-  claim encloses_tightly(@bounds, @font.value, @slots[..@size])
 
   @size = 0
   @bounds = none
@@ -180,8 +180,13 @@ pub fn Line.each_collision<E>(self, visit: fn(Collision) fails E) fails E {
 // draws all of the line, or fails and draws none.
 pub fn Line.draw(self, screen: Screen, edit pixels: [u8], x: Int, y: Int) fails DrawError {
   claim never allocates
+  claim never panics
+  claim terminates
   claim fails == (@collision is not none or @is_refused(screen, old pixels.size, x, y))
   claim if fails { pixels == old pixels }
+  claim if succeeds {
+    @is_drawn(screen, old pixels, pixels, x, y) and @is_on_screen(screen, x, y)
+  }
 
   if @collision is some(pair) { fail :collision(pair) }
   @draw_despite_collisions(screen, edit pixels, x, y)
@@ -191,15 +196,48 @@ pub fn Line.draw(self, screen: Screen, edit pixels: [u8], x: Int, y: Int) fails 
 pub fn Line.draw_despite_collisions(self, screen: Screen, edit pixels: [u8], x: Int, y: Int)
     fails DrawError {
   claim never allocates
+  claim never panics
+  claim terminates
   claim fails == @is_refused(screen, old pixels.size, x, y)
   claim if fails { pixels == old pixels }
+  claim if succeeds {
+    @is_drawn(screen, old pixels, pixels, x, y) and @is_on_screen(screen, x, y)
+  }
 
   if pixels.size < screen.byte_count() { fail :too_few_bytes(screen.byte_count()) }
   bounds = @bounds else return
   if not screen.fits(bounds, x, y) { fail :does_not_fit(bounds) }
 
-  for slot in @slots[..@size] {
+  for index, slot in @slots[..@size] {
+    invariant adds_ink(@font.value, @slots[..index], screen, old pixels, pixels, x, y)
+
+    spec before = pixels
     screen.stamp(edit pixels, @font.shapes[slot.shape].ink, x + slot.x, y + slot.y)
+    proof one_more_stamp(
+      @font.value,
+      @slots[..@size],
+      index,
+      screen,
+      old pixels,
+      before,
+      pixels,
+      x,
+      y,
+    )
+  }
+}
+
+// Whether the line's ink has been added to a buffer, and no other bit of it has changed.
+pub spec fn Line.is_drawn(self, screen: Screen, before: [u8], after: [u8], x: Int, y: Int) -> Bool {
+  adds_ink(@font.value, @slots[..@size], screen, before, after, x, y)
+}
+
+// Whether none of the line's ink is off the screen.
+pub spec fn Line.is_on_screen(self, screen: Screen, x: Int, y: Int) -> Bool {
+  every p: Pixel {
+    if is_inked(@font.value, @slots[..@size], p.x, p.y) {
+      0 <= x + p.x < screen.width and 0 <= y + p.y < screen.height
+    }
   }
 }
 

@@ -9,6 +9,7 @@ import ./collide { are_flagged }
 import ./font { Font, has_whole_headline, is_in_headline }
 import ./geometry { Rect }
 import ./pixels { Pixel, Spot, clash }
+import ./screen { Screen }
 import ./slot { Slot, are_placed, is_clear, is_placed, same_parts }
 
 // Whether any part has ink at a position.
@@ -29,6 +30,26 @@ internal spec fn is_bounds_of_ink(bounds: Rect?, font: Font, slots: [Slot]) -> B
     and (any y in outer.top..outer.bottom { is_inked(font, slots, outer.right - 1, y) })
     and (any x in outer.left..outer.right { is_inked(font, slots, x, outer.top) })
     and (any x in outer.left..outer.right { is_inked(font, slots, x, outer.bottom - 1) })
+}
+
+// Whether each pixel of a buffer shows ink just if it did before, or a part has ink there.
+internal spec fn adds_ink(
+  font: Font,
+  slots: [Slot],
+  screen: Screen,
+  before: [u8],
+  after: [u8],
+  x: Int,
+  y: Int,
+) -> Bool {
+  opaque
+  after.size == before.size and every at in 0..after.size {
+    every bit in 0..8 {
+      screen.shows_ink(after[at], bit)
+        == (screen.shows_ink(before[at], bit)
+          or is_inked(font, slots, screen.column_of(at, bit) - x, screen.row_of(at) - y))
+    }
+  }
 }
 
 // Whether no mark has been moved so that all of its ink is to one side of its letter, unless it was

@@ -1,6 +1,8 @@
 // A screen with one bit for each pixel, in memory that the caller owns.
 
-import ./bitmap { Bitmap }
+part proofs/screen
+
+import ./bitmap { Bitmap, farthest, has_column, is_padded, max_width, shifting_a_row }
 import ./geometry { Rect }
 
 // Whether a pixel with ink is a 1 or a 0. Screens of both kinds are common.
@@ -27,24 +29,101 @@ pub fn Screen.fits(self, bounds: Rect, x: Int, y: Int) -> Bool {
     and i128(y) + bounds.bottom <= @height
 }
 
-// Adds a bitmap's ink, with its origin at x and y. The caller has checked that it fits.
+// Adds a bitmap's ink, with its origin at x and y.
 internal inline fn Screen.stamp(self, edit pixels: [u8], bitmap: Bitmap, x: Int, y: Int) {
+  proved require pixels.size >= @stride * @height
+    and (bitmap.rows.is_empty() or @has_room(bitmap.bounds, x, y))
+  claim never panics
+  claim pixels.size == old pixels.size
+  claim every at in 0..pixels.size {
+    every bit in 0..8 {
+      @shows_ink(pixels[at], bit)
+        == (@shows_ink((old pixels)[at], bit)
+          or bitmap.is_inked(@column_of(at, bit) - x, @row_of(at) - y))
+    }
+  }
+
+  if bitmap.rows.is_empty() { return }
   left = x + bitmap.bounds.left
+  top = y + bitmap.bounds.top
   shift = left & 7
-  var at = (y + bitmap.bounds.top) * @stride + (left >> 3)
-  for row in bitmap.rows {
-    // A piece is narrow enough that this shift loses none of it.
-    mask = row >> shift
-    if at + 8 <= pixels.size {
-      word = pixels.load_be64(at)
-      pixels.store_be64(at, if @ink == :ones { word | mask } else { word & ~mask })
-    } else {
-      for index, edit byte in pixels[at..] {
-        bits = u8.wrap(mask >> (56 - 8 * index))
-        byte = if @ink == :ones { byte | bits } else { byte & ~bits }
+  var start = top * @stride + (left >> 3)
+  for index, row in bitmap.rows {
+    invariant pixels.size == old pixels.size and start == (top + index) * @stride + left / 8
+    invariant every at in 0..pixels.size {
+      every bit in 0..8 {
+        @shows_ink(pixels[at], bit)
+          == (@shows_ink((old pixels)[at], bit)
+            or (@row_of(at) < top + index
+              and bitmap.is_inked(@column_of(at, bit) - x, @row_of(at) - y)))
       }
     }
 
-    at += @stride
+    proof row_lands(self, pixels.size, bitmap, x, y, index, start)
+
+    // A piece is narrow enough that this shift loses none of it.
+    @stamp_row(edit pixels, start, row >> shift)
+    start += @stride
   }
+}
+
+// Adds the ink of a mask to the eight bytes from `start`, or to as many of them as there are.
+inline fn Screen.stamp_row(self, edit pixels: [u8], start: Int, mask: u64) {
+  proved require 0 <= start <= pixels.size
+  claim never panics
+  claim pixels.size == old pixels.size
+  claim every at in 0..pixels.size {
+    every bit in 0..8 {
+      @shows_ink(pixels[at], bit)
+        == (@shows_ink((old pixels)[at], bit) or has_column(mask, 8 * (at - start) + bit))
+    }
+  }
+
+  if start + 8 <= pixels.size {
+    word = pixels.load_be64(start)
+    inked = if @ink == :ones { word | mask } else { word & ~mask }
+    pixels.store_be64(start, inked)
+    proof inking_a_word(self, old pixels, pixels, start, mask)
+  } else {
+    for at in start..pixels.size {
+      invariant pixels.size == old pixels.size
+      invariant every other in 0..pixels.size {
+        pixels[other]
+          == if start <= other < at {
+            with_ink(self, (old pixels)[other], mask, other - start)
+          } else {
+            (old pixels)[other]
+          }
+      }
+
+      bits = u8.wrap(mask >> (56 - 8 * (at - start)))
+      pixels[at] = if @ink == :ones { pixels[at] | bits } else { pixels[at] & ~bits }
+    }
+  }
+
+  proof inking_bytes(self, old pixels, pixels, start, mask)
+}
+
+// Whether a byte shows ink at one of its eight pixels, counting from the left.
+pub spec fn Screen.shows_ink(self, byte: u8, bit: Int) -> Bool {
+  opaque
+  0 <= bit < 8 and ((byte >> (7 - bit)) & 1 == 1) == (@ink == :ones)
+}
+
+// Where a byte's pixels are. Those in a row's padding, or past the last row, are off the screen.
+pub spec fn Screen.row_of(self, at: Int) -> Int {
+  opaque
+  at / max(Int(@stride), 1)
+}
+
+pub spec fn Screen.column_of(self, at: Int, bit: Int) -> Int {
+  opaque
+  8 * (at % max(Int(@stride), 1)) + bit
+}
+
+internal spec fn Screen.has_room(self, bounds: Rect, x: Int, y: Int) -> Bool {
+  0 <= x + bounds.left
+    and x + bounds.right <= @width
+    and 0 <= y + bounds.top
+    and y + bounds.bottom <= @height
 }

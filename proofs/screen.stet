@@ -1,0 +1,104 @@
+// Lemmas that tie the bytes that are written to the pixels that they show.
+
+part of screen
+
+// A byte with the ink of one of a mask's eight bytes.
+spec fn with_ink(screen: Screen, byte: u8, mask: u64, index: Int) -> u8 {
+  if not 0 <= index < 8 { return byte }
+  bits = u8.wrap(mask >> (56 - 8 * index))
+  if screen.ink == :ones { byte | bits } else { byte & ~bits }
+}
+
+proof fn inking_a_byte(screen: Screen, byte: u8, mask: u64, index: Int, bit: Int) {
+  require 0 <= index < 8, 0 <= bit < 8
+  claim screen.shows_ink(with_ink(screen, byte, mask, index), bit)
+    == (screen.shows_ink(byte, bit) or has_column(mask, 8 * index + bit)) by bits
+}
+
+proof fn inking_bytes(screen: Screen, before: [u8], after: [u8], start: Int, mask: u64) {
+  require after.size == before.size
+  require every at in 0..after.size { after[at] == with_ink(screen, before[at], mask, at - start) }
+  claim every at in 0..after.size {
+    every bit in 0..8 {
+      screen.shows_ink(after[at], bit)
+        == (screen.shows_ink(before[at], bit) or has_column(mask, 8 * (at - start) + bit))
+    }
+  } by {
+    if 0 <= at - start < 8 { inking_a_byte(screen, before[at], mask, at - start, bit) }
+  }
+}
+
+proof fn byte_of_a_word(bytes: [u8], start: Int, index: Int) {
+  require 0 <= start, start + 8 <= bytes.size, 0 <= index < 8
+  claim bytes[start + index] == u8.wrap(bytes.load_be64(start) >> (56 - 8 * index)) by {
+    cases index
+  }
+}
+
+proof fn byte_of_an_inked_word(screen: Screen, word: u64, mask: u64, index: Int) {
+  require 0 <= index < 8
+
+  spec inked = if screen.ink == :ones { word | mask } else { word & ~mask }
+  claim u8.wrap(inked >> (56 - 8 * index))
+    == with_ink(screen, u8.wrap(word >> (56 - 8 * index)), mask, index) by bits
+}
+
+proof fn inking_a_word(screen: Screen, before: [u8], after: [u8], start: Int, mask: u64) {
+  require 0 <= start, start + 8 <= before.size, after.size == before.size
+
+  spec word = before.load_be64(start)
+
+  require after.load_be64(start) == if screen.ink == :ones { word | mask } else { word & ~mask }
+  require every at in 0..after.size { start <= at < start + 8 or after[at] == before[at] }
+
+  claim every at in 0..after.size {
+    after[at] == with_ink(screen, before[at], mask, at - start)
+  } by {
+    if start <= at < start + 8 {
+      byte_of_a_word(before, start, at - start)
+      byte_of_a_word(after, start, at - start)
+      byte_of_an_inked_word(screen, word, mask, at - start)
+    }
+  }
+}
+
+// A byte is in a row just if it's within a stride of the row's start.
+proof fn finding_a_byte(screen: Screen, row: Int, at: Int, bit: Int) {
+  require screen.stride > 0, at >= 0, row >= 0
+
+  spec offset = at - row * screen.stride
+  claim (screen.row_of(at) == row) == (0 <= offset < screen.stride)
+  claim if screen.row_of(at) == row { screen.column_of(at, bit) == 8 * offset + bit }
+}
+
+// A row's mask, when it's shifted and written at `start`, inks just that row's pixels.
+proof fn row_lands(
+  screen: Screen,
+  size: Int,
+  bitmap: Bitmap,
+  x: Int,
+  y: Int,
+  index: Int,
+  start: Int,
+) {
+  require 0 <= index < bitmap.rows.size, screen.has_room(bitmap.bounds, x, y)
+  require size >= screen.stride * screen.height
+
+  spec left = x + bitmap.bounds.left
+  spec row = y + bitmap.bounds.top + index
+
+  require start == row * screen.stride + left / 8
+
+  claim 0 <= start < size and start < 1 << 32
+  claim every at in 0..size {
+    every bit in 0..8 {
+      has_column(bitmap.rows[index] >> (left % 8), 8 * (at - start) + bit)
+        == (screen.row_of(at) == row
+          and bitmap.is_inked(screen.column_of(at, bit) - x, screen.row_of(at) - y))
+    }
+  } by {
+    finding_a_byte(screen, row, at, bit)
+    column = 8 * (at - start) + bit
+    if 0 <= column < 64 { shifting_a_row(bitmap.rows[index], left % 8, column) }
+  }
+}
