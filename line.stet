@@ -7,7 +7,7 @@ import ./attach {
   place_defaults,
 }
 import ./choices { advance_of, are_resolved }
-import ./collide { Collision, are_flagged, flag_collisions, last_collision, reports }
+import ./collide { Collision, are_flagged, flag_collisions, is_collision, last_collision, reports }
 import ./font { Font, is_in_headline }
 import ./geometry { Point, Rect, nowhere }
 import ./pixels { Pixel, clash }
@@ -166,12 +166,49 @@ pub fn Line.placement(self, part: Int) -> Placement {
 
 // Calls `visit` once for each pair of parts that collide.
 pub fn Line.each_collision<E>(self, visit: fn(Collision) fails E) fails E {
+  spec slots = @slots[..@size]
+  claim before report(first, second, _) { is_collision(@font.value, slots, first, second) } except [
+    visit,
+  ]
+  claim before report(first, second, _) { not report(first, second) called } except [visit]
+  claim if succeeds { are_reported(@font.value, slots, slots.size) } except [visit]
+
   for second, slot in @slots[..@size] {
+    invariant are_reported(@font.value, slots, second)
+    invariant every report(_, later, _) returned _ { later < second }
+    invariant report never failed
+
     if not slot.collides { continue }
     var end = second
     while last_collision(@font.value, @slots[..@size], slot, end) is some(first) {
-      visit(Collision { first, second })
+      decreases end
+      invariant 0 <= end <= second and are_reported(@font.value, slots, second)
+      invariant every earlier in end..second {
+        if is_collision(@font.value, slots, earlier, second) { report(earlier, second) called }
+      }
+
+      invariant every report(earlier, later, _) returned _ {
+        later < second or (later == second and earlier >= end)
+      }
+
+      invariant report never failed
+
+      report(first, second, visit)
       end = first
+    }
+  }
+}
+
+// A claim can't name the calls of `visit`, so they all go through here.
+inline fn report<E>(first: Int, second: Int, visit: fn(Collision) fails E) fails E {
+  visit(Collision { first, second })
+}
+
+// Whether each collision among the parts before `end` has been reported.
+spec fn are_reported(font: Font, slots: [Slot], end: Int) -> Bool {
+  every second in 0..end {
+    every first in 0..second {
+      if is_collision(font, slots, first, second) { report(first, second) called }
     }
   }
 }

@@ -2,9 +2,11 @@
 
 import ./line { Line }
 
-// `each_collision` can't claim this itself, since a caller's closure is free to allocate.
+// `each_collision` can't claim these itself, since a caller's closure is free to break them.
 pub fn count_collisions(line: Line) -> Int {
   claim never allocates
+  claim never panics
+  claim terminates
 
   var count = 0
   line.each_collision(_ => count +%= 1)
