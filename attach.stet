@@ -9,7 +9,7 @@ import ./slot { Slot, are_placed, can_search_left, is_placed, same_parts }
 // cluster's offset in the text. Letters go from left to right, and each is followed by its marks.
 pub data Part { piece: PieceId, cluster: Int }
 
-// This many slots would take 128 TB, so it refuses no line that could be made. It keeps every
+// This many slots would take over 100 TB, so it refuses no line that could be made. It keeps every
 // position far inside an Int.
 pub const max_parts = 1 << 40
 
@@ -57,8 +57,10 @@ internal fn place_defaults(font: Font, parts: [Part], edit slots: [Slot]) fails 
     invariant 0 <= pen <= index * max_step
     invariant every done in 0..index {
       is_placed(font, slots[done])
+        and slots[done].choice == 0
         and is_near_start(slots[done], done)
         and 0 <= slots[done].letter <= done
+        and not slots[slots[done].letter].is_mark
     }
 
     invariant every done in 0..index { is_at_home(font, parts, slots, done) }
@@ -97,8 +99,8 @@ internal fn place_defaults(font: Font, parts: [Part], edit slots: [Slot]) fails 
       is_mark,
       cluster,
       letter,
-      home_x: x,
-      home_y: y,
+      home_x: proof_only(x),
+      home_y: proof_only(y),
       shape,
       x,
       y,
@@ -110,14 +112,14 @@ internal fn place_defaults(font: Font, parts: [Part], edit slots: [Slot]) fails 
 
 // `stack` is a letter and the marks that it has so far. The latest to offer the anchor wins.
 fn find_anchor(font: Font, stack: [Slot], number: Int) -> (Int, Int)? {
-  proved require every slot in stack { is_placed(font, slot) }
+  proved require every slot in stack { is_placed(font, slot) and slot.choice == 0 }
   claim never panics
   claim (result is not none) == any slot in stack { offers(font, slot.piece, number) }
   claim if result is some((x, y)) { is_latest_anchor(font, stack, 0, stack.size, number, x, y) }
 
   for slot in reverse stack {
     for anchor in font.pieces[slot.piece].anchors {
-      if anchor.number == number { return (slot.home_x + anchor.x, slot.home_y + anchor.y) }
+      if anchor.number == number { return (slot.x + anchor.x, slot.y + anchor.y) }
     }
   }
 

@@ -56,7 +56,7 @@ internal fn resolve(font: Font, edit slots: [Slot]) -> Collision? {
 
 // Makes each part's reach cover everywhere that the flagged marks could go.
 fn widen_reach(font: Font, edit slots: [Slot]) {
-  proved require are_placed(font, slots)
+  proved require are_placed(font, slots) and every slot in slots { slot.choice == 0 }
   claim never panics
   claim only_reach_differs(old slots, slots) and reach_is_in_order(slots)
   claim every slot in slots {
@@ -100,13 +100,13 @@ fn widen_reach(font: Font, edit slots: [Slot]) {
 }
 
 fn possible_columns(font: Font, slot: Slot) -> (Int, Int) {
-  proved require is_placed(font, slot)
+  proved require is_placed(font, slot) and slot.choice == 0
   claim never panics
   claim covers_left(font, Slot { ..slot, reach_left: result.0 }, slot.collides)
   claim covers_right(font, Slot { ..slot, reach_right: result.1 }, slot.collides)
 
   if slot.collides and font.pieces[slot.piece].role is :mark(role) {
-    (slot.home_x + role.reach.left, slot.home_x + role.reach.right)
+    (slot.x + role.reach.left, slot.x + role.reach.right)
   } else {
     (slot.area.left, slot.area.right)
   }
@@ -334,7 +334,7 @@ inline fn with_choice(font: Font, slots: [Slot], index: Int, number: Int) -> Slo
   slot = slots[index]
   letter = slots[slot.letter]
   (usual, moved) = (placed(font, slot, 0), placed(font, slot, number))
-  (first, last) = (letter.home_x, letter.home_x + font.advance(letter.piece) - 1)
+  (first, last) = (letter.x, letter.x + font.advance(letter.piece) - 1)
   if stays_on_letter(font, usual, moved, first, last) { moved } else { none }
 }
 
@@ -343,8 +343,9 @@ inline fn placed(font: Font, slot: Slot, number: Int) -> Slot {
   claim never panics
   claim has_choice(font, slot, result, number)
 
-  choice = font.choices(slot.piece)[number]
-  (x, y) = (slot.home_x + choice.x, slot.home_y + choice.y)
+  choices = font.choices(slot.piece)
+  (choice, current) = (choices[number], choices[slot.choice])
+  (x, y) = (slot.x - current.x + choice.x, slot.y - current.y + choice.y)
   area = font.shapes[choice.shape].area.moved(x, y)
   Slot { ..slot, choice: number, shape: choice.shape, x, y, area, collides: false }
 }

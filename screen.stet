@@ -79,7 +79,8 @@ inline fn Screen.stamp_row(self, edit pixels: [u8], start: Int, mask: u64) {
     }
   }
 
-  if start + 8 <= pixels.size {
+  // `start` is never negative, but testing for that here costs less than a guard would.
+  if 0 <= start <= pixels.size - 8 {
     word = pixels.load_be64(start)
     inked = if @ink == :ones { word | mask } else { word & ~mask }
     pixels.store_be64(start, inked)

@@ -13,9 +13,10 @@ internal data Slot {
   cluster: Int = 0,
   letter: Int = 0,
 
-  // Where its origin goes by default: the pen for a letter, and the anchor for a mark.
-  home_x: Int = 0,
-  home_y: Int = 0,
+  // Where its origin goes by default: the pen for a letter, and the anchor for a mark. Storing
+  // these would slow a layout down.
+  home_x: ProofOnly<Int> = proof_only(0),
+  home_y: ProofOnly<Int> = proof_only(0),
 
   // Which of a mark's choices it has. The default is 0.
   choice: Int = 0,
@@ -90,7 +91,9 @@ internal spec fn is_placed(font: Font, slot: Slot) -> Bool {
 }
 
 internal spec fn are_placed(font: Font, slots: [Slot]) -> Bool {
-  every index, slot in slots { is_placed(font, slot) and 0 <= slot.letter <= index }
+  every index, slot in slots {
+    is_placed(font, slot) and 0 <= slot.letter <= index and not slots[slot.letter].is_mark
+  }
 }
 
 // Whether a search to the left can stop where `reach_right` says.
