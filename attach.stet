@@ -2,6 +2,8 @@
 
 part proofs/attach
 
+must only panic explicitly
+
 import ./font { Font, LetterRole, PieceId }
 import ./slot { Slot, are_placed, can_search_left, is_placed, same_parts }
 

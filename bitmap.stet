@@ -2,6 +2,8 @@
 
 part proofs/bitmap
 
+must only panic explicitly
+
 import ./geometry { Point, Rect, nowhere }
 
 // A row is one 64-bit word. The other 8 bits are for the clearance on both sides of a mark.

@@ -2,6 +2,8 @@
 
 part proofs/collide
 
+must only panic explicitly
+
 import ./bitmap { Mask, is_spread, overlap, share_a_pixel }
 import ./font { Font, Style, is_body }
 import ./pixels { Pixel, Spot, clash, clash_at, is_valid }

@@ -1,5 +1,7 @@
 // The user's pieces, prepared once so that laying out a line only has to look them up.
 
+must only panic explicitly
+
 import ./bitmap { Bitmap, Mask, farthest, is_spread, max_width, spread, traced }
 import ./geometry { Rect, nowhere }
 
@@ -172,11 +174,15 @@ pub fn Font.add_mark(edit self, mark: Mark) -> PieceId fails FontError {
 
 // A letter has no choices.
 internal fn Font.choices(self, piece: Int) -> [Choice] {
+  proved require 0 <= piece < @pieces.size
+
   if @pieces[piece].role is :mark(role) { role.choices } else { [] }
 }
 
 // A mark doesn't move the pen.
 internal fn Font.advance(self, piece: Int) -> Int {
+  proved require 0 <= piece < @pieces.size
+
   if @pieces[piece].role is :letter(role) { role.advance } else { 0 }
 }
 

@@ -2,6 +2,8 @@
 
 part proofs/line
 
+must only panic explicitly
+
 import ./attach {
   LayoutError, Part, are_at_home, are_attached, are_well_formed, homes_stay, letter_role, max_parts,
   place_defaults,

@@ -5,6 +5,8 @@
 
 part proofs/resolve
 
+must only panic explicitly
+
 import ./choices { are_resolved, has_best_choice, keeps_to_letter, may_take }
 import ./collide { Collision, are_flagged, find_blocker, only_flags_differ, reports }
 import ./font { Font }
@@ -27,6 +29,8 @@ internal fn resolve(font: Font, edit slots: [Slot]) -> Collision? {
   widen_reach(font, edit slots)
   spec widened = slots
   proof starting(font, old slots, slots)
+
+  // Each round leaves fewer marks colliding than the one before.
   loop {
     decreases slots.count(slot => is_waiting(slot))
     invariant is_workable(font, slots)

@@ -2,6 +2,8 @@
 
 part proofs/screen
 
+must only panic explicitly
+
 import ./bitmap { Bitmap, farthest, has_column, is_padded, max_width, shifting_a_row }
 import ./geometry { Rect }
 
