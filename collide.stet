@@ -129,7 +129,6 @@ internal fn flag_collisions(font: Font, edit slots: [Slot]) -> Bool {
   var found = false
   for second in 1..slots.size {
     invariant only_flags_differ(old slots, slots)
-    invariant found == any slot in slots { slot.collides }
     invariant every index, slot in slots {
       if slot.collides {
         not is_clear(font, old slots, (old slots)[index].spot(), index)
@@ -144,7 +143,6 @@ internal fn flag_collisions(font: Font, edit slots: [Slot]) -> Bool {
     while last_collision(font, slots, slots[second], end) is some(first) {
       decreases end
       invariant 0 <= end <= second and only_flags_differ(old slots, slots)
-      invariant found == any slot in slots { slot.collides }
       invariant every index, slot in slots {
         if slot.collides {
           not is_clear(font, old slots, (old slots)[index].spot(), index)

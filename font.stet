@@ -272,9 +272,6 @@ fn reach_of(choices: [Choice], first_shape: Size, shapes: [Shape]) -> Rect {
   var reach = nowhere
   for done, choice in choices {
     invariant reach.is_within(2 * farthest) and (done == 0 or not reach.is_empty())
-    invariant every earlier in choices[..done] {
-      has_room(reach, shapes[earlier.shape - first_shape].area, earlier)
-    }
 
     reach = reach.union(shapes[choice.shape - first_shape].area.moved(choice.x, choice.y))
   }

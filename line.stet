@@ -5,21 +5,21 @@ part proofs/line
 must only panic explicitly
 
 import ./attach {
-  LayoutError, Part, are_at_home, are_attached, are_well_formed, homes_stay, letter_role, max_parts,
+  LayoutError, Part, are_at_home, are_attached, are_well_formed, homes_stay, max_parts,
   place_defaults,
 }
-import ./choices { advance_of, are_resolved }
+import ./choices { are_resolved }
 import ./collide { Collision, are_flagged, flag_collisions, is_collision, last_collision, reports }
-import ./font { Font, is_in_headline }
+import ./font { Font }
 import ./geometry { Point, Rect, nowhere }
-import ./pixels { Pixel, clash }
+import ./pixels { Pixel }
 import ./promises {
   adds_ink, clear_defaults_are_kept, headlines_join, is_bounds_of_ink, is_headline_unbroken,
   is_inked, marks_stay_over_letters, resolved_marks_stay, resolving_keeps_defaults,
 }
 import ./resolve { resolve }
 import ./screen { Screen }
-import ./slot { Slot, are_placed, can_search_left, is_clear, is_placed, same_parts }
+import ./slot { Slot, are_placed, can_search_left, is_clear, is_placed }
 
 // The font is frozen, so a line is always drawn with the pieces that it was laid out with.
 pub type Line {
@@ -248,8 +248,6 @@ pub fn Line.draw_despite_collisions(self, screen: Screen, edit pixels: [u8], x: 
   if not screen.fits(bounds, x, y) { fail :does_not_fit(bounds) }
 
   for index, slot in @slots[..@size] {
-    invariant adds_ink(@font.value, @slots[..index], screen, old pixels, pixels, x, y)
-
     spec before = pixels
     screen.stamp(edit pixels, @font.shapes[slot.shape].ink, x + slot.x, y + slot.y)
     proof one_more_stamp(

@@ -4,9 +4,9 @@
 part proofs/promises
 
 import ./attach { Part, are_at_home, letter_role }
-import ./choices { advance_of, are_resolved, is_on_letter, may_take }
+import ./choices { advance_of, are_resolved, is_on_letter }
 import ./collide { are_flagged }
-import ./font { Font, has_whole_headline, is_in_headline }
+import ./font { Font }
 import ./geometry { Rect }
 import ./pixels { Pixel, Spot, clash }
 import ./screen { Screen }

@@ -10,7 +10,7 @@ must only panic explicitly
 import ./choices { are_resolved, has_best_choice, keeps_to_letter, may_take }
 import ./collide { Collision, are_flagged, find_blocker, only_flags_differ, reports }
 import ./font { Font }
-import ./pixels { clash, is_valid }
+import ./pixels { clash }
 import ./slot {
   Slot, are_placed, can_search_left, can_search_right, is_clear, is_placed, same_part, same_parts,
 }
@@ -28,22 +28,19 @@ internal fn resolve(font: Font, edit slots: [Slot]) -> Collision? {
 
   widen_reach(font, edit slots)
   spec widened = slots
-  proof starting(font, old slots, slots)
 
   // Each round leaves fewer marks colliding than the one before.
   loop {
     decreases slots.count(slot => is_waiting(slot))
-    invariant is_workable(font, slots)
-      and only_waiting_collide(font, slots)
-      and follows(widened, slots)
+
+    // Whatever still collides is flagged, and is in its default place.
+    invariant only_waiting_collide(font, slots)
 
     spec start = slots
     settle(font, edit slots)
-    spec settled = slots
     left = recheck_flags(font, edit slots)
     spec checked = slots
     proof {
-      following(start, settled, checked)
       following(widened, start, checked)
       finishing(font, checked)
     }
@@ -53,7 +50,6 @@ internal fn resolve(font: Font, edit slots: [Slot]) -> Collision? {
     proof {
       following(widened, checked, slots)
       fewer_wait(start, checked)
-      fewer_wait(checked, slots)
     }
   }
 }
@@ -69,7 +65,6 @@ fn widen_reach(font: Font, edit slots: [Slot]) {
 
   var right = Int.min_value()
   for index in 0..slots.size {
-    invariant only_reach_differs(old slots, slots)
     invariant every done in 0..index {
       covers_right(font, slots[done], slots[done].collides) and slots[done].reach_right <= right
     }
@@ -85,10 +80,6 @@ fn widen_reach(font: Font, edit slots: [Slot]) {
   var left = Int.max_value()
   for index in reverse 0..slots.size {
     invariant only_reach_differs(old slots, slots)
-    invariant every slot in slots { covers_right(font, slot, slot.collides) }
-    invariant every later in 0..slots.size {
-      every done in 0..later { slots[done].reach_right <= slots[later].reach_right }
-    }
 
     invariant every done in index..slots.size {
       covers_left(font, slots[done], slots[done].collides) and slots[done].reach_left >= left
@@ -129,10 +120,9 @@ fn settle(font: Font, edit slots: [Slot]) {
   var end = slots.size
   while end > 0 {
     decreases (moves_left(font, slots), end)
-    invariant 0 <= end <= slots.size and are_settled(font, slots, end)
-    invariant is_workable(font, slots)
-      and only_waiting_collide(font, slots)
-      and follows(old slots, slots)
+
+    // No mark from `end` on can be improved.
+    invariant are_settled(font, slots, end)
 
     spec before = slots
     index = end - 1
@@ -143,11 +133,7 @@ fn settle(font: Font, edit slots: [Slot]) {
       index
     }
 
-    proof {
-      following(old slots, before, slots)
-      improving(font, before, slots, index)
-      staying_settled(font, before, slots, index, max(end, index + 1))
-    }
+    proof staying_settled(font, before, slots, index, max(end, index + 1))
   }
 }
 
@@ -182,7 +168,6 @@ fn improve(font: Font, edit slots: [Slot], index: Int) -> Bool {
 
   choices = font.choices(slot.piece)
   for choice in 0..if slot.collides { choices.size } else { slot.choice } {
-    invariant slots == old slots
     invariant every earlier in 0..choice {
       not may_take(font, slots, index, earlier)
         or not is_clear(font, slots, slot.spot_with(font, earlier), index)
@@ -191,10 +176,6 @@ fn improve(font: Font, edit slots: [Slot], index: Int) -> Bool {
     moved = with_choice(font, slots, index, choice) else continue
     if find_blocker(font, slots, moved, index) is none {
       slots[index] = moved
-      proof {
-        moving(font, old slots, slots, index)
-        taking_the_first(font, old slots, slots, index)
-      }
 
       return choice != slot.choice
     }
@@ -213,14 +194,7 @@ fn move_pairs(font: Font, edit slots: [Slot]) -> Bool {
 
   var has_moved = false
   for index in reverse 0..slots.size {
-    invariant is_workable(font, slots)
-      and only_waiting_collide(font, slots)
-      and follows(old slots, slots)
-    invariant if has_moved { frees_one(old slots, slots) } else { slots == old slots }
-
-    spec before = slots
     if is_stuck(font, slots, index) and move_with_partner(font, edit slots, index) {
-      proof following(old slots, before, slots)
       has_moved = true
     }
   }
@@ -239,7 +213,6 @@ fn move_with_partner(font: Font, edit slots: [Slot], index: Int) -> Bool {
   claim if result { frees_one(old slots, slots) } else { slots == old slots }
 
   before = slots[index]
-  prove is_waiting(before)
   for choice in 1..font.choices(before.piece).size {
     invariant slots == old slots
 
@@ -285,8 +258,6 @@ fn narrow_together(font: Font, edit slots: [Slot]) -> Bool {
   claim if result { frees_one(old slots, slots) } else { slots == old slots }
 
   for index in 0..slots.size {
-    invariant is_workable(font, slots) and only_flagged_moved(old slots, slots)
-
     if slots[index].collides and font.pieces[slots[index].piece].role is :mark(role) {
       narrow = with_choice(font, slots, index, role.last_variant) else continue
       spec before = slots
@@ -393,13 +364,11 @@ fn recheck_flags(font: Font, edit slots: [Slot]) -> Collision? {
       reports(font, old slots, found)
     }
 
-    spec before = slots
     if not slots[index].collides { continue }
     if find_blocker(font, slots, slots[index], index) is some(other) {
       if found is none { found = Collision { first: index, second: other } }
     } else {
       slots[index].collides = false
-      proof unflagging(font, before, slots, index)
     }
   }
 

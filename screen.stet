@@ -4,7 +4,7 @@ part proofs/screen
 
 must only panic explicitly
 
-import ./bitmap { Bitmap, farthest, has_column, is_padded, max_width, shifting_a_row }
+import ./bitmap { Bitmap, has_column, shifting_a_row }
 import ./geometry { Rect }
 
 // Whether a pixel with ink is a 1 or a 0. Screens of both kinds are common.
@@ -89,16 +89,6 @@ inline fn Screen.stamp_row(self, edit pixels: [u8], start: Int, mask: u64) {
     proof inking_a_word(self, old pixels, pixels, start, mask)
   } else {
     for at in start..pixels.size {
-      invariant pixels.size == old pixels.size
-      invariant every other in 0..pixels.size {
-        pixels[other]
-          == if start <= other < at {
-            with_ink(self, (old pixels)[other], mask, other - start)
-          } else {
-            (old pixels)[other]
-          }
-      }
-
       bits = u8.wrap(mask >> (56 - 8 * (at - start)))
       pixels[at] = if @ink == :ones { pixels[at] | bits } else { pixels[at] & ~bits }
     }

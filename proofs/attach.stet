@@ -21,22 +21,11 @@ proof fn hosts_are_in_the_stack(font: Font, parts: [Part], slots: [Slot], letter
   claim if continues and not is_letter(font, parts[index]) {
     is_attached(font, parts, index, piece, letter)
   }
-
-  unfold is_well_formed(font, parts, index)
-  if index > 0 {
-    unfold is_attached(font, parts, index - 1, slots[index - 1].piece, letter)
-    prove every host in 0..index {
-      are_marks_after(font, parts, host, index)
-        == (host >= letter and continues and not is_letter(font, parts[index]))
-    }
-  }
 }
 
 internal proof fn homes_stay(font: Font, parts: [Part], before: [Slot], after: [Slot]) {
   require are_at_home(font, parts, before), are_placed(font, before), same_parts(before, after)
   claim are_at_home(font, parts, after)
 
-  prove every index in 0..after.size { is_at_home(font, parts, after, index) } by {
-    prove is_at_home(font, parts, before, index) and is_placed(font, before[index])
-  }
+  prove every index in 0..after.size { is_at_home(font, parts, after, index) }
 }

@@ -35,13 +35,6 @@ proof fn shifted_rows_meet(a: Mask, b: Mask, x: Int, y: Int, row: Int, a_shift: 
     has_column(a_row >> a_shift, column) == a.is_inked(start + column, row)
       and has_column(b_row >> b_shift, column) == b.is_inked(start + column - x, row - y)
   } by {
-    shifting_a_row(a_row, a_shift, column)
     shifting_a_row(b_row, b_shift, column)
-  }
-
-  prove every column in a.bounds.left..a.bounds.right {
-    if a.is_inked(column, row) and b.is_inked(column - x, row - y) {
-      has_column(a_row >> a_shift, column - start) and has_column(b_row >> b_shift, column - start)
-    }
   }
 }

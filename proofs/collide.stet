@@ -96,32 +96,17 @@ proof fn masks_see(font: Font, a: Spot, b: Spot, p: Pixel, q: Pixel) {
   require clash_at(font, a, b, p, q)
   claim masks_collide(font, a, b)
 
-  unfold clash_at(font, a, b, p, q)
   (own, theirs) = (font.shapes[a.shape], font.shapes[b.shape])
   (column, row) = (q.x - a.x, q.y - a.y)
-  (x, y) = (b.x - a.x, b.y - a.y)
   if a.is_mark {
-    prove own.ink.is_inked(p.x - a.x, p.y - a.y)
     spread_at(own.fence, own.ink, font.style.clearance, column, row)
   } else {
     body_at(own.fence, own.ink, font.style, column, row)
   }
-
-  if not b.is_mark {
-    body_at(theirs.fence, theirs.ink, font.style, q.x - b.x, q.y - b.y)
-  }
-
-  shared_at(own.ink, theirs.ink, x, y, column, row)
-  shared_at(own.fence, theirs.ink, x, y, column, row)
-  shared_at(own.fence, theirs.fence, x, y, column, row)
 }
 
 proof fn witness(font: Font, a: Spot, b: Spot, p: Pixel, q: Pixel) {
   claim if clash_at(font, a, b, p, q) { clash(font, a, b) }
-}
-
-proof fn shared_at(a: Mask, b: Mask, x: Int, y: Int, column: Int, row: Int) {
-  claim if a.is_inked(column, row) and b.is_inked(column - x, row - y) { share_a_pixel(a, b, x, y) }
 }
 
 proof fn spread_at(fence: Mask, ink: Mask, distance: Int, x: Int, y: Int) {

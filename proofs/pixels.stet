@@ -5,10 +5,6 @@ part of pixels
 internal proof fn clash_is_mutual(font: Font, a: Spot, b: Spot) {
   about clash(font, a, b)
   claim clash(font, a, b) == clash(font, b, a)
-
-  prove every p: Pixel {
-    every q: Pixel { clash_at(font, a, b, p, q) == clash_at(font, b, a, q, p) }
-  }
 }
 
 // Whether a spot has a shape of its own kind, somewhere that a line can reach.
@@ -38,10 +34,4 @@ internal proof fn clashing_areas_meet(font: Font, a: Spot, b: Spot) {
   require is_valid(font, a), is_valid(font, b)
 
   claim if clash(font, a, b) { areas_meet(font, a, b) }
-
-  prove every p: Pixel {
-    every q: Pixel {
-      if clash_at(font, a, b, p, q) { areas_meet(font, a, b) }
-    }
-  }
 }

@@ -58,33 +58,9 @@ internal proof fn resolving_keeps_defaults(font: Font, before: [Slot], after: [S
   claim clear_defaults_are_kept(font, after)
 
   prove every index, slot in after { slot.spot_with(font, 0) == before[index].spot() }
-  prove every index, slot in after { slot.choice == 0 or may_take(font, after, index, 0) }
 }
 
 internal proof fn headlines_join(font: Font, parts: [Part], slots: [Slot]) {
   require are_placed(font, slots), are_at_home(font, parts, slots)
   claim is_headline_unbroken(font, slots)
-
-  prove every index in 0..slots.size { has_its_headline(font, slots, index) } by {
-    one_headline_joins(font, parts, slots, index)
-  }
-}
-
-proof fn one_headline_joins(font: Font, parts: [Part], slots: [Slot], index: Int) {
-  require are_placed(font, slots), are_at_home(font, parts, slots), 0 <= index < slots.size
-  claim has_its_headline(font, slots, index)
-
-  slot = slots[index]
-  if letter_role(font, slot) is some(role) and role.headline is not :absent {
-    ink = font.shapes[slot.shape].ink
-    lead = slot.x - headline_start(font, slots, index)
-    prove has_whole_headline(ink, role, font.style, lead)
-    prove every y in 0..Int(font.style.headline_thickness) {
-      every x in slot.x - lead..slot.x + role.advance {
-        if is_in_headline(role, font.style, lead, x - slot.x, y) { is_inked(font, slots, x, y) }
-      }
-    } by {
-      prove ink.is_inked(x - slot.x, y)
-    }
-  }
 }

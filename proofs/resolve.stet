@@ -149,18 +149,6 @@ spec fn is_rechecked(font: Font, before: [Slot], after: [Slot], end: Int) -> Boo
   }
 }
 
-proof fn starting(font: Font, before: [Slot], after: [Slot]) {
-  require are_placed(font, before),
-    are_flagged(font, before),
-    every slot in before { slot.choice == 0 }
-  require only_reach_differs(before, after), reach_is_in_order(after)
-  require every slot in after {
-    covers_left(font, slot, slot.collides) and covers_right(font, slot, slot.collides)
-  }
-
-  claim is_workable(font, after) and only_waiting_collide(font, after)
-}
-
 proof fn finishing(font: Font, slots: [Slot]) {
   require is_workable(font, slots), only_waiting_collide(font, slots)
   require are_settled(font, slots, 0), are_flagged(font, slots)
@@ -190,33 +178,7 @@ proof fn moving(font: Font, before: [Slot], after: [Slot], index: Int) {
   require after[index].choice == 0 or may_take(font, before, index, after[index].choice)
   claim is_workable(font, after) and reach_is_in_order(after)
 
-  unfold is_workable(font, before)
   prove covers_left(font, after[index], true) and covers_right(font, after[index], true)
-}
-
-proof fn unflagging(font: Font, before: [Slot], after: [Slot], index: Int) {
-  require is_workable(font, before), only_one_changed(before, after, index)
-  require before[index].collides, after[index] == Slot { ..before[index], collides: false }
-  claim is_workable(font, after)
-
-  unfold is_workable(font, before)
-  moving(font, before, after, index)
-}
-
-proof fn taking_the_first(font: Font, before: [Slot], after: [Slot], index: Int) {
-  require only_one_changed(before, after, index), before[index].is_mark, not after[index].collides
-  require after[index].choice <= before[index].choices(font).size
-  require every number in 0..after[index].choice {
-    not may_take(font, before, index, number)
-      or not is_clear(font, before, before[index].spot_with(font, number), index)
-  }
-
-  claim has_best_choice(font, after, index)
-}
-
-proof fn improving(font: Font, before: [Slot], after: [Slot], index: Int) {
-  require only_waiting_collide(font, before), is_improved(font, before, after, index)
-  claim only_waiting_collide(font, after)
 }
 
 // A part's old place was in the way of no choice of those beyond its reach.
@@ -240,19 +202,6 @@ proof fn one_stays_settled(font: Font, before: [Slot], after: [Slot], index: Int
   require after[index].spot() == before[index].spot()
     or before[later].reach_left >= before[index].area.right
   claim has_best_choice(font, after, later)
-
-  slot = before[later]
-  prove after[later] == slot
-  prove is_placed(font, slot)
-    and is_placed(font, before[index])
-    and covers_left(font, slot, may_move(slot))
-  prove every number in 0..slot.choices(font).size {
-    if may_move(slot) and clash(font, slot.spot_with(font, number), before[index].spot()) {
-      after[index].spot() == before[index].spot()
-    }
-  } by {
-    prove is_valid(font, slot.spot_with(font, number)) and is_valid(font, before[index].spot())
-  }
 }
 
 proof fn staying_clear(font: Font, before: [Slot], after: [Slot], index: Int, end: Int) {
@@ -260,8 +209,6 @@ proof fn staying_clear(font: Font, before: [Slot], after: [Slot], index: Int, en
   require trials_are_clear(font, before, index + 1)
   require every later in end..after.size { after[later].reach_left >= after[index].area.right }
   claim trials_are_clear(font, after, end)
-
-  prove every later in end..after.size { not clash(font, after[later].spot(), after[index].spot()) }
 }
 
 proof fn moving_a_pair(
@@ -298,8 +245,6 @@ proof fn narrowing(font: Font, before: [Slot], after: [Slot]) {
   } else {
     after == before
   }
-
-  prove every index, slot in after { is_on_trial(slot) or slot == before[index] }
 }
 
 proof fn rechecking(font: Font, before: [Slot], after: [Slot]) {

@@ -9,12 +9,6 @@ spec fn with_ink(screen: Screen, byte: u8, mask: u64, index: Int) -> u8 {
   if screen.ink == :ones { byte | bits } else { byte & ~bits }
 }
 
-proof fn inking_a_byte(screen: Screen, byte: u8, mask: u64, index: Int, bit: Int) {
-  require 0 <= index < 8, 0 <= bit < 8
-  claim screen.shows_ink(with_ink(screen, byte, mask, index), bit)
-    == (screen.shows_ink(byte, bit) or has_column(mask, 8 * index + bit)) by bits
-}
-
 proof fn inking_bytes(screen: Screen, before: [u8], after: [u8], start: Int, mask: u64) {
   require after.size == before.size
   require every at in 0..after.size { after[at] == with_ink(screen, before[at], mask, at - start) }
@@ -23,16 +17,12 @@ proof fn inking_bytes(screen: Screen, before: [u8], after: [u8], start: Int, mas
       screen.shows_ink(after[at], bit)
         == (screen.shows_ink(before[at], bit) or has_column(mask, 8 * (at - start) + bit))
     }
-  } by {
-    if 0 <= at - start < 8 { inking_a_byte(screen, before[at], mask, at - start, bit) }
   }
 }
 
 proof fn byte_of_a_word(bytes: [u8], start: Int, index: Int) {
   require 0 <= start, start + 8 <= bytes.size, 0 <= index < 8
-  claim bytes[start + index] == u8.wrap(bytes.load_be64(start) >> (56 - 8 * index)) by {
-    cases index
-  }
+  claim bytes[start + index] == u8.wrap(bytes.load_be64(start) >> (56 - 8 * index))
 }
 
 proof fn byte_of_an_inked_word(screen: Screen, word: u64, mask: u64, index: Int) {
@@ -62,15 +52,6 @@ proof fn inking_a_word(screen: Screen, before: [u8], after: [u8], start: Int, ma
   }
 }
 
-// A byte is in a row just if it's within a stride of the row's start.
-proof fn finding_a_byte(screen: Screen, row: Int, at: Int, bit: Int) {
-  require screen.stride > 0, at >= 0, row >= 0
-
-  spec offset = at - row * screen.stride
-  claim (screen.row_of(at) == row) == (0 <= offset < screen.stride)
-  claim if screen.row_of(at) == row { screen.column_of(at, bit) == 8 * offset + bit }
-}
-
 // A row's mask, when it's shifted and written at `start`, inks just that row's pixels.
 proof fn row_lands(
   screen: Screen,
@@ -97,7 +78,6 @@ proof fn row_lands(
           and bitmap.is_inked(screen.column_of(at, bit) - x, screen.row_of(at) - y))
     }
   } by {
-    finding_a_byte(screen, row, at, bit)
     column = 8 * (at - start) + bit
     if 0 <= column < 64 { shifting_a_row(bitmap.rows[index], left % 8, column) }
   }
