@@ -22,6 +22,8 @@ SPEC.md is a brief, so these were decided here. The owner may want them otherwis
 5. The headline runs unbroken through a word.
 6. A line's measured bounds are exactly the bounds of its ink.
 7. Laying out, measuring and drawing a line allocate no memory.
+8. Laying out and drawing a line always end, and never panic.
+9. A line that's laid out again keeps nothing of its earlier layouts.
 
 ## Other rules that a user would notice
 - A mark collides if it shares a pixel with anything, or comes within the clearance of another mark
@@ -37,11 +39,12 @@ SPEC.md is a brief, so these were decided here. The owner may want them otherwis
 - No nudge or variant takes a mark's origin, the middle of its ink, or the whole of its ink outside
   its letter's advance, or further out if it starts there. The collision is reported instead.
 - If no mark can move alone, two are moved together, and failing that, all that collide are tried at
-  their last variants. The search goes no further, so a collision is reported even if some other
-  arrangement of three or more marks would have cleared it.
+  their last variants, where those are on their letters. The search goes no further, so a collision
+  is reported even if some other arrangement of three or more marks would have cleared it.
 - A mark that still collides is left in its default place, with its usual bitmap.
 - A stacked mark's default is measured from the default place of the mark under it, and doesn't
   follow that mark when it moves.
 - A mark or a variant with no ink is refused, since it would look like a dropped mark.
+- A line has room for at most 2^40 parts, which is more than memory can hold.
 - A layout that's refused leaves the line empty. A line with no ink has no bounds, and fits anywhere.
 - Drawing adds ink, and never clears the background.

@@ -81,33 +81,65 @@ NOTES.md says what counts as a collision, and which way a mark is moved.
 
 ## What's proved
 
-- `lay_out`, `placement` and both ways to draw allocate no memory. The compiler checks this.
-- A layout is refused exactly when it has more parts than the line has room for, a piece that the
-  font doesn't have, or a mark with no letter or no anchor for it.
-- Otherwise the line has every piece that it was given, in order, and each mark belongs to the last
-  letter before it, in its own cluster. Where the mark's ink goes is only tested.
-- The line's bounds are the smallest rectangle around the bounds of its pieces, as they were placed.
-  That a piece's own bounds fit its ink is only tested.
-- Drawing is refused exactly when the buffer is too small, the bounds aren't all on the screen, or
-  (for `draw`) a collision was reported. A refusal leaves the screen as it was.
+These hold for every font and every line, however often the line has been laid out before. Most are
+claims on `Line`, in line.stet. They're worded a pixel at a time, in promises.stet, pixels.stet and
+choices.stet.
+
+- **Refusals.** A layout is refused exactly when it has more parts than the line has room for, a
+  piece that the font doesn't have, or a mark with no letter or no anchor for it. The line is then
+  empty.
+- **Pieces.** Otherwise the line has every piece that it was given, in order. A letter has just the
+  ink of its bitmap and its headline, and a mark has one of its bitmaps, nudged within its limits.
+- **Attachment.** Each mark belongs to the last letter before it, in its own cluster, and its
+  default place is on the latest anchor that's offered for it there. No nudge or variant takes its
+  origin, the middle of its ink or the whole of its ink off that letter, or further off than its
+  font put it.
+- **Defaults.** A mark is in its default place if that was clear before anything moved, or is clear
+  at the end. Otherwise it has the first of its choices that's clear and on its letter. It's only
+  left colliding if it has no such choice, and is then in its default place.
+- **Collisions.** `line.collision` is two parts whose ink collides, and is none just if no two do.
+  `placement(i).collides` is true just of the parts that collide, and `each_collision` reports each
+  such pair once, and no other.
+- **The headline** has ink in all of its rows across each letter that has one, except at a declared
+  opening, and across the gap between two such letters.
+- **Bounds.** All of a line's ink is inside its bounds, and there's ink against each edge. The same
+  is true of each part's bounds.
+- **Drawing** is refused exactly when the buffer is too small, some ink would be off the screen, or
+  (for `draw`) there's a collision. A refusal leaves the buffer as it was. Otherwise every pixel of
+  the line's ink shows, with either kind of `Ink`, and no other bit of the buffer changes.
+- **No panic and no hang.** Reading a bitmap, adding a piece, laying out, drawing and
+  `each_collision` always end, and never panic unless memory runs out. Nor do `has_ink` and
+  `placement` panic. Their indexes and sums may still have a test at run time, which can't fail.
+- **No allocation.** `lay_out`, `placement`, `has_ink`, `each_collision` and both ways to draw
+  allocate no memory. The compiler checks this.
+
+What's said of `each_collision` is proved with one closure, which only counts (proved.stet). Yours
+may fail, panic or allocate.
 
 ## What's only tested
 
-The rest is tested by examples, and on thousands of random lines and fonts against a plain version
-that works one pixel at a time (tests/plain.tests):
+These are tested by examples, and most also on thousands of random lines and fonts against a plain
+version that works one pixel at a time (tests/plain.tests):
 
-- The pixels that are drawn are just those of the pieces and the unbroken headline.
-- Every collision that's left is reported, and no other.
-- A mark keeps its default place when that's clear, and otherwise takes its first choice that is.
-- A nudge stays within the mark's limits and its letter's columns.
+- That a bitmap has the pixels of the drawing or the bytes that it was read from.
+- Which bitmaps and pieces are refused, and what each failure holds and says.
+- That a piece's anchors are kept as they were given, and matched by name. The proofs start from the
+  numbered anchors that the font stored.
+- The order of a mark's choices after its default, and that the later of two marks gives way.
+- That two marks, or a whole run of them, are moved together when that would clear them. The proofs
+  only cover what one mark could do alone.
+- The number in `placement(i).variant`, and the one line that hands a pair to your closure.
 
-Indexes and sums that the compiler couldn't prove safe are checked at run time. That a layout always
-ends is argued in resolve.stet's comments, and isn't proved.
+## What's checked at run time
+
+A caller's mistake panics: asking for the placement of a part that the line doesn't have, a number
+that's outside its type's range, a `Screen` that's wider than its stride, or arithmetic that
+overflows on a `Rect` of your own.
 
 ## Speed
 
 On one core of an x86-64 machine, bench/main.stet lays out a label of 17 parts in
-0.2 µs, or 1.3 µs for one like it with two collisions to resolve, and draws it in 0.2 µs. A line of
+0.2 µs, or 1.7 µs for one like it with two collisions to resolve, and draws it in 0.2 µs. A line of
 950,000 parts with 100,000 collisions takes 0.2 s. The time grows with the square of the number of
 marks on one letter, and of a mark's choices: two marks of the largest size, with 867 choices each
-and no way out, take 30 ms.
+and no way out, take 50 ms.
