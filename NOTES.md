@@ -1,18 +1,7 @@
 # Notes
 
 ## Open questions
-SPEC.md is a brief, so these were decided here. The owner may want them otherwise.
-- **Is touching a collision?** Yes. On a monochrome screen two marks that touch read as one, so by
-  default a mark keeps one blank pixel from other marks and from other clusters' letters. A font can
-  set that clearance to 0.
-- **Is a deliberate gap in the headline a break?** No. Such a gap is what tells भ from म and ध from
-  घ, so a letter may declare one, and it's left as the letter's bitmap has it.
-- **Is a line with an unresolved collision drawn?** Only when the caller asks for that by name.
-- **May a mark that's clear be moved to make room for another?** No, since the default is kept
-  "whenever it is clear". The other mark's collision is reported.
-- **When is a mark still on its own letter?** While the middle of its ink is over the letter or on
-  its edge, so up to half of a mark may overhang. A default place is the font's design, and is kept
-  even if it's further off, as the hook of ि is. Such a mark can't be moved further still.
+None.
 
 ## Rules that must always hold
 1. Every mark that I give is drawn, whole. A line that doesn't fit is refused, and never clipped.
@@ -26,16 +15,25 @@ SPEC.md is a brief, so these were decided here. The owner may want them otherwis
 9. A line that's laid out again keeps nothing of its earlier layouts.
 
 ## Other rules that a user would notice
+- Touching is a collision by default, since on a monochrome screen two marks that touch read as one.
+  The clearance is one blank pixel, and a font can set it to 0.
 - A mark collides if it shares a pixel with anything, or comes within the clearance of another mark
   or of another cluster's letter. Diagonal neighbors count as touching. It may touch the headline,
   and unless it's `is_detached`, the letters of its own cluster.
 - Letters collide if they're in different clusters and share a pixel outside the headline's rows.
   That's reported, but letters are never moved.
+- A line with a collision is drawn only when the caller asks for that by name.
 - The package draws the headline across each letter's whole advance, and across the gap between two
   clusters if the letters on both sides have one. That counts toward a letter's 56 pixels of width.
+- A letter may declare a gap in its headline, such as tells भ from म and ध from घ. That isn't a
+  break, and it's left as the letter's bitmap has it.
 - A mark's choices are its default, then its variants in order, then nudges from the shortest. Ties
   go to the earlier variant, then sideways before vertical, left before right, and up before down.
 - Of two marks that collide, the later moves if it can.
+- A clear mark never moves to make room for another. The other mark's collision is reported.
+- A moved mark is on its letter while the middle of its ink is over the letter or on its edge, so up
+  to half of it may overhang. A default place is the font's design, and is kept even if it's further
+  off, as the hook of ि is.
 - No nudge or variant takes a mark's origin, the middle of its ink, or the whole of its ink outside
   its letter's advance, or further out if it starts there. The collision is reported instead.
 - If no mark can move alone, two are moved together, and failing that, all that collide are tried at
