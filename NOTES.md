@@ -13,6 +13,7 @@ None.
 7. Laying out, measuring and drawing a line allocate no memory.
 8. Laying out and drawing a line always end, and never panic.
 9. A line that's laid out again keeps nothing of its earlier layouts.
+10. Following README.md in a new project gives no errors, even with nothing cached.
 
 ## Other rules that a user would notice
 - Touching is a collision by default, since on a monochrome screen two marks that touch read as one.

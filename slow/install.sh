@@ -1,9 +1,10 @@
 #!/bin/sh
-# Adds the package to new projects as README.md says, on a machine that has never seen it.
+# Follows README.md in new projects, on a machine that has never seen the package.
 # It takes minutes, so the gate doesn't run it.
 set -eu
 
 package=$(cd "$(dirname "$0")/.." && pwd)
+readme="$package/README.md"
 work=$(mktemp -d)
 trap 'rm -rf "$work"' EXIT
 export STET_CACHE="$work/cache"
@@ -21,8 +22,30 @@ expect_success() {
   echo "$(($(date +%s) - start)) s: $*"
 }
 
+# Builds and runs the project's program, which has to print the picture that README.md shows.
+expect_picture() {
+  expect_success stet build
+  expect_success tmp/main
+  diff "$work/picture" "$work/out"
+}
+
+name=$(sed -n 's|.*`stet add PATH/TO/THIS/FOLDER \([^`]*\)`.*|\1|p' "$readme")
+sed -n '/^```stet$/,/^```$/{/^```/!p;}' "$readme" > "$work/example.stet"
+sed -n 's/^    \([.#]\{8\}\)$/\1/p' "$readme" > "$work/picture"
+
 for project in first second; do
   expect_success stet new "$work/$project" tool empty
   cd "$work/$project"
-  expect_success stet add "$package" local/stackedmarks
+  expect_success stet add "$package" "$name"
 done
+
+cd "$work/first"
+cp "$work/example.stet" src/main.stet
+expect_picture
+
+# The same, with the dot read from a byte.
+sed 's/from_art("#", /from_bytes([128], 1, /' "$work/example.stet" > src/main.stet
+expect_success grep -q from_bytes src/main.stet
+expect_picture
+
+expect_success stet prove deps
