@@ -190,17 +190,23 @@ fn ink_bounds(area: Rect, is_ink: fn(Int, Int) -> Bool) -> Rect {
 
   claim result == nowhere or touches_each_edge(result, is_ink)
 
+  // An install has to find this proof by itself, and that's slow unless the edges' ink is named.
+  spec var edges = EdgeInk {}
   var bounds = nowhere
   for y in area.top..area.bottom {
-    invariant bounds == nowhere or (not bounds.is_empty() and area.encloses(bounds))
-    invariant bounds == nowhere or touches_each_edge(bounds, is_ink)
+    invariant bounds == nowhere or (area.encloses(bounds) and touches_at(bounds, edges, is_ink))
+    invariant has_all_ink(bounds, Rect { ..area, bottom: y }, is_ink)
 
     for x in area.left..area.right {
-      invariant bounds == nowhere or (not bounds.is_empty() and area.encloses(bounds))
-      invariant bounds == nowhere or touches_each_edge(bounds, is_ink)
+      invariant bounds == nowhere or (area.encloses(bounds) and touches_at(bounds, edges, is_ink))
+      invariant has_all_ink(bounds, Rect { ..area, bottom: y }, is_ink)
+      invariant every done in area.left..x {
+        if is_ink(done, y) { bounds.has(done, y) }
+      }
 
       if is_ink(x, y) {
         bounds = bounds.union(Rect { left: x, top: y, right: x + 1, bottom: y + 1 })
+        spec edges = edges.with_pixel(bounds, x, y)
       }
     }
   }

@@ -1,4 +1,4 @@
-// Lemmas that tie the bits of a row to its pixels.
+// Lemmas that tie the bits of a row to its pixels, and terms for the proof of its bounds.
 
 part of bitmap
 
@@ -36,5 +36,33 @@ proof fn shifted_rows_meet(a: Mask, b: Mask, x: Int, y: Int, row: Int, a_shift: 
       and has_column(b_row >> b_shift, column) == b.is_inked(start + column - x, row - y)
   } by {
     shifting_a_row(b_row, b_shift, column)
+  }
+}
+
+// Where there's a pixel of ink along each edge of some bounds.
+data EdgeInk { top_x: Int = 0, bottom_x: Int = 0, left_y: Int = 0, right_y: Int = 0 }
+
+// Takes in a pixel that the bounds have just grown to hold.
+spec fn EdgeInk.with_pixel(self, bounds: Rect, x: Int, y: Int) -> EdgeInk {
+  EdgeInk {
+    top_x: if y == bounds.top { x } else { @top_x },
+    bottom_x: if y == bounds.bottom - 1 { x } else { @bottom_x },
+    left_y: if x == bounds.left { y } else { @left_y },
+    right_y: if x == bounds.right - 1 { y } else { @right_y },
+  }
+}
+
+spec fn touches_at(bounds: Rect, edges: EdgeInk, is_ink: fn(Int, Int) -> Bool) -> Bool {
+  (bounds.left <= edges.top_x < bounds.right and is_ink(edges.top_x, bounds.top))
+    and (bounds.left <= edges.bottom_x < bounds.right and is_ink(edges.bottom_x, bounds.bottom - 1))
+    and (bounds.top <= edges.left_y < bounds.bottom and is_ink(bounds.left, edges.left_y))
+    and (bounds.top <= edges.right_y < bounds.bottom and is_ink(bounds.right - 1, edges.right_y))
+}
+
+spec fn has_all_ink(bounds: Rect, area: Rect, is_ink: fn(Int, Int) -> Bool) -> Bool {
+  every y in area.top..area.bottom {
+    every x in area.left..area.right {
+      if is_ink(x, y) { bounds.has(x, y) }
+    }
   }
 }
