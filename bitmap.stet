@@ -54,7 +54,7 @@ pub fn Bitmap.from_art(art: Str, origin: Point = Point {}) -> Bitmap fails Bitma
     width = max(width, row.size)
   }
 
-  from_pixels(width, rows.size, origin, (x, y) => rows[y].get(x) == '#')
+  from_pixels(width, rows.size, origin, (x, y) => 0 <= y < rows.size and rows[y].get(x) == '#')
 }
 
 // Reads rows that are each padded to whole bytes, with the leftmost pixel in the highest bit, as in
@@ -68,8 +68,9 @@ pub fn Bitmap.from_bytes(bytes: [u8], width: u16, origin: Point = Point {}) -> B
   stride = Int(width).ceil_div(8)
   if stride == 0 or bytes.size % stride != 0 { fail :partial_row }
 
-  from_pixels(width, bytes.size / stride, origin, (x, y) => {
-    (bytes[y * stride + x / 8] >> (7 - x % 8)) & 1 == 1
+  height = bytes.size / stride
+  from_pixels(width, height, origin, (x, y) => {
+    0 <= x < width and 0 <= y < height and (bytes[y * stride + x / 8] >> (7 - x % 8)) & 1 == 1
   })
 }
 
@@ -130,6 +131,8 @@ fn has_ink_near(ink: Mask, x: Int, y: Int, distance: u8) -> Bool {
   false
 }
 
+// `is_ink` has to be safe for any position, with no ink outside the picture. It's only asked about
+// those inside, but `stet add` can't prove that.
 fn from_pixels(width: Size, height: Size, origin: Point, is_ink: fn(Int, Int) -> Bool) -> Bitmap {
   area =
     Rect { left: 0, top: 0, right: width, bottom: height }.moved(-Int(origin.x), -Int(origin.y))
