@@ -10,6 +10,14 @@ it clusters in the order that they're drawn.
 
 Add it to your project with `stet add PATH/TO/THIS/FOLDER local/stackedmarks`.
 
+**The first install on a machine takes one to two minutes on four cores,** and longer on fewer,
+because Stet proves there that the package's indexes and sums are safe. Later installs use its cache
+and take under a second, and a build doesn't repeat those proofs.
+
+The install mentions 10 unproved guards and 3 loops that may not terminate. The claims below cover
+both: the loops end, and the guards are `Rect`'s sums, which only overflow on a `Rect` of your own.
+`stet prove deps` proves all of the claims in your project, in about a minute.
+
 ```stet
 import local/stackedmarks { Anchor, Bitmap, Font, Letter, Line, Mark, Nudge, Part, Point, Screen }
 
@@ -129,6 +137,9 @@ version that works one pixel at a time (tests/plain.tests):
 - That two marks, or a whole run of them, are moved together when that would clear them. The proofs
   only cover what one mark could do alone.
 - The number in `placement(i).variant`, and the one line that hands a pair to your closure.
+
+slow/install.sh follows "Using it" in new projects, with nothing cached. It takes a few minutes, so
+`stet test` doesn't run it.
 
 ## What's checked at run time
 
