@@ -71,6 +71,27 @@ test "letters may run together in a cluster or along the headline, and nowhere e
   expect collisions(laid_out(font, [[half], [a]])) == [(0, 1)]
 }
 
+test "a mark can't touch the top of a danda, which has no headline" {
+  var font = Font.new()
+  a = font.add_letter(stem())
+  danda = font.add_letter(Letter { bitmap: art("# # # #"), advance: 1, headline: :absent })
+  above_danda = add_dot(edit font, 2, -1)
+  expect collisions(laid_out(font, [[a, above_danda], [danda]])) == [(1, 2)]
+}
+
+test "a detached mark can't touch the loop that its letter has in place of the headline" {
+  var font = Font.new()
+  looped = font.add_letter(Letter { ..stem(), bitmap: art(".#. ... .#."), headline: :open(0, 2) })
+  dot = font.add_mark(Mark { bitmap: art("#", 0, 1), attaches_to: "top", is_detached: true })
+  expect collisions(laid_out(font, [[looped, dot]])) == [(0, 1)]
+}
+
+test "two digits can't overlap in their top row" {
+  var font = Font.new()
+  seven = font.add_letter(Letter { bitmap: art("### .#. #.."), advance: 2, headline: :absent })
+  expect collisions(laid_out(font, [[seven], [seven]])) == [(0, 1)]
+}
+
 test "a collision is found across many parts, in either direction" {
   var font = Font.new()
   a = font.add_letter(stem())
