@@ -118,6 +118,7 @@ internal data Shape {
   // The bounds of both.
   area: Rect,
 
+  headline: Headline = :absent,
   is_detached: Bool = false,
 }
 
@@ -148,11 +149,11 @@ pub fn Font.add_letter(edit self, letter: Letter) -> PieceId fails FontError {
   role = LetterRole { advance: letter.advance, headline: letter.headline }
   shapes: List<Shape> = if role.has_headline() {
     [
-      letter_shape(with_headline(letter.bitmap, role, @style, 0), @style),
-      letter_shape(with_headline(letter.bitmap, role, @style, @style.cluster_gap), @style),
+      letter_shape(with_headline(letter.bitmap, role, @style, 0), role, @style),
+      letter_shape(with_headline(letter.bitmap, role, @style, @style.cluster_gap), role, @style),
     ]
   } else {
-    [letter_shape(letter.bitmap, @style)]
+    [letter_shape(letter.bitmap, role, @style)]
   }
 
   @add_piece(shapes, letter.anchors, :letter(role))
@@ -219,11 +220,11 @@ fn Font.anchor_number(edit self, name: Str) -> Int {
   @anchor_numbers.get_or_insert(name, next)
 }
 
-fn letter_shape(ink: Bitmap, style: Style) -> Shape {
-  claim result.ink == ink and is_letter_shape(result, style)
+fn letter_shape(ink: Bitmap, role: LetterRole, style: Style) -> Shape {
+  claim result.ink == ink and result.headline == role.headline and is_letter_shape(result, style)
 
   body = traced(ink.bounds, (x, y) => ink.has_ink(x, y) and not 0 <= y < style.headline_thickness)
-  Shape { ink, fence: body, area: ink.bounds }
+  Shape { ink, fence: body, area: ink.bounds, headline: role.headline }
 }
 
 // The shortest nudge comes first, and then the earliest variant. Of the rest, a sideways nudge
@@ -428,6 +429,7 @@ spec fn is_sound_letter(
 ) -> Bool {
   0 <= shape < shapes.size
     and is_letter_shape(shapes[shape], style)
+    and shapes[shape].headline == role.headline
     and has_whole_headline(shapes[shape].ink, role, style, lead)
 }
 

@@ -28,10 +28,10 @@ internal spec fn clash_at(font: Font, a: Spot, b: Spot, p: Pixel, q: Pixel) -> B
   opaque
   if not a.has_ink(font, p.x, p.y) or not b.has_ink(font, q.x, q.y) { return false }
 
-  (clearance, thickness) = (Int(font.style.clearance), Int(font.style.headline_thickness))
+  clearance = Int(font.style.clearance)
   is_same = p.x == q.x and p.y == q.y
   is_near = -clearance <= p.x - q.x <= clearance and -clearance <= p.y - q.y <= clearance
-  in_headline = (not a.is_mark and 0 <= p.y < thickness) or (not b.is_mark and 0 <= q.y < thickness)
+  in_headline = a.is_headline(font, p) or b.is_headline(font, q)
   keep_apart =
     not in_headline and (a.cluster != b.cluster or a.is_detached(font) or b.is_detached(font))
   if a.is_mark and b.is_mark {
@@ -40,6 +40,17 @@ internal spec fn clash_at(font: Font, a: Spot, b: Spot, p: Pixel, q: Pixel) -> B
     is_same or (is_near and keep_apart)
   } else {
     is_same and keep_apart
+  }
+}
+
+// Whether a part's ink at p would be headline. A letter has none in its opening, and a digit or a
+// danda has none at all.
+spec fn Spot.is_headline(self, font: Font, p: Pixel) -> Bool {
+  shape = font.shapes.get(@shape) else return false
+  not @is_mark and 0 <= p.y < font.style.headline_thickness and match shape.headline {
+    :full => true
+    :open(from, to) => not from <= p.x - @x < to
+    :absent => false
   }
 }
 

@@ -30,12 +30,14 @@ pub data Sample { thickness: Int, gap: Int, clearance: Int, stacks: List<Stack> 
 // One place that a part may have. Form 0 is the usual one.
 pub data Option { form: Int, nudge: Pixel, ink: List<Pixel> }
 
-// The options are in order of preference. A letter has just one.
+// The options are in order of preference. A letter has just one. `opening` is a column of the line.
 pub data PlainPart {
   cluster: Int,
   letter: Int,
   is_mark: Bool,
   is_detached: Bool = false,
+  hangs: Bool = false,
+  opening: Int? = none,
   options: List<Option>,
 }
 
@@ -63,7 +65,20 @@ pub fn Sample.parts(self) -> List<PlainPart> {
 
     owner = parts.size
     options: List<Option> = [Option { form: 0, nudge: still, ink }]
-    parts.push(PlainPart { cluster, letter: owner, is_mark: false, options })
+    opening: Int? = if letter.hangs and letter.opening is some(column) {
+      pen + column
+    } else {
+      none
+    }
+
+    parts.push(PlainPart {
+      cluster,
+      letter: owner,
+      is_mark: false,
+      hangs: letter.hangs,
+      opening,
+      options,
+    })
 
     var anchors = letter.anchors.map(anchor => anchor.plus(origin))
     for mark in stack.marks {
@@ -135,8 +150,7 @@ pub fn Sample.collide(self, a: PlainPart, a_option: Int, b: PlainPart, b_option:
       distance = max((p.x - q.x).abs(), (p.y - q.y).abs())
       if distance > @clearance { continue }
 
-      in_headline =
-        (not a.is_mark and 0 <= p.y < @thickness) or (not b.is_mark and 0 <= q.y < @thickness)
+      in_headline = @is_headline(a, p) or @is_headline(b, q)
       keep_apart = (a.cluster != b.cluster or a.is_detached or b.is_detached) and not in_headline
       is_collision = match Int(a.is_mark) + Int(b.is_mark) {
         2 => true
@@ -149,6 +163,10 @@ pub fn Sample.collide(self, a: PlainPart, a_option: Int, b: PlainPart, b_option:
   }
 
   false
+}
+
+fn Sample.is_headline(self, part: PlainPart, pixel: Pixel) -> Bool {
+  part.hangs and 0 <= pixel.y < @thickness and part.opening != pixel.x
 }
 
 // The parts that one would collide with if it had `option`, and the others had theirs in `chosen`.
