@@ -21,8 +21,10 @@ None.
 - A mark collides if it shares a pixel with anything, or comes within the clearance of another mark
   or of another cluster's letter. Diagonal neighbors count as touching. It may touch the headline,
   and unless it's `is_detached`, the letters of its own cluster.
-- Letters collide if they're in different clusters and share a pixel outside the headline's rows.
-  That's reported, but letters are never moved.
+- Letters collide if they're in different clusters and share a pixel that isn't the headline of
+  either. That's reported, but letters are never moved.
+- A letter's ink in the headline's rows counts as headline, even where it overhangs. Ink in its
+  opening doesn't, and nor does any ink of a letter without one, such as a digit or a danda.
 - A line with a collision is drawn only when the caller asks for that by name.
 - The package draws the headline across each letter's whole advance, and across the gap between two
   clusters if the letters on both sides have one. That counts toward a letter's 56 pixels of width.

@@ -5,14 +5,14 @@ part proofs/collide
 must only panic explicitly
 
 import ./bitmap { Mask, is_spread, overlap, share_a_pixel }
-import ./font { Font, Style, is_body }
+import ./font { Font, Headline, Style, is_along_headline, is_body }
 import ./pixels { Pixel, Spot, clash, clash_at, is_valid }
 import ./slot { Slot, are_placed, can_search_left, can_search_right, is_clear, is_placed }
 
 // The indexes of two parts that collide, with the earlier one first.
 pub data Collision { first: Int, second: Int }
 
-// The rule for what collides:
+// The rule for what collides, where a letter's body is all of its ink that isn't headline:
 // - A mark can't share a pixel with anything, and has to keep the font's clearance from other marks
 //   and from the bodies of other clusters' letters. It may touch the headline, and unless it's
 //   detached, its own cluster's letters.

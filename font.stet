@@ -96,6 +96,11 @@ internal data LetterRole { advance: Advance, headline: Headline }
 
 internal fn LetterRole.has_headline(self) -> Bool { @headline is not :absent }
 
+// Whether the letter's ink in a column of the headline's rows is headline. That may overhang.
+fn LetterRole.has_headline_at(self, x: Int) -> Bool {
+  @has_headline() and not (@headline is :open(from, to) and from <= x < to)
+}
+
 // The choices are in order of preference, starting with the default. `reach` has all their areas.
 // `last_variant` is the choice that has the narrowest shape and no nudge.
 internal data MarkRole { anchor: Int, choices: List<Choice>, last_variant: Int, reach: Rect }
@@ -111,8 +116,8 @@ internal data NumberedAnchor { number: Int, x: i16, y: i16 }
 internal data Shape {
   ink: Bitmap,
 
-  // For a mark, its ink spread by the clearance. For a letter, its body, which is the ink outside
-  // the headline's rows.
+  // For a mark, its ink spread by the clearance. For a letter, its body, which is the ink that
+  // isn't headline.
   fence: Mask,
 
   // The bounds of both.
@@ -223,7 +228,10 @@ fn Font.anchor_number(edit self, name: Str) -> Int {
 fn letter_shape(ink: Bitmap, role: LetterRole, style: Style) -> Shape {
   claim result.ink == ink and result.headline == role.headline and is_letter_shape(result, style)
 
-  body = traced(ink.bounds, (x, y) => ink.has_ink(x, y) and not 0 <= y < style.headline_thickness)
+  body = traced(ink.bounds, (x, y) => {
+    ink.has_ink(x, y) and not (0 <= y < style.headline_thickness and role.has_headline_at(x))
+  })
+
   Shape { ink, fence: body, area: ink.bounds, headline: role.headline }
 }
 
@@ -311,10 +319,7 @@ fn with_headline(ink: Bitmap, role: LetterRole, style: Style, lead: u8) -> Bitma
   area = ink.bounds.union(bar)
   if area.width() > max_width { fail FontError.letter_too_wide(area.width()) }
 
-  traced(area, (x, y) => {
-    is_open = role.headline is :open(from, to) and from <= x < to
-    ink.has_ink(x, y) or (bar.has(x, y) and not is_open)
-  })
+  traced(area, (x, y) => ink.has_ink(x, y) or (bar.has(x, y) and role.has_headline_at(x)))
 }
 
 // Whether every piece of an earlier font is still there, unchanged.
@@ -390,7 +395,11 @@ spec fn is_with_headline(
 
 // Whether a pixel is in the headline of a letter that carries it back for `lead` columns.
 internal spec fn is_in_headline(role: LetterRole, style: Style, lead: Int, x: Int, y: Int) -> Bool {
-  -lead <= x < role.advance and 0 <= y < style.headline_thickness and match role.headline {
+  -lead <= x < role.advance and is_along_headline(role.headline, style, x, y)
+}
+
+internal spec fn is_along_headline(headline: Headline, style: Style, x: Int, y: Int) -> Bool {
+  0 <= y < style.headline_thickness and match headline {
     :full => true
     :open(from, to) => not from <= x < to
     :absent => false
@@ -449,14 +458,14 @@ spec fn has_room(reach: Rect, area: Rect, choice: Choice) -> Bool {
 internal spec fn is_letter_shape(shape: Shape, style: Style) -> Bool {
   shape.area == shape.ink.bounds
     and not shape.is_detached
-    and is_body(shape.fence, shape.ink, style)
+    and is_body(shape.fence, shape.ink, shape.headline, style)
 }
 
-internal spec fn is_body(body: Mask, ink: Mask, style: Style) -> Bool {
+internal spec fn is_body(body: Mask, ink: Mask, headline: Headline, style: Style) -> Bool {
   opaque
   every y: Int {
     every x: Int {
-      body.is_inked(x, y) == (ink.is_inked(x, y) and not 0 <= y < style.headline_thickness)
+      body.is_inked(x, y) == (ink.is_inked(x, y) and not is_along_headline(headline, style, x, y))
     }
   }
 }

@@ -69,7 +69,7 @@ proof fn crossing_is_a_clash(font: Font, a: Spot, b: Spot, column: Int, row: Int
   (own, theirs) = (font.shapes[a.shape], font.shapes[b.shape])
   q = Pixel { x: column + a.x, y: row + a.y }
   if not b.is_mark {
-    body_at(theirs.fence, theirs.ink, font.style, q.x - b.x, q.y - b.y)
+    body_at(theirs.fence, theirs.ink, theirs.headline, font.style, q.x - b.x, q.y - b.y)
   }
 
   if a.is_mark {
@@ -85,7 +85,7 @@ proof fn crossing_is_a_clash(font: Font, a: Spot, b: Spot, column: Int, row: Int
       witness(font, a, b, p, q)
     }
   } else {
-    body_at(own.fence, own.ink, font.style, column, row)
+    body_at(own.fence, own.ink, own.headline, font.style, column, row)
     prove clash_at(font, a, b, q, q)
     witness(font, a, b, q, q)
   }
@@ -101,7 +101,7 @@ proof fn masks_see(font: Font, a: Spot, b: Spot, p: Pixel, q: Pixel) {
   if a.is_mark {
     spread_at(own.fence, own.ink, font.style.clearance, column, row)
   } else {
-    body_at(own.fence, own.ink, font.style, column, row)
+    body_at(own.fence, own.ink, own.headline, font.style, column, row)
   }
 }
 
@@ -114,9 +114,9 @@ proof fn spread_at(fence: Mask, ink: Mask, distance: Int, x: Int, y: Int) {
   claim fence.is_inked(x, y) == ink.is_inked_near(x, y, distance)
 }
 
-proof fn body_at(body: Mask, ink: Mask, style: Style, x: Int, y: Int) {
-  require is_body(body, ink, style)
-  claim body.is_inked(x, y) == (ink.is_inked(x, y) and not 0 <= y < style.headline_thickness)
+proof fn body_at(body: Mask, ink: Mask, headline: Headline, style: Style, x: Int, y: Int) {
+  require is_body(body, ink, headline, style)
+  claim body.is_inked(x, y) == (ink.is_inked(x, y) and not is_along_headline(headline, style, x, y))
 }
 
 // Whether both parts are flagged, for each collision of `second` with one from `start` up to it.
