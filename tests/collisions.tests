@@ -62,6 +62,14 @@ test "a mark can't hide in its own letter, or in the headline between clusters" 
   expect collisions(laid_out(font, [[a, in_gap], [a]])) == [(1, 2)]
 }
 
+test "nor in a letter's opening, even where the letter has no ink around it" {
+  var font = Font.new()
+  a = font.add_letter(stem())
+  open = font.add_letter(Letter { bitmap: art("..# ..#"), advance: 3, headline: :open(0, 2) })
+  in_opening = add_dot(edit font, 2, 0)
+  expect collisions(laid_out(font, [[a, in_opening], [open]])) == [(1, 2)]
+}
+
 test "letters may run together in a cluster or along the headline, and nowhere else" {
   var font = Font.new()
   a = font.add_letter(stem())

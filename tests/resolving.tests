@@ -157,6 +157,28 @@ test "a mark is nudged out of its letter, unless a clear mark is stacked in the 
   expect collisions(laid_out(font, [[tall, stacking, stacking]])) == [(0, 1)]
 }
 
+test "a mark isn't nudged into the opening that tells bha from ma" {
+  var font = Font.new()
+  bha = font.add_letter(Letter {
+    ..stem(),
+    bitmap: art("..... .#.#. .###."),
+    headline: :open(2, 3),
+  })
+
+  wide = font.add_mark(Mark { ..bar(), bitmap: art("##### #####", 2, 1) })
+  free = font.add_mark(dot(Nudge { up: 3, down: 2 }))
+  expect picture(laid_out(font, [[bha, wide, free]])) == """
+    ..#..
+    .....
+    #####
+    #####
+    .....
+    ##.##
+    .#.#.
+    .###.
+    """
+}
+
 test "two marks move apart when neither can go far enough alone" {
   var font = Font.new()
   a = font.add_letter(stem())
