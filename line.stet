@@ -15,7 +15,8 @@ import ./geometry { Point, Rect, nowhere }
 import ./pixels { Pixel }
 import ./promises {
   adds_ink, clear_defaults_are_kept, headlines_join, is_bounds_of_ink, is_headline_unbroken,
-  is_inked, marks_stay_over_letters, resolved_marks_stay, resolving_keeps_defaults,
+  is_inked, marks_stay_over_letters, openings_stay_open, resolved_marks_stay,
+  resolving_keeps_defaults,
 }
 import ./resolve { resolve }
 import ./screen { Screen }
@@ -45,6 +46,7 @@ pub type Line {
   claim marks_stay_over_letters(@font.value, @slots[..@size])
   claim clear_defaults_are_kept(@font.value, @slots[..@size])
   claim is_headline_unbroken(@font.value, @slots[..@size])
+  claim openings_stay_open(@font.value, @slots[..@size])
   claim is_bounds_of_ink(@bounds, @font.value, @slots[..@size])
   claim encloses_tightly(@bounds, @font.value, @slots[..@size])
 
@@ -126,6 +128,8 @@ fn arrange(font: Font, parts: [Part], edit slots: [Slot]) -> Collision? fails La
   claim if succeeds {
     clear_defaults_are_kept(font, slots) and is_headline_unbroken(font, slots)
   }
+
+  claim if succeeds { openings_stay_open(font, slots) }
 
   place_defaults(font, parts, edit slots)
   spec defaults = slots

@@ -134,3 +134,23 @@ spec fn headline_start(font: Font, slots: [Slot], index: Int) -> Int {
     slots[index].x
   }
 }
+
+// Whether no mark has ink in the opening of a letter's headline, unless it's flagged as colliding.
+internal spec fn openings_stay_open(font: Font, slots: [Slot]) -> Bool {
+  opaque
+  every mark in slots {
+    every letter in slots {
+      if mark.is_mark and not mark.collides { keeps_out_of_opening(font, mark, letter) }
+    }
+  }
+}
+
+spec fn keeps_out_of_opening(font: Font, mark: Slot, letter: Slot) -> Bool {
+  role = letter_role(font, letter) else return true
+  :open(from, to) = role.headline else return true
+  every p: Pixel {
+    if from <= p.x - letter.x < to and 0 <= p.y < font.style.headline_thickness {
+      not mark.spot().has_ink(font, p.x, p.y)
+    }
+  }
+}

@@ -78,6 +78,17 @@ fn expect_reports(line: Line, sample: Sample, parts: [PlainPart], chosen: [Int])
   }
 }
 
+// No mark is in a letter's opening, unless the caller is told that it collides.
+fn expect_open_openings(line: Line, sample: Sample, parts: [PlainPart], chosen: [Int]) {
+  openings = parts.filter_map(part => part.opening)
+  for index, part in parts {
+    if not part.is_mark or line.placement(index).collides { continue }
+    for pixel in part.options[chosen[index]].ink {
+      expect not (openings.has(pixel.x) and 0 <= pixel.y < sample.thickness)
+    }
+  }
+}
+
 fn expect_best_choices(line: Line, sample: Sample, parts: [PlainPart], chosen: [Int]) {
   defaults = List.filled(parts.size, 0)
   for index, part in parts {
@@ -113,6 +124,7 @@ fn check(sample: Sample) -> Line {
   chosen = chosen_options(line, parts)
   expect_ink(line, parts, chosen)
   expect_reports(line, sample, parts, chosen)
+  expect_open_openings(line, sample, parts, chosen)
   expect_best_choices(line, sample, parts, chosen)
   expect_no_pair_could_move(line, sample, parts, chosen)
   line
