@@ -29,7 +29,8 @@ None.
 - The package draws the headline across each letter's whole advance, and across the gap between two
   clusters if the letters on both sides have one. That counts toward a letter's 56 pixels of width.
 - A letter may declare a gap in its headline, such as tells भ from म and ध from घ. That isn't a
-  break, and it's left as the letter's bitmap has it.
+  break, and it's left as the letter's bitmap has it. So a mark with ink in it collides with that
+  letter, even in its default place.
 - A mark's choices are its default, then its variants in order, then nudges from the shortest. Ties
   go to the earlier variant, then sideways before vertical, left before right, and up before down.
 - Of two marks that collide, the later moves if it can.

@@ -13,9 +13,9 @@ import ./slot { Slot, are_placed, can_search_left, can_search_right, is_clear, i
 pub data Collision { first: Int, second: Int }
 
 // The rule for what collides, where a letter's body is all of its ink that isn't headline:
-// - A mark can't share a pixel with anything, and has to keep the font's clearance from other marks
-//   and from the bodies of other clusters' letters. It may touch the headline, and unless it's
-//   detached, its own cluster's letters.
+// - A mark can't share a pixel with anything, or be in the opening of a letter's headline. It has
+//   to keep the font's clearance from other marks and from the bodies of other clusters' letters.
+//   It may touch the headline, and unless it's detached, its own cluster's letters.
 // - The bodies of two clusters' letters can't share a pixel. Those of one cluster may, as a half
 //   form is meant to run into the next letter.
 internal inline fn collide(font: Font, a: Slot, b: Slot) -> Bool {
@@ -49,7 +49,9 @@ fn mark_collides(font: Font, mark: Slot, other: Slot) -> Bool {
   if other.is_mark { return overlap(own.fence, theirs.ink, x, y) }
 
   keeps_away = own.is_detached or mark.cluster != other.cluster
-  overlap(own.ink, theirs.ink, x, y) or (keeps_away and overlap(own.fence, theirs.fence, x, y))
+  overlap(own.ink, theirs.ink, x, y)
+    or overlap(own.ink, theirs.opening, x, y)
+    or (keeps_away and overlap(own.fence, theirs.fence, x, y))
 }
 
 // Returns the last part before `end` that collides with the given one.

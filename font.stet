@@ -120,7 +120,10 @@ internal data Shape {
   // isn't headline.
   fence: Mask,
 
-  // The bounds of both.
+  // The opening in a letter's headline, filled in. No mark may share a pixel with it.
+  opening: Bitmap = Bitmap.blank(),
+
+  // The bounds of all three.
   area: Rect,
 
   headline: Headline = :absent,
@@ -226,13 +229,24 @@ fn Font.anchor_number(edit self, name: Str) -> Int {
 }
 
 fn letter_shape(ink: Bitmap, role: LetterRole, style: Style) -> Shape {
+  proved require if role.headline is :open(from, to) { from < to <= max_width }
   claim result.ink == ink and result.headline == role.headline and is_letter_shape(result, style)
 
   body = traced(ink.bounds, (x, y) => {
     ink.has_ink(x, y) and not (0 <= y < style.headline_thickness and role.has_headline_at(x))
   })
 
-  Shape { ink, fence: body, area: ink.bounds, headline: role.headline }
+  opening = opening_of(role.headline, style)
+  area = ink.bounds.union(opening.bounds)
+  Shape { ink, fence: body, opening, area, headline: role.headline }
+}
+
+fn opening_of(headline: Headline, style: Style) -> Bitmap {
+  proved require if headline is :open(from, to) { from < to <= max_width }
+  claim is_opening(result, headline, style)
+
+  :open(from, to) = headline else return Bitmap.blank()
+  traced(Rect { left: from, top: 0, right: to, bottom: style.headline_thickness }, (_, _) => true)
 }
 
 // The shortest nudge comes first, and then the earliest variant. Of the rest, a sideways nudge
@@ -313,7 +327,9 @@ fn mark_shape(ink: Bitmap, is_detached: Bool, style: Style) -> Shape {
 // Returns a letter's ink together with a headline that starts `lead` columns before the pen.
 fn with_headline(ink: Bitmap, role: LetterRole, style: Style, lead: u8) -> Bitmap {
   proved require role.has_headline()
-  claim if succeeds { is_with_headline(result, ink, role, style, lead) }
+  claim if succeeds {
+    is_with_headline(result, ink, role, style, lead) and role.advance <= max_width
+  }
 
   bar = Rect { left: -Int(lead), top: 0, right: role.advance, bottom: style.headline_thickness }
   area = ink.bounds.union(bar)
@@ -456,9 +472,20 @@ spec fn has_room(reach: Rect, area: Rect, choice: Choice) -> Bool {
 }
 
 internal spec fn is_letter_shape(shape: Shape, style: Style) -> Bool {
-  shape.area == shape.ink.bounds
+  shape.area == shape.ink.bounds.union(shape.opening.bounds)
     and not shape.is_detached
     and is_body(shape.fence, shape.ink, shape.headline, style)
+    and is_opening(shape.opening, shape.headline, style)
+}
+
+internal spec fn is_opening(opening: Mask, headline: Headline, style: Style) -> Bool {
+  opaque
+  every y: Int {
+    every x: Int {
+      opening.is_inked(x, y)
+        == (headline is :open(from, to) and from <= x < to and 0 <= y < style.headline_thickness)
+    }
+  }
 }
 
 internal spec fn is_body(body: Mask, ink: Mask, headline: Headline, style: Style) -> Bool {

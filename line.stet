@@ -15,7 +15,7 @@ import ./geometry { Point, Rect, nowhere }
 import ./pixels { Pixel }
 import ./promises {
   adds_ink, clear_defaults_are_kept, headlines_join, is_bounds_of_ink, is_headline_unbroken,
-  is_inked, marks_stay_over_letters, openings_stay_open, resolved_marks_stay,
+  is_inked, marks_keep_out, marks_stay_over_letters, openings_stay_open, resolved_marks_stay,
   resolving_keeps_defaults,
 }
 import ./resolve { resolve }
@@ -142,6 +142,7 @@ fn arrange(font: Font, parts: [Part], edit slots: [Slot]) -> Collision? fails La
     resolved_marks_stay(font, slots)
     resolving_keeps_defaults(font, flagged, slots)
     headlines_join(font, parts, slots)
+    marks_keep_out(font, parts, slots)
   }
 
   collision

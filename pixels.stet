@@ -23,9 +23,10 @@ internal spec fn clash(font: Font, a: Spot, b: Spot) -> Bool {
   }
 }
 
-// Whether a has ink at p, b has ink at q, and those are too close together.
+// Whether a's pixel at p is too close to b's at q.
 internal spec fn clash_at(font: Font, a: Spot, b: Spot, p: Pixel, q: Pixel) -> Bool {
   opaque
+  if p == q and (a.fills_opening(font, b, p) or b.fills_opening(font, a, p)) { return true }
   if not a.has_ink(font, p.x, p.y) or not b.has_ink(font, q.x, q.y) { return false }
 
   clearance = Int(font.style.clearance)
@@ -52,6 +53,17 @@ spec fn Spot.is_headline(self, font: Font, p: Pixel) -> Bool {
     :open(from, to) => not from <= p.x - @x < to
     :absent => false
   }
+}
+
+spec fn Spot.fills_opening(self, font: Font, letter: Spot, p: Pixel) -> Bool {
+  @is_mark and @has_ink(font, p.x, p.y) and letter.is_open_at(font, p)
+}
+
+// Whether p is in the opening of a letter's headline.
+internal spec fn Spot.is_open_at(self, font: Font, p: Pixel) -> Bool {
+  shape = font.shapes.get(@shape) else return false
+  :open(from, to) = shape.headline else return false
+  not @is_mark and from <= p.x - @x < to and 0 <= p.y < font.style.headline_thickness
 }
 
 spec fn Spot.is_detached(self, font: Font) -> Bool {

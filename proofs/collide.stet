@@ -9,6 +9,7 @@ spec fn masks_collide(font: Font, a: Spot, b: Spot) -> Bool {
   (x, y) = (b.x - a.x, b.y - a.y)
   if b.is_mark { return share_a_pixel(own.fence, theirs.ink, x, y) }
   (a.is_mark and share_a_pixel(own.ink, theirs.ink, x, y))
+    or (a.is_mark and share_a_pixel(own.ink, theirs.opening, x, y))
     or ((own.is_detached or a.cluster != b.cluster)
       and share_a_pixel(own.fence, theirs.fence, x, y))
 }
@@ -38,7 +39,9 @@ proof fn masks_find_clashes(font: Font, a: Spot, b: Spot) {
     every column in own.ink.bounds.left..own.ink.bounds.right {
       if a.is_mark
           and own.ink.is_inked(column, row)
-          and theirs.ink.is_inked(column - (b.x - a.x), row - (b.y - a.y)) {
+          and (theirs.ink.is_inked(column - (b.x - a.x), row - (b.y - a.y))
+            or (not b.is_mark
+              and theirs.opening.is_inked(column - (b.x - a.x), row - (b.y - a.y)))) {
         clash(font, a, b)
       }
     }

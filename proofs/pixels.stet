@@ -34,4 +34,31 @@ internal proof fn clashing_areas_meet(font: Font, a: Spot, b: Spot) {
   require is_valid(font, a), is_valid(font, b)
 
   claim if clash(font, a, b) { areas_meet(font, a, b) }
+
+  prove every p: Pixel {
+    every q: Pixel {
+      if clash_at(font, a, b, p, q) { areas_meet(font, a, b) }
+    }
+  } by {
+    is_in_area(font, a, p)
+    is_in_area(font, b, q)
+  }
+}
+
+proof fn is_in_area(font: Font, spot: Spot, p: Pixel) {
+  require is_valid(font, spot)
+  claim if spot.has_ink(font, p.x, p.y) or spot.is_open_at(font, p) {
+    area = font.shapes[spot.shape].area
+    area.left <= p.x - spot.x < area.right and area.top <= p.y - spot.y < area.bottom
+  }
+
+  opening = font.shapes[spot.shape].opening
+  prove if spot.is_open_at(font, p) { opening.is_inked(p.x - spot.x, p.y - spot.y) }
+}
+
+internal proof fn filling_is_a_clash(font: Font, mark: Spot, letter: Spot, p: Pixel) {
+  require mark.is_mark, mark.has_ink(font, p.x, p.y), letter.is_open_at(font, p)
+  claim clash(font, mark, letter)
+
+  prove clash_at(font, mark, letter, p, p)
 }

@@ -64,3 +64,32 @@ internal proof fn headlines_join(font: Font, parts: [Part], slots: [Slot]) {
   require are_placed(font, slots), are_at_home(font, parts, slots)
   claim is_headline_unbroken(font, slots)
 }
+
+internal proof fn marks_keep_out(font: Font, parts: [Part], slots: [Slot]) {
+  require are_placed(font, slots), are_at_home(font, parts, slots), are_flagged(font, slots)
+  claim openings_stay_open(font, slots)
+
+  prove every mark in 0..slots.size {
+    every letter in 0..slots.size {
+      if slots[mark].is_mark and not slots[mark].collides {
+        keeps_out_of_opening(font, slots[mark], slots[letter])
+      }
+    }
+  } by {
+    one_mark_keeps_out(font, parts, slots, mark, letter)
+  }
+}
+
+proof fn one_mark_keeps_out(font: Font, parts: [Part], slots: [Slot], mark: Int, letter: Int) {
+  require 0 <= mark < slots.size, 0 <= letter < slots.size
+  require are_placed(font, slots), are_at_home(font, parts, slots)
+  require slots[mark].is_mark, is_clear(font, slots, slots[mark].spot(), mark)
+  claim keeps_out_of_opening(font, slots[mark], slots[letter])
+
+  (own, theirs) = (slots[mark].spot(), slots[letter].spot())
+  prove every p: Pixel {
+    if own.has_ink(font, p.x, p.y) and theirs.is_open_at(font, p) { clash(font, own, theirs) }
+  } by {
+    filling_is_a_clash(font, own, theirs, p)
+  }
+}

@@ -145,6 +145,7 @@ fn columns_of(ink: [Pixel]) -> (Int, Int) {
 
 // Whether two parts collide, when they have the given options.
 pub fn Sample.collide(self, a: PlainPart, a_option: Int, b: PlainPart, b_option: Int) -> Bool {
+  if @fills_opening(a, a_option, b) or @fills_opening(b, b_option, a) { return true }
   for p in a.options[a_option].ink {
     for q in b.options[b_option].ink {
       distance = max((p.x - q.x).abs(), (p.y - q.y).abs())
@@ -163,6 +164,11 @@ pub fn Sample.collide(self, a: PlainPart, a_option: Int, b: PlainPart, b_option:
   }
 
   false
+}
+
+fn Sample.fills_opening(self, mark: PlainPart, option: Int, letter: PlainPart) -> Bool {
+  mark.is_mark
+    and mark.options[option].ink.any(p => letter.opening == p.x and 0 <= p.y < @thickness)
 }
 
 fn Sample.is_headline(self, part: PlainPart, pixel: Pixel) -> Bool {
