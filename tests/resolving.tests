@@ -187,6 +187,15 @@ test "two marks move apart when neither can go far enough alone" {
   expect nudges(line) == [(0, 0), (1, 0), (-1, 0)] and line.collision is none
 }
 
+test "two marks that both have to move are both placed, whichever comes first" {
+  var font = Font.new()
+  tall = font.add_letter(Letter { ..stem(), bitmap: art("..#.. ..#..", 0, 2) })
+  one_way = font.add_mark(Mark { ..dot(Nudge { left: 2 }), is_detached: true })
+  either_way = font.add_mark(Mark { ..dot(Nudge { left: 2, right: 2 }), is_detached: true })
+  expect nudges(laid_out(font, [[tall, either_way, one_way]])) == [(0, 0), (2, 0), (-2, 0)]
+  expect nudges(laid_out(font, [[tall, one_way, either_way]])) == [(0, 0), (-2, 0), (2, 0)]
+}
+
 test "a run of wide marks is narrowed when no one or two of them would be enough" {
   var font = Font.new()
   a = font.add_letter(stem())
