@@ -102,13 +102,14 @@ fn expect_best_choices(line: Line, sample: Sample, parts: [PlainPart], chosen: [
   }
 }
 
-// No two marks are left colliding if they could both have been made clear.
+// No mark is left colliding if it and one other could both have been made clear. The other only has
+// the right to stay where it is if it's clear in its default place.
 fn expect_no_pair_could_move(line: Line, sample: Sample, parts: [PlainPart], chosen: [Int]) {
   stuck = List.filled_by(parts.size, part => part).filter(part => line.placement(part).collides)
   for a in stuck {
     for option in 0..parts[a].options.size {
       [b] = sample.blockers(parts, chosen, a, option)[..] else continue
-      if not stuck.has(b) { continue }
+      if chosen[b] == 0 and not stuck.has(b) { continue }
       var moved = chosen.list()
       moved[a] = option
       for way_out in 0..parts[b].options.size {
