@@ -34,7 +34,8 @@ None.
 - A mark's choices are its default, then its variants in order, then nudges from the shortest. Ties
   go to the earlier variant, then sideways before vertical, left before right, and up before down.
 - Of two marks that collide, the later moves if it can.
-- A clear mark never moves to make room for another. The other mark's collision is reported.
+- A mark that's clear in its default place never moves to make room for another. The other mark's
+  collision is reported. One that had to move anyway may take another of its choices to make room.
 - A moved mark is on its letter while the middle of its ink is over the letter or on its edge, so up
   to half of it may overhang. A default place is the font's design, and is kept even if it's further
   off, as the hook of ि is.

@@ -166,22 +166,35 @@ fn improve(font: Font, edit slots: [Slot], index: Int) -> Bool {
   slot = slots[index]
   if not slot.collides and slot.choice == 0 { return false }
 
-  choices = font.choices(slot.piece)
-  for choice in 0..if slot.collides { choices.size } else { slot.choice } {
-    invariant every earlier in 0..choice {
-      not may_take(font, slots, index, earlier)
-        or not is_clear(font, slots, slot.spot_with(font, earlier), index)
-    }
+  end = if slot.collides { font.choices(slot.piece).size } else { slot.choice }
+  moved = first_clear(font, slots, index, end) else return false
+  slots[index] = moved
+  moved.choice != slot.choice
+}
 
-    moved = with_choice(font, slots, index, choice) else continue
-    if find_blocker(font, slots, moved, index) is none {
-      slots[index] = moved
-
-      return choice != slot.choice
-    }
+// Returns a mark as it would be with the first of its choices before `end` that's clear.
+inline fn first_clear(font: Font, slots: [Slot], index: Int, end: Int) -> Slot? {
+  proved require 0 <= index < slots.size and is_workable(font, slots)
+  proved require 0 <= end <= slots[index].choices(font).size
+  claim never panics
+  claim terminates
+  claim if result is some(moved) {
+    0 <= moved.choice < end
+      and has_choice(font, slots[index], moved, moved.choice)
+      and may_take(font, slots, index, moved.choice)
+      and is_clear(font, slots, moved.spot(), index)
   }
 
-  false
+  claim are_ruled_out(font, slots, index, result?.choice else end)
+
+  for choice in 0..end {
+    invariant are_ruled_out(font, slots, index, choice)
+
+    moved = with_choice(font, slots, index, choice) else continue
+    if find_blocker(font, slots, moved, index) is none { return moved }
+  }
+
+  none
 }
 
 // Two marks may each have to give a little. Returns whether any pair was moved.
@@ -202,8 +215,8 @@ fn move_pairs(font: Font, edit slots: [Slot]) -> Bool {
   has_moved
 }
 
-// Looks for a choice that only one stuck mark is in the way of, and that leaves that mark a way
-// out.
+// Looks for a choice that only one mark is in the way of, and that leaves that mark a way out. That
+// mark has to be stuck too, or to have been moved already, since a clear default is always kept.
 fn move_with_partner(font: Font, edit slots: [Slot], index: Int) -> Bool {
   proved require is_workable(font, slots) and only_waiting_collide(font, slots)
   proved require 0 <= index < slots.size and not is_clear(font, slots, slots[index].spot(), index)
@@ -219,14 +232,21 @@ fn move_with_partner(font: Font, edit slots: [Slot], index: Int) -> Bool {
     moved = with_choice(font, slots, index, choice) else continue
     partner = find_blocker(font, slots, moved, index) else continue
     if find_blocker(font, slots, moved, index, except: partner) is not none { continue }
-    if not is_stuck(font, slots, partner) { continue }
+    if slots[partner].choice == 0 and not is_stuck(font, slots, partner) { continue }
 
     slots[index] = moved
     spec halfway = slots
     proof moving(font, old slots, slots, index)
-    has_moved = improve(font, edit slots, partner)
-    proof moving_a_pair(font, old slots, halfway, slots, index, partner)
-    if has_moved { return true }
+    if first_clear(font, slots, partner, font.choices(slots[partner].piece).size) is some(aside) {
+      slots[partner] = aside
+      proof {
+        moving(font, halfway, slots, partner)
+        moving_a_pair(font, old slots, halfway, slots, index, partner)
+      }
+
+      return true
+    }
+
     slots[index] = before
   }
 

@@ -65,6 +65,15 @@ spec fn are_settled(font: Font, slots: [Slot], start: Int) -> Bool {
   every index in start..slots.size { has_best_choice(font, slots, index) }
 }
 
+// Whether each of a mark's choices before `end` is off its letter or would collide.
+spec fn are_ruled_out(font: Font, slots: [Slot], index: Int, end: Int) -> Bool {
+  slot = slots.get(index) else return false
+  every number in 0..end {
+    not may_take(font, slots, index, number)
+      or not is_clear(font, slots, slot.spot_with(font, number), index)
+  }
+}
+
 spec fn trials_are_clear(font: Font, slots: [Slot], start: Int) -> Bool {
   start >= 0 and every index in start..slots.size {
     if is_on_trial(slots[index]) { is_clear(font, slots, slots[index].spot(), index) }
@@ -220,17 +229,14 @@ proof fn moving_a_pair(
   partner: Int,
 ) {
   require only_waiting_collide(font, before), only_one_changed(before, halfway, index)
-  require is_improved(font, halfway, after, partner), partner != index
+  require only_one_changed(halfway, after, partner), partner != index, may_move(before[partner])
+  require not after[partner].collides, is_clear(font, halfway, after[partner].spot(), partner)
   require is_waiting(before[index]), not halfway[index].collides
   require every other, slot in before {
     other == index or clash(font, halfway[index].spot(), slot.spot()) == (other == partner)
   }
 
-  claim if after[partner].choice == before[partner].choice {
-    after == halfway
-  } else {
-    only_waiting_collide(font, after) and follows(before, after) and frees_one(before, after)
-  }
+  claim only_waiting_collide(font, after) and follows(before, after) and frees_one(before, after)
 }
 
 proof fn narrowing(font: Font, before: [Slot], after: [Slot]) {
