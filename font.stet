@@ -468,7 +468,10 @@ internal spec fn has_whole_headline(ink: Mask, role: LetterRole, style: Style, l
 }
 
 spec fn has_room(reach: Rect, area: Rect, choice: Choice) -> Bool {
-  reach.left <= area.left + choice.x and area.right + choice.x <= reach.right
+  reach.left <= area.left + choice.x
+    and area.right + choice.x <= reach.right
+    and reach.top <= area.top + choice.y
+    and area.bottom + choice.y <= reach.bottom
 }
 
 internal spec fn is_letter_shape(shape: Shape, style: Style) -> Bool {

@@ -27,6 +27,9 @@ pub type Line {
   font: Frozen<Font>,
   slots: List<Slot>,
 
+  // Scratch space for the resolver, which can't allocate.
+  due: List<Bool>,
+
   // How many parts the line has. They're in the first slots.
   pub readonly size: Size = 0,
 
@@ -36,7 +39,7 @@ pub type Line {
 
   // One of the collisions that are left, or none if the line is clear.
   pub readonly collision: Collision? = none,
-} where size <= slots.size <= max_parts
+} where size <= slots.size <= max_parts and due.size == slots.size
   claim are_placed(@font.value, @slots[..@size]) and can_search_left(@slots[..@size])
   // `collision` and the parts' flags tell of just the collisions that the ink has.
   claim reports(@font.value, @slots[..@size], @collision)
@@ -84,7 +87,7 @@ DrawError is Shown {
 
 // Makes an empty line with room for `capacity` parts. Nothing after this allocates.
 pub fn Line.new(take font: Frozen<Font>, capacity: Capacity) -> Line {
-  Line { font, slots: List.filled(capacity, Slot {}) }
+  Line { font, slots: List.filled(capacity, Slot {}), due: List.filled(capacity, false) }
 }
 
 // Replaces the line's contents. If the parts are refused, the line is left empty.
@@ -104,14 +107,15 @@ pub fn Line.lay_out(edit self, parts: [Part]) fails LayoutError {
   @collision = none
   if parts.size > @slots.size { fail :no_room(parts.size) }
 
-  @collision = arrange(@font.value, parts, edit @slots[..parts.size])
+  @collision = arrange(@font.value, parts, edit @slots[..parts.size], edit @due[..parts.size])
   @size = parts.size
   @bounds = measure(@font.value, @slots[..parts.size])
 }
 
 // Gives every part its place, and returns a collision that's left.
-fn arrange(font: Font, parts: [Part], edit slots: [Slot]) -> Collision? fails LayoutError {
-  proved require slots.size == parts.size <= max_parts
+fn arrange(font: Font, parts: [Part], edit slots: [Slot], edit due: [Bool]) -> Collision?
+    fails LayoutError {
+  proved require slots.size == parts.size <= max_parts and due.size == slots.size
   claim never panics
   claim terminates
   claim succeeds == are_well_formed(font, parts)
@@ -136,7 +140,7 @@ fn arrange(font: Font, parts: [Part], edit slots: [Slot]) -> Collision? fails La
   var collision: Collision? = none
   has_collisions = flag_collisions(font, edit slots)
   spec flagged = slots
-  if has_collisions { collision = resolve(font, edit slots) }
+  if has_collisions { collision = resolve(font, edit slots, edit due) }
   proof {
     homes_stay(font, parts, defaults, slots)
     resolved_marks_stay(font, slots)

@@ -10,13 +10,16 @@ must only panic explicitly
 import ./choices { are_resolved, has_best_choice, keeps_to_letter, may_take }
 import ./collide { Collision, are_flagged, find_blocker, only_flags_differ, reports }
 import ./font { Font }
+import ./geometry { Rect }
 import ./pixels { clash }
 import ./slot {
   Slot, are_placed, can_search_left, can_search_right, is_clear, is_placed, same_part, same_parts,
 }
 
-// Resolves what it can of the flagged collisions, and returns one that's left.
-internal fn resolve(font: Font, edit slots: [Slot]) -> Collision? {
+// Resolves what it can of the flagged collisions, and returns one that's left. `due` is scratch
+// space, with a flag for each part.
+internal fn resolve(font: Font, edit slots: [Slot], edit due: [Bool]) -> Collision? {
+  proved require due.size == slots.size
   proved require are_placed(font, slots) and are_flagged(font, slots)
   proved require every slot in slots { slot.choice == 0 }
   claim never panics
@@ -37,7 +40,7 @@ internal fn resolve(font: Font, edit slots: [Slot]) -> Collision? {
     invariant only_waiting_collide(font, slots)
 
     spec start = slots
-    settle(font, edit slots)
+    settle(font, edit slots, edit due)
     left = recheck_flags(font, edit slots)
     spec checked = slots
     proof {
@@ -46,7 +49,11 @@ internal fn resolve(font: Font, edit slots: [Slot]) -> Collision? {
     }
 
     if left is none { return none }
-    if not move_pairs(font, edit slots) and not narrow_together(font, edit slots) { return left }
+    if not move_pairs(font, edit slots, edit due)
+        and not narrow_together(font, edit slots, edit due) {
+      return left
+    }
+
     proof {
       following(widened, checked, slots)
       fewer_wait(start, checked)
@@ -110,47 +117,58 @@ fn possible_columns(font: Font, slot: Slot) -> (Int, Int) {
 // Improves the last mark that can be improved, until none can. Starting from the end means that of
 // two marks that collide, the earlier keeps its place if it can. This ends, because a mark stops
 // colliding at most once, and after that only moves to choices that it prefers.
-fn settle(font: Font, edit slots: [Slot]) {
+fn settle(font: Font, edit slots: [Slot], edit due: [Bool]) {
+  proved require due.size == slots.size
   proved require is_workable(font, slots) and only_waiting_collide(font, slots)
   claim never panics
   claim terminates
   claim is_workable(font, slots) and only_waiting_collide(font, slots) and follows(old slots, slots)
-  claim are_settled(font, slots, 0)
+  claim are_settled(font, slots)
 
+  due.fill(true)
   var end = slots.size
   while end > 0 {
     decreases (moves_left(font, slots), end)
+    invariant due.size == slots.size and only_due_can_improve(font, slots, due, end)
 
-    // No mark from `end` on can be improved.
-    invariant are_settled(font, slots, end)
-
-    spec before = slots
-    index = end - 1
-    old_right = slots[index].area.right
-    end = if improve(font, edit slots, index) {
-      end_of_reach(slots, index, old_right)
-    } else {
-      index
-    }
-
-    proof staying_settled(font, before, slots, index, max(end, index + 1))
+    end -= 1
+    if not due[end] { continue }
+    due[end] = false
+    spec (before, was_due, index) = (slots, due, end)
+    vacated = slots[end].area
+    if improve(font, edit slots, end) { end = wake(font, slots, edit due, end, vacated) }
+    proof staying_settled(font, before, slots, was_due, due, index, end)
   }
 }
 
-// After a part has moved, only those before the index that this returns need another look.
-fn end_of_reach(slots: [Slot], index: Int, old_right: Int) -> Int {
-  proved require 0 <= index < slots.size and reach_is_in_order(slots)
+// After the part at `index` has emptied or filled an area, the marks that can reach it are due for
+// another look. Returns an index that's past them all. Looking at the others again too would make a
+// crowded line or a tall stack very slow.
+fn wake(font: Font, slots: [Slot], edit due: [Bool], index: Int, area: Rect) -> Int {
+  proved require 0 <= index < slots.size and due.size == slots.size and is_workable(font, slots)
   claim never panics
   claim terminates
-  claim index < result <= slots.size
-  claim every later in result..slots.size {
-    slots[later].reach_left >= max(old_right, slots[index].area.right)
+  claim index < result <= slots.size and are_woken(font, slots, old due, due, area, result)
+
+  var end = index + 1
+  while end < slots.size and slots[end].reach_left < area.right { end += 1 }
+  for other in reverse 0..end {
+    if slots[other].reach_right <= area.left { break }
+    if can_reach(font, slots[other], area) { due[other] = true }
   }
 
-  right = max(old_right, slots[index].area.right)
-  var end = index + 1
-  while end < slots.size and slots[end].reach_left < right { end += 1 }
   end
+}
+
+// Whether a part is a mark that might meet an area, with one of its choices.
+fn can_reach(font: Font, slot: Slot, area: Rect) -> Bool {
+  proved require is_placed(font, slot)
+  claim never panics
+  claim result == is_in_reach(font, slot, area)
+
+  :mark(role) = font.pieces[slot.piece].role else return false
+  choice = role.choices[slot.choice]
+  role.reach.moved(slot.x - choice.x, slot.y - choice.y).meets(area)
 }
 
 // Gives a mark the first of its choices that's clear, and returns whether it moved.
@@ -197,19 +215,39 @@ inline fn first_clear(font: Font, slots: [Slot], index: Int, end: Int) -> Slot? 
   none
 }
 
-// Two marks may each have to give a little. Returns whether any pair was moved.
-fn move_pairs(font: Font, edit slots: [Slot]) -> Bool {
+// Two marks may each have to give a little. The room that they leave is offered to their neighbors
+// at once, so that a chain of such moves takes one round. Returns whether any pair was moved.
+fn move_pairs(font: Font, edit slots: [Slot], edit due: [Bool]) -> Bool {
+  proved require due.size == slots.size
   proved require is_workable(font, slots) and only_waiting_collide(font, slots)
   claim never panics
   claim terminates
   claim is_workable(font, slots) and only_waiting_collide(font, slots) and follows(old slots, slots)
   claim if result { frees_one(old slots, slots) } else { slots == old slots }
 
-  var has_moved = false
-  for index in reverse 0..slots.size {
-    if is_stuck(font, slots, index) and move_with_partner(font, edit slots, index) {
+  due.fill(true)
+  var end = slots.size, has_moved = false
+  while end > 0 {
+    decreases (slots.count(slot => is_waiting(slot)), moves_left(font, slots), end)
+    invariant 0 <= end <= slots.size and due.size == slots.size
+    invariant is_workable(font, slots) and only_waiting_collide(font, slots)
+    invariant follows(old slots, slots)
+    invariant if has_moved { frees_one(old slots, slots) } else { slots == old slots }
+
+    end -= 1
+    if not due[end] { continue }
+    due[end] = false
+    spec before = slots
+    area = slots[end].area
+    if has_moved and improve(font, edit slots, end) {
+      end = wake(font, slots, edit due, end, area)
+    } else if is_stuck(font, slots, end) {
+      vacated = move_with_partner(font, edit slots, end) else continue
+      end = wake(font, slots, edit due, end, vacated)
       has_moved = true
     }
+
+    proof fewer_wait(before, slots)
   }
 
   has_moved
@@ -217,13 +255,14 @@ fn move_pairs(font: Font, edit slots: [Slot]) -> Bool {
 
 // Looks for a choice that only one mark is in the way of, and that leaves that mark a way out. That
 // mark has to be stuck too, or to have been moved already, since a clear default is always kept.
-fn move_with_partner(font: Font, edit slots: [Slot], index: Int) -> Bool {
+// Returns a rectangle around the places that the two have left.
+fn move_with_partner(font: Font, edit slots: [Slot], index: Int) -> Rect? {
   proved require is_workable(font, slots) and only_waiting_collide(font, slots)
   proved require 0 <= index < slots.size and not is_clear(font, slots, slots[index].spot(), index)
   claim never panics
   claim terminates
   claim is_workable(font, slots) and only_waiting_collide(font, slots) and follows(old slots, slots)
-  claim if result { frees_one(old slots, slots) } else { slots == old slots }
+  claim if result is not none { frees_one(old slots, slots) } else { slots == old slots }
 
   before = slots[index]
   for choice in 1..font.choices(before.piece).size {
@@ -238,19 +277,20 @@ fn move_with_partner(font: Font, edit slots: [Slot], index: Int) -> Bool {
     spec halfway = slots
     proof moving(font, old slots, slots, index)
     if first_clear(font, slots, partner, font.choices(slots[partner].piece).size) is some(aside) {
+      vacated = before.area.union(slots[partner].area)
       slots[partner] = aside
       proof {
         moving(font, halfway, slots, partner)
         moving_a_pair(font, old slots, halfway, slots, index, partner)
       }
 
-      return true
+      return vacated
     }
 
     slots[index] = before
   }
 
-  false
+  none
 }
 
 // A flag isn't enough, since what the mark collided with may have moved since it was set.
@@ -269,7 +309,8 @@ fn is_stuck(font: Font, slots: [Slot], index: Int) -> Bool {
 
 // A run of wide marks may only fit if all of them are narrow. This gives every flagged mark its
 // last variant, and then puts back those that still collide. Returns whether any stayed narrow.
-fn narrow_together(font: Font, edit slots: [Slot]) -> Bool {
+fn narrow_together(font: Font, edit slots: [Slot], edit due: [Bool]) -> Bool {
+  proved require due.size == slots.size
   proved require is_workable(font, slots) and only_waiting_collide(font, slots)
   proved require every slot in slots { not is_on_trial(slot) }
   claim never panics
@@ -286,35 +327,37 @@ fn narrow_together(font: Font, edit slots: [Slot]) -> Bool {
     }
   }
 
-  put_back(font, edit slots)
+  put_back(font, edit slots, edit due)
   proof narrowing(font, old slots, slots)
   slots.any(slot => slot.collides and slot.choice != 0)
 }
 
 // Returns each narrowed mark that collides to its default, from last to first, until none does.
-fn put_back(font: Font, edit slots: [Slot]) {
+fn put_back(font: Font, edit slots: [Slot], edit due: [Bool]) {
+  proved require due.size == slots.size
   proved require is_workable(font, slots)
   claim never panics
   claim terminates
   claim is_workable(font, slots) and only_flagged_moved(old slots, slots)
-  claim trials_are_clear(font, slots, 0)
+  claim trials_are_clear(font, slots)
 
+  due.fill(true)
   var end = slots.size
   while end > 0 {
     decreases (slots.count(slot => is_on_trial(slot)), end)
-    invariant 0 <= end <= slots.size and trials_are_clear(font, slots, end)
+    invariant due.size == slots.size and only_due_trials_collide(font, slots, due, end)
     invariant is_workable(font, slots) and only_flagged_moved(old slots, slots)
 
     end -= 1
-    slot = slots[end]
-    if slot.choice == 0 or not is_stuck(font, slots, end) { continue }
+    if not due[end] { continue }
+    due[end] = false
+    if slots[end].choice == 0 or not is_stuck(font, slots, end) { continue }
 
-    spec before = slots
-    spec index = end
-    slots[end] = Slot { ..placed(font, slot, 0), collides: true }
+    spec (before, was_due, index) = (slots, due, end)
+    slots[end] = Slot { ..placed(font, slots[end], 0), collides: true }
     proof moving(font, before, slots, end)
-    end = end_of_reach(slots, end, slot.area.right)
-    proof staying_clear(font, before, slots, index, end)
+    end = wake(font, slots, edit due, end, slots[end].area)
+    proof staying_clear(font, before, slots, was_due, due, index, end)
   }
 }
 
@@ -369,11 +412,11 @@ inline fn ink_columns(font: Font, slot: Slot) -> (Int, Int) {
 // Clears the flags of parts whose collisions have gone, and returns the first that's left.
 fn recheck_flags(font: Font, edit slots: [Slot]) -> Collision? {
   proved require is_workable(font, slots) and only_waiting_collide(font, slots)
-  proved require are_settled(font, slots, 0)
+  proved require are_settled(font, slots)
   claim never panics
   claim terminates
   claim is_workable(font, slots) and only_waiting_collide(font, slots) and follows(old slots, slots)
-  claim are_settled(font, slots, 0) and are_flagged(font, slots) and reports(font, slots, result)
+  claim are_settled(font, slots) and are_flagged(font, slots) and reports(font, slots, result)
 
   var found: Collision? = none
   for index in 0..slots.size {

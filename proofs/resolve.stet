@@ -61,8 +61,8 @@ spec fn only_waiting_collide(font: Font, slots: [Slot]) -> Bool {
   }
 }
 
-spec fn are_settled(font: Font, slots: [Slot], start: Int) -> Bool {
-  every index in start..slots.size { has_best_choice(font, slots, index) }
+spec fn are_settled(font: Font, slots: [Slot]) -> Bool {
+  every index in 0..slots.size { has_best_choice(font, slots, index) }
 }
 
 // Whether each of a mark's choices before `end` is off its letter or would collide.
@@ -74,9 +74,50 @@ spec fn are_ruled_out(font: Font, slots: [Slot], index: Int, end: Int) -> Bool {
   }
 }
 
-spec fn trials_are_clear(font: Font, slots: [Slot], start: Int) -> Bool {
-  start >= 0 and every index in start..slots.size {
-    if is_on_trial(slots[index]) { is_clear(font, slots, slots[index].spot(), index) }
+spec fn trials_are_clear(font: Font, slots: [Slot]) -> Bool {
+  every index in 0..slots.size { is_clear_if_on_trial(font, slots, index) }
+}
+
+spec fn is_clear_if_on_trial(font: Font, slots: [Slot], index: Int) -> Bool {
+  slot = slots.get(index) else return false
+  not is_on_trial(slot) or is_clear(font, slots, slot.spot(), index)
+}
+
+spec fn is_in_reach(font: Font, slot: Slot, area: Rect) -> Bool {
+  piece = font.pieces.get(slot.piece) else return false
+  :mark(role) = piece.role else return false
+  slot.home_x + role.reach.left < area.right
+    and area.left < slot.home_x + role.reach.right
+    and slot.home_y + role.reach.top < area.bottom
+    and area.top < slot.home_y + role.reach.bottom
+}
+
+spec fn is_due(due: [Bool], end: Int, index: Int) -> Bool { index < end and due.get(index) == true }
+
+spec fn only_due_can_improve(font: Font, slots: [Slot], due: [Bool], end: Int) -> Bool {
+  0 <= end <= slots.size and every index in 0..slots.size {
+    is_due(due, end, index) or has_best_choice(font, slots, index)
+  }
+}
+
+spec fn only_due_trials_collide(font: Font, slots: [Slot], due: [Bool], end: Int) -> Bool {
+  0 <= end <= slots.size and every index in 0..slots.size {
+    is_due(due, end, index) or is_clear_if_on_trial(font, slots, index)
+  }
+}
+
+// Whether every part that was due still is, and so is each that could be moved into an area.
+spec fn are_woken(
+  font: Font,
+  slots: [Slot],
+  was_due: [Bool],
+  due: [Bool],
+  area: Rect,
+  end: Int,
+) -> Bool {
+  due.size == slots.size and was_due.size == slots.size and every index, slot in slots {
+    (due[index] or not was_due[index])
+      and (is_due(due, end, index) or not may_move(slot) or not is_in_reach(font, slot, area))
   }
 }
 
@@ -160,7 +201,7 @@ spec fn is_rechecked(font: Font, before: [Slot], after: [Slot], end: Int) -> Boo
 
 proof fn finishing(font: Font, slots: [Slot]) {
   require is_workable(font, slots), only_waiting_collide(font, slots)
-  require are_settled(font, slots, 0), are_flagged(font, slots)
+  require are_settled(font, slots), are_flagged(font, slots)
   claim are_placed(font, slots) and can_search_left(slots) and are_resolved(font, slots)
   claim every slot in slots { not is_on_trial(slot) }
 }
@@ -190,34 +231,58 @@ proof fn moving(font: Font, before: [Slot], after: [Slot], index: Int) {
   prove covers_left(font, after[index], true) and covers_right(font, after[index], true)
 }
 
-// A part's old place was in the way of no choice of those beyond its reach.
-proof fn staying_settled(font: Font, before: [Slot], after: [Slot], index: Int, end: Int) {
-  require is_workable(font, before), only_one_changed(before, after, index), index < end
-  require are_settled(font, before, index + 1)
-  require after[index].spot() == before[index].spot()
-    or every later in end..after.size { after[later].reach_left >= before[index].area.right }
-  claim are_settled(font, after, end)
+// A part's old place was in the way of no choice of those that can't reach it.
+proof fn staying_settled(
+  font: Font,
+  before: [Slot],
+  after: [Slot],
+  was_due: [Bool],
+  due: [Bool],
+  index: Int,
+  end: Int,
+) {
+  require is_workable(font, before), only_one_changed(before, after, index)
+  require every other in 0..before.size {
+    other == index or is_due(was_due, index, other) or has_best_choice(font, before, other)
+  }
 
-  prove every later in end..after.size { has_best_choice(font, after, later) } by {
-    one_stays_settled(font, before, after, index, later)
+  require has_best_choice(font, after, index), index <= end <= after.size
+  require (after[index].spot() == before[index].spot() and due == was_due)
+    or are_woken(font, after, was_due, due, before[index].area, end)
+  claim only_due_can_improve(font, after, due, end)
+
+  prove every other in 0..after.size {
+    if other != index and not is_due(due, end, other) { has_best_choice(font, after, other) }
+  } by {
+    one_stays_settled(font, before, after, index, other)
   }
 }
 
-proof fn one_stays_settled(font: Font, before: [Slot], after: [Slot], index: Int, later: Int) {
-  require is_workable(font, before),
-    only_one_changed(before, after, index),
-    index < later < after.size
-  require has_best_choice(font, before, later)
+proof fn one_stays_settled(font: Font, before: [Slot], after: [Slot], index: Int, other: Int) {
+  require is_workable(font, before), only_one_changed(before, after, index)
+  require 0 <= other < after.size, other != index, has_best_choice(font, before, other)
   require after[index].spot() == before[index].spot()
-    or before[later].reach_left >= before[index].area.right
-  claim has_best_choice(font, after, later)
+    or not may_move(before[other])
+    or not is_in_reach(font, before[other], before[index].area)
+  claim has_best_choice(font, after, other)
 }
 
-proof fn staying_clear(font: Font, before: [Slot], after: [Slot], index: Int, end: Int) {
-  require is_workable(font, after), only_one_changed(before, after, index), index < end
-  require trials_are_clear(font, before, index + 1)
-  require every later in end..after.size { after[later].reach_left >= after[index].area.right }
-  claim trials_are_clear(font, after, end)
+proof fn staying_clear(
+  font: Font,
+  before: [Slot],
+  after: [Slot],
+  was_due: [Bool],
+  due: [Bool],
+  index: Int,
+  end: Int,
+) {
+  require is_workable(font, after), only_one_changed(before, after, index), after[index].choice == 0
+  require every other in 0..before.size {
+    other == index or is_due(was_due, index, other) or is_clear_if_on_trial(font, before, other)
+  }
+
+  require index < end <= after.size, are_woken(font, after, was_due, due, after[index].area, end)
+  claim only_due_trials_collide(font, after, due, end)
 }
 
 proof fn moving_a_pair(
@@ -242,9 +307,7 @@ proof fn moving_a_pair(
 proof fn narrowing(font: Font, before: [Slot], after: [Slot]) {
   require is_workable(font, before), only_waiting_collide(font, before)
   require every slot in before { not is_on_trial(slot) }
-  require is_workable(font, after),
-    only_flagged_moved(before, after),
-    trials_are_clear(font, after, 0)
+  require is_workable(font, after), only_flagged_moved(before, after), trials_are_clear(font, after)
   claim only_waiting_collide(font, after) and follows(before, after)
   claim if any slot in after { is_on_trial(slot) } {
     frees_one(before, after)
@@ -254,12 +317,10 @@ proof fn narrowing(font: Font, before: [Slot], after: [Slot]) {
 }
 
 proof fn rechecking(font: Font, before: [Slot], after: [Slot]) {
-  require is_workable(font, before),
-    only_waiting_collide(font, before),
-    are_settled(font, before, 0)
+  require is_workable(font, before), only_waiting_collide(font, before), are_settled(font, before)
   require is_rechecked(font, before, after, before.size)
   claim only_waiting_collide(font, after) and follows(before, after)
-  claim are_settled(font, after, 0) and are_flagged(font, after)
+  claim are_settled(font, after) and are_flagged(font, after)
 
   prove every index, slot in after {
     slot.spot() == before[index].spot() and (before[index].collides or not slot.collides)
