@@ -145,7 +145,11 @@ FontError is Shown {
   }
 }
 
-pub fn Font.new(style: Style = Style {}) -> Font { Font { style } }
+pub fn Font.new(style: Style = Style {}) -> Font {
+  claim result.style == style and result.pieces.is_empty()
+
+  Font { style }
+}
 
 pub fn Font.add_letter(edit self, letter: Letter) -> PieceId fails FontError {
   claim never panics

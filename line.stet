@@ -87,6 +87,8 @@ DrawError is Shown {
 
 // Makes an empty line with room for `capacity` parts. Nothing after this allocates.
 pub fn Line.new(take font: Frozen<Font>, capacity: Capacity) -> Line {
+  claim result.size == 0 and result.slots.size == capacity and identical(result.font, font)
+
   Line { font, slots: List.filled(capacity, Slot {}), due: List.filled(capacity, false) }
 }
 
@@ -97,6 +99,7 @@ pub fn Line.lay_out(edit self, parts: [Part]) fails LayoutError {
   claim terminates
   claim succeeds == (parts.size <= old @slots.size and are_well_formed(@font.value, parts))
   claim @size == if succeeds { parts.size } else { 0 }
+  claim @slots.size == old @slots.size and identical(@font, old @font)
 
   // No part is dropped or swapped, and each mark is on the last letter before it, in its cluster.
   claim if succeeds { are_attached(@font.value, parts, @slots[..@size]) }
@@ -161,6 +164,12 @@ pub fn Line.placement(self, part: Int) -> Placement {
   claim is_bounds_of_ink(result.bounds, @font.value, @slots[part..=part])
   claim result.nudge.x == @slots[part].x - @slots[part].home_x
   claim result.nudge.y == @slots[part].y - @slots[part].home_y
+  claim if @slots[part].is_mark {
+    form = @slots[part].shape - @font.pieces[@slots[part].piece].first_shape
+    if result.variant is some(variant) { variant >= 0 and form == variant + 1 } else { form == 0 }
+  } else {
+    result.variant is none
+  }
 
   slot = @slots[part]
   bounds = measure(@font.value, @slots[part..=part])
