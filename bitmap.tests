@@ -24,6 +24,14 @@ test "bytes are read highest bit first, without their padding" {
   expect Bitmap.from_bytes([1, 2, 3], each(0, 10)) fails :partial_row
 }
 
+test "a glyph is read from the rows of a real BDF font" {
+  // The letter A of GNU Unifont, whose ink starts in row 4.
+  rows: [u8; 16] = [0, 0, 0, 0, 0x18, 0x24, 0x24, 0x42, 0x42, 0x7e, 0x42, 0x42, 0x42, 0x42, 0, 0]
+  drawing =
+    "...##... ..#..#.. ..#..#.. .#....#. .#....#. .######. .#....#. .#....#. .#....#. .#....#."
+  expect Bitmap.from_bytes(rows, 8, Point { y: 4 }) == Bitmap.from_art(drawing)
+}
+
 test "the farthest origin is accepted" {
   bitmap = Bitmap.from_art("#", Point { x: -32768, y: 32767 })
   expect bitmap.has_ink(32768, -32767)
