@@ -8,7 +8,7 @@ import ./choices { advance_of, are_resolved, is_on_letter }
 import ./collide { are_flagged }
 import ./font { Font }
 import ./geometry { Rect }
-import ./pixels { Pixel, Spot, clash, filling_is_a_clash }
+import ./pixels { Pixel, Spot, clash }
 import ./screen { Screen }
 import ./slot { Slot, are_placed, is_clear, is_placed, same_parts }
 

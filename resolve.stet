@@ -206,8 +206,6 @@ inline fn first_clear(font: Font, slots: [Slot], index: Int, end: Int) -> Slot? 
   claim are_ruled_out(font, slots, index, result?.choice else end)
 
   for choice in 0..end {
-    invariant are_ruled_out(font, slots, index, choice)
-
     moved = with_choice(font, slots, index, choice) else continue
     if find_blocker(font, slots, moved, index) is none { return moved }
   }
@@ -232,6 +230,8 @@ fn move_pairs(font: Font, edit slots: [Slot], edit due: [Bool]) -> Bool {
     invariant 0 <= end <= slots.size and due.size == slots.size
     invariant is_workable(font, slots) and only_waiting_collide(font, slots)
     invariant follows(old slots, slots)
+
+    // Nothing moves before the first pair does, and that leaves one fewer mark waiting.
     invariant if has_moved { frees_one(old slots, slots) } else { slots == old slots }
 
     end -= 1
@@ -266,6 +266,7 @@ fn move_with_partner(font: Font, edit slots: [Slot], index: Int) -> Rect? {
 
   before = slots[index]
   for choice in 1..font.choices(before.piece).size {
+    // Each try that fails is undone.
     invariant slots == old slots
 
     moved = with_choice(font, slots, index, choice) else continue

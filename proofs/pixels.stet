@@ -55,10 +55,3 @@ proof fn is_in_area(font: Font, spot: Spot, p: Pixel) {
   opening = font.shapes[spot.shape].opening
   prove if spot.is_open_at(font, p) { opening.is_inked(p.x - spot.x, p.y - spot.y) }
 }
-
-internal proof fn filling_is_a_clash(font: Font, mark: Spot, letter: Spot, p: Pixel) {
-  require mark.is_mark, mark.has_ink(font, p.x, p.y), letter.is_open_at(font, p)
-  claim clash(font, mark, letter)
-
-  prove clash_at(font, mark, letter, p, p)
-}

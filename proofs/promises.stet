@@ -89,7 +89,5 @@ proof fn one_mark_keeps_out(font: Font, parts: [Part], slots: [Slot], mark: Int,
   (own, theirs) = (slots[mark].spot(), slots[letter].spot())
   prove every p: Pixel {
     if own.has_ink(font, p.x, p.y) and theirs.is_open_at(font, p) { clash(font, own, theirs) }
-  } by {
-    filling_is_a_clash(font, own, theirs, p)
   }
 }

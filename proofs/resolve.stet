@@ -285,6 +285,7 @@ proof fn staying_clear(
   claim only_due_trials_collide(font, after, due, end)
 }
 
+// The first mark's new place collides only with its partner, and the partner's with nothing.
 proof fn moving_a_pair(
   font: Font,
   before: [Slot],
