@@ -1,14 +1,29 @@
 # Notes
 
 ## Open questions
-None.
+1. **Should a piece's id from another font be refused?** Today it's just a number, so a mix-up draws
+   this font's piece with that number, and gives no error. An id could carry a fingerprint of its
+   piece. Then two sizes of a font that were built in the same order could no longer share ids.
+2. **Should it be a collision when a letter's overhang fills the next letter's opening?** Today it
+   isn't, so a headline that's drawn a pixel past its advance closes an opening of one pixel there,
+   and भ reads as म. Reporting it would have `draw` refuse those pairs, even where the opening is only
+   shortened, since letters are never moved.
+3. **May a nudge take a mark across the headline?** Today it may, if the font allows enough: a dot
+   two rows above the headline with `down: 3` can end up under it, inside its letter. The
+   alternative is to skip such places, and report the collision if there's no other.
+4. **Should a stacked mark follow the mark under it?** Today it keeps its own clear default, so if
+   the lower mark is nudged two pixels aside, the upper is left over whatever was in the way.
+   Following would move a mark whose default is clear, against rule 3.
+5. **Should three or more marks be searched together?** Today three dots on one anchor, each free to
+   move a pixel each way, are reported as colliding, though they'd fit in three corners. A full
+   search would clear more lines, but its time multiplies with each mark.
 
 ## Rules that must always hold
 1. Every mark that I give is drawn, whole. A line that doesn't fit is refused, and never clipped.
 2. A mark stays on its own letter, however it's moved.
 3. A mark whose default place is clear stays there.
 4. I'm told of every collision that's left, and of no others.
-5. The headline runs unbroken through a word.
+5. The headline runs unbroken through a word, and no mark closes a letter's opening unreported.
 6. A line's measured bounds are exactly the bounds of its ink.
 7. Laying out, measuring and drawing a line allocate no memory.
 8. Laying out and drawing a line always end, and never panic.

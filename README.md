@@ -14,7 +14,7 @@ Add it to your project with `stet add PATH/TO/THIS/FOLDER local/stackedmarks`.
 because Stet proves there that the package's indexes and sums are safe. Later installs use its cache
 and take under a second, and a build doesn't repeat those proofs.
 
-The install mentions 10 unproved guards and 3 loops that may not terminate. The claims below cover
+The install mentions 10 unproved guards and 4 loops that may not terminate. The claims below cover
 both: the loops end, and the guards are `Rect`'s sums, which only overflow on a `Rect` of your own.
 `stet prove deps` proves all of the claims in your project, in about a minute.
 
@@ -79,7 +79,7 @@ demo/ has a small Nepali font and draws a form's labels, as in demo/expected.txt
 | `Font.new(style)` | Sets the headline's thickness, the gap between clusters and the marks' clearance. |
 | `font.add_letter` | Adds a piece that moves the pen: a letter, a half form, a vowel's stem or a space. |
 | `font.add_mark` | Adds a mark, with its variants, its nudges (up to 8 pixels each way), and any anchors for marks that stack on it. |
-| `line.lay_out(parts)` | Places a line. Parts in a row with the same `cluster` are one cluster, and a mark goes on the last letter before it. Use a piece's id only with the font that returned it. |
+| `line.lay_out(parts)` | Places a line. Parts in a row with the same `cluster` are one cluster, and a mark goes on the last letter before it. Use a piece's id only with the font that returned it, as another font may draw a different piece for it. |
 | `line.bounds`, `line.placement(i)` | Give the exact bounds of the ink, and where each part went. |
 | `line.collision`, `line.each_collision` | Give one collision that's left, or all of them. |
 | `line.draw` | Draws the whole line. It fails, and draws nothing, if there's a collision or any ink would be clipped. |
@@ -93,15 +93,16 @@ These hold for every font and every line, however often the line has been laid o
 claims on `Line`, in line.stet. They're worded a pixel at a time, in promises.stet, pixels.stet and
 choices.stet.
 
-- **Refusals.** A layout is refused exactly when it has more parts than the line has room for, a
-  piece that the font doesn't have, or a mark with no letter or no anchor for it. The line is then
-  empty.
+- **Refusals.** A layout is refused exactly when it has more parts than the line's capacity, an id
+  that's past the font's last piece, or a mark with no letter or no anchor for it. The line is then
+  empty. **An id from another font isn't noticed** if this font has a piece with the same number.
 - **Pieces.** Otherwise the line has every piece that it was given, in order. A letter has just the
   ink of its bitmap and its headline, and a mark has one of its bitmaps, nudged within its limits.
+  `placement(i)` says which bitmap, and which nudge.
 - **Attachment.** Each mark belongs to the last letter before it, in its own cluster, and its
   default place is on the latest anchor that's offered for it there. No nudge or variant takes its
-  origin, the middle of its ink or the whole of its ink off that letter, or further off than its
-  font put it.
+  origin, the middle of its ink or the whole of its ink sideways off that letter, or further off
+  than its font put it. Up and down, only its nudge limits hold it.
 - **Defaults.** A mark is in its default place if that was clear before anything moved, or is clear
   at the end. Otherwise it has the first of its choices that's clear and on its letter. It's only
   left colliding if it has no such choice, and is then in its default place.
@@ -109,7 +110,8 @@ choices.stet.
   `placement(i).collides` is true just of the parts that collide, and `each_collision` reports each
   such pair once, and no other.
 - **The headline** has ink in all of its rows across each letter that has one, except at a declared
-  opening, and across the gap between two such letters.
+  opening, and across the gap between two such letters. No mark has ink in an opening, unless it's
+  reported as colliding. A neighboring letter's ink may still overhang one.
 - **Bounds.** All of a line's ink is inside its bounds, and there's ink against each edge. The same
   is true of each part's bounds.
 - **Drawing** is refused exactly when the buffer is too small, some ink would be off the screen, or
@@ -134,9 +136,10 @@ version that works one pixel at a time (tests/plain.tests):
 - That a piece's anchors are kept as they were given, and matched by name. The proofs start from the
   numbered anchors that the font stored.
 - The order of a mark's choices after its default, and that the later of two marks gives way.
-- That two marks, or a whole run of them, are moved together when that would clear them. The proofs
-  only cover what one mark could do alone.
-- The number in `placement(i).variant`, and the one line that hands a pair to your closure.
+- That two marks are moved together when that would clear them, and that a run of marks is tried at
+  its narrowest. The proofs only cover what one mark could do alone.
+- The one line that hands a pair to your closure.
+- How a layout's time grows (test/growth.stet).
 
 slow/install.sh follows "Using it" in new projects, with nothing cached. It takes a few minutes, so
 `stet test` doesn't run it.
@@ -150,7 +153,7 @@ overflows on a `Rect` of your own.
 ## Speed
 
 On one core of an x86-64 machine, bench/main.stet lays out a label of 17 parts in
-0.2 µs, or 1.7 µs for one like it with two collisions to resolve, and draws it in 0.2 µs. A line of
-950,000 parts with 100,000 collisions takes 0.2 s. The time grows with the square of the number of
-marks on one letter, and of a mark's choices: two marks of the largest size, with 867 choices each
-and no way out, take 50 ms.
+0.2 µs, or 2 µs for one like it with two collisions to resolve, and draws it in 0.2 µs. A line of
+950,000 parts with 100,000 collisions takes 0.3 s. The time grows in step with a line's length, but
+with the square of the number of marks on one letter, and of a mark's choices: two marks of the
+largest size, with 867 choices each and no way out, take 50 ms.
