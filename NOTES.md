@@ -1,22 +1,7 @@
 # Notes
 
 ## Open questions
-1. **Should a piece's id from another font be refused?** Today it's just a number, so a mix-up draws
-   this font's piece with that number, and gives no error. An id could carry a fingerprint of its
-   piece. Then two sizes of a font that were built in the same order could no longer share ids.
-2. **Should it be a collision when a letter's overhang fills the next letter's opening?** Today it
-   isn't, so a headline that's drawn a pixel past its advance closes an opening of one pixel there,
-   and भ reads as म. Reporting it would have `draw` refuse those pairs, even where the opening is only
-   shortened, since letters are never moved.
-3. **May a nudge take a mark across the headline?** Today it may, if the font allows enough: a dot
-   two rows above the headline with `down: 3` can end up under it, inside its letter. The
-   alternative is to skip such places, and report the collision if there's no other.
-4. **Should a stacked mark follow the mark under it?** Today it keeps its own clear default, so if
-   the lower mark is nudged two pixels aside, the upper is left over whatever was in the way.
-   Following would move a mark whose default is clear, against rule 3.
-5. **Should three or more marks be searched together?** Today three dots on one anchor, each free to
-   move a pixel each way, are reported as colliding, though they'd fit in three corners. A full
-   search would clear more lines, but its time multiplies with each mark.
+None.
 
 ## Rules that must always hold
 1. Every mark that I give is drawn, whole. A line that doesn't fit is refused, and never clipped.
@@ -29,6 +14,9 @@
 8. Laying out and drawing a line always end, and never panic.
 9. A line that's laid out again keeps nothing of its earlier layouts.
 10. Following README.md in a new project gives no errors, even with nothing cached.
+11. Each of those rules holds for a wrapped label too.
+12. All of a label's ink is inside its field's width, and no row's ink comes within the clearance of
+    another row's.
 
 ## Other rules that a user would notice
 - Touching is a collision by default, since on a monochrome screen two marks that touch read as one.
@@ -62,7 +50,33 @@
 - A mark that still collides is left in its default place, with its usual bitmap.
 - A stacked mark's default is measured from the default place of the mark under it, and doesn't
   follow that mark when it moves.
+- A nudge may take a mark across the headline, if the font allows it enough pixels.
+- A letter's overhanging headline may fill the next letter's opening, and that isn't a collision.
+- A piece's id is just a number, so one from another font draws this font's piece with that number.
 - A mark or a variant with no ink is refused, since it would look like a dropped mark.
 - A line has room for at most 2^40 parts, which is more than memory can hold.
 - A layout that's refused leaves the line empty. A line with no ink has no bounds, and fits anywhere.
 - Drawing adds ink, and never clears the background.
+
+### Wrapped labels
+- A space is a cluster whose pieces have no ink and no headline. A word is a run of other clusters,
+  and is never split.
+- A row takes words one at a time, and ends before the first that would make its ink wider than the
+  field, even if a later word would have narrowed it again. A collision never causes a break.
+- A row looks exactly as a line of just its own parts would, and is measured that way. No mark is
+  moved or narrowed to fit, or for another row.
+- Spaces inside a row keep their width. Those at a break or at either end are in no row and have no
+  bounds, but still count toward the capacity. A label with no words has no rows and no bounds.
+- Left puts a row's leftmost ink in column 0, and right puts its rightmost in the field's last
+  column. Center shares the spare columns, with an odd one on the right.
+- A blank letter whose headline is all opening is a word with no ink. A row of just those has no
+  bounds, and is aligned as if it had ink of no width where its pen starts.
+- The first headline's top is at y = 0. Each later one is a pitch below the one before, or lower by
+  the fewest pixels that put each of its row's pixels more than the clearance below every pixel of
+  an earlier row that's within the clearance of it sideways. An opening counts as ink here, in either
+  row, even where it's outside the field.
+- Parts that a line would refuse are refused first, for the same reason. Next, the first word that
+  starts a row and is wider than the field by itself is refused, with its first part and its width.
+- A width or a pitch is any Int from 1 up. So that rule 8 holds, a label is refused, last of all, if
+  a row would start more than 2^62 pixels to the right or down, where its positions could overflow.
+- A label is drawn with a line's refusals, and a refused draw draws no row.
