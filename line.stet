@@ -25,7 +25,7 @@ import ./slot { Slot, are_placed, can_search_left, is_clear, is_placed }
 // The font is frozen, so a line is always drawn with the pieces that it was laid out with.
 pub type Line {
   font: Frozen<Font>,
-  slots: List<Slot>,
+  internal readonly slots: List<Slot>,
 
   // Scratch space for the resolver, which can't allocate.
   due: List<Bool>,

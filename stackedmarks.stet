@@ -6,8 +6,10 @@ pub module
 import ./attach
 import ./bitmap
 import ./collide
+import ./field
 import ./font
 import ./geometry
+import ./label
 import ./line
 import ./screen
 
@@ -39,6 +41,12 @@ pub type Capacity = line.Capacity
 pub type Placement = line.Placement
 pub type Collision = collide.Collision
 pub type LayoutError = attach.LayoutError
+
+pub type Label = label.Label
+pub type Row = label.Row
+pub type Field = field.Field
+pub type Length = field.Length
+pub type FieldError = field.FieldError
 
 pub type Screen = screen.Screen
 pub type Ink = screen.Ink

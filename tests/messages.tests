@@ -1,4 +1,4 @@
-import stackedmarks { BitmapError, Collision, DrawError, FontError, LayoutError, Rect }
+import stackedmarks { BitmapError, Collision, DrawError, FieldError, FontError, LayoutError, Rect }
 
 test "a failure's message says what to mend" {
   expect "{BitmapError.too_wide(57)}" == "the ink is 57 pixels wide, and the limit is 56"
@@ -7,6 +7,7 @@ test "a failure's message says what to mend" {
   expect "{LayoutError.no_room(9)}" == "the line needs room for 9 parts"
   expect "{LayoutError.no_letter(3)}" == "part 3 is a mark with no letter before it in its cluster"
   expect "{DrawError.collision(Collision { first: 1, second: 4 })}" == "parts 1 and 4 collide"
+  expect "{FieldError.word_too_wide(2, 15)}" == "the word at part 2 needs a field 15 pixels wide"
 
   bounds = Rect { left: -1, top: -4, right: 9, bottom: 3 }
   expect "{DrawError.does_not_fit(bounds)}" == "a line of 10 by 7 pixels would be clipped there"

@@ -1,0 +1,73 @@
+// A label that's wrapped into a field, and can be laid out again and again in the same memory.
+
+must only panic explicitly
+
+import ./attach { LayoutError, Part, max_parts }
+import ./field { Field, FieldError }
+import ./font { Font }
+import ./line { Capacity, Line }
+import ./row { RowSlot }
+import ./slot { Slot }
+import ./wrap { break_rows }
+
+pub type Label {
+  font: Frozen<Font>,
+  slots: List<Slot>,
+  rows: List<RowSlot>,
+
+  // Scratch space, in which each row is tried.
+  line: Line,
+
+  // How many parts the label has, counting the spaces that are in no row.
+  pub readonly size: Size = 0,
+
+  pub readonly row_count: Size = 0,
+} where row_count <= size <= slots.size <= max_parts and rows.size == slots.size
+
+// One row of a label.
+pub data Row {
+  // The indexes of its first part, and of the part after its last.
+  first: Int,
+  end: Int,
+}
+
+// Makes an empty label with room for `capacity` parts, in any field. Nothing after this allocates.
+pub fn Label.new(take font: Frozen<Font>, capacity: Capacity) -> Label {
+  Label {
+    font,
+    slots: List.filled(capacity, Slot {}),
+    rows: List.filled(capacity, RowSlot {}),
+    line: Line.new(font, capacity),
+  }
+}
+
+// Replaces the label's contents. If the parts are refused, the label is left empty.
+pub fn Label.lay_out(edit self, parts: [Part], field: Field) fails LayoutError | FieldError {
+  claim never allocates
+
+  @row_count = 0
+  @size = 0
+  if parts.size > @slots.size { fail LayoutError.no_room(parts.size) }
+
+  edit slots = @slots[..parts.size]
+  count = break_rows(@font.value, parts, field.width, edit @line, edit slots, edit @rows)
+  @size = parts.size
+  @row_count = count
+}
+
+pub fn Label.row(self, number: Int) -> Row {
+  require 0 <= number < @row_count
+  claim never allocates
+
+  row = @rows[number]
+  Row { first: row.first, end: row.end }
+}
+
+// Returns the number of a part's row, or none for a space at a break or at an end of the label.
+pub fn Label.row_of(self, part: Int) -> Int? {
+  require 0 <= part < @size
+  claim never allocates
+
+  number = @rows[..@row_count].partition_point(row => row.end <= part)
+  if number < @row_count and @rows[number].first <= part { number } else { none }
+}
