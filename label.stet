@@ -5,7 +5,9 @@ must only panic explicitly
 import ./attach { LayoutError, Part, max_parts }
 import ./field { Field, FieldError }
 import ./font { Font }
+import ./geometry { Rect, nowhere }
 import ./line { Capacity, Line }
+import ./place { place_rows }
 import ./row { RowSlot }
 import ./slot { Slot }
 import ./wrap { break_rows }
@@ -22,6 +24,9 @@ pub type Label {
   pub readonly size: Size = 0,
 
   pub readonly row_count: Size = 0,
+
+  // The smallest rectangle of the field that has all of the ink, or none if there's no ink.
+  pub readonly bounds: Rect? = none,
 } where row_count <= size <= slots.size <= max_parts and rows.size == slots.size
 
 // One row of a label.
@@ -29,6 +34,12 @@ pub data Row {
   // The indexes of its first part, and of the part after its last.
   first: Int,
   end: Int,
+
+  // The top of its headline.
+  y: Int,
+
+  // The bounds of its ink, or none if it has none.
+  bounds: Rect?,
 }
 
 // Makes an empty label with room for `capacity` parts, in any field. Nothing after this allocates.
@@ -47,12 +58,15 @@ pub fn Label.lay_out(edit self, parts: [Part], field: Field) fails LayoutError |
 
   @row_count = 0
   @size = 0
+  @bounds = none
   if parts.size > @slots.size { fail LayoutError.no_room(parts.size) }
 
   edit slots = @slots[..parts.size]
   count = break_rows(@font.value, parts, field.width, edit @line, edit slots, edit @rows)
+  place_rows(field, edit @rows[..count])
   @size = parts.size
   @row_count = count
+  @bounds = measure_rows(@rows[..count])
 }
 
 pub fn Label.row(self, number: Int) -> Row {
@@ -60,7 +74,7 @@ pub fn Label.row(self, number: Int) -> Row {
   claim never allocates
 
   row = @rows[number]
-  Row { first: row.first, end: row.end }
+  Row { first: row.first, end: row.end, y: row.y, bounds: row.in_field(row.ink) }
 }
 
 // Returns the number of a part's row, or none for a space at a break or at an end of the label.
@@ -70,4 +84,13 @@ pub fn Label.row_of(self, part: Int) -> Int? {
 
   number = @rows[..@row_count].partition_point(row => row.end <= part)
   if number < @row_count and @rows[number].first <= part { number } else { none }
+}
+
+fn measure_rows(rows: [RowSlot]) -> Rect? {
+  var bounds = nowhere
+  for row in rows {
+    if row.in_field(row.ink) is some(ink) { bounds = bounds.union(ink) }
+  }
+
+  if bounds.is_empty() { none } else { bounds }
 }

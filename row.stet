@@ -13,4 +13,14 @@ internal data RowSlot {
   // The bounds of that line, and one of its collisions.
   ink: Rect? = none,
   collision: Collision? = none,
+
+  // Where its pen starts in the field, and the top of its headline.
+  x: Int = 0,
+  y: Int = 0,
 }
+
+// No row starts further right or down than this, which keeps every position inside an Int.
+internal const farthest_row = 1 << 62
+
+// Turns bounds that are measured from the row's start into the field's.
+internal fn RowSlot.in_field(self, bounds: Rect?) -> Rect? { (try bounds).moved(@x, @y) }

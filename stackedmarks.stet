@@ -46,6 +46,7 @@ pub type Label = label.Label
 pub type Row = label.Row
 pub type Field = field.Field
 pub type Length = field.Length
+pub type Alignment = field.Alignment
 pub type FieldError = field.FieldError
 
 pub type Screen = screen.Screen

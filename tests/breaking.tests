@@ -51,15 +51,15 @@ test "the first word that's too wide is refused, but only after what a line refu
   face = tiny_face()
   parts = face.spell("T T T _") + [Part { piece: ids[98], cluster: 9 }]
   var label = Label.new(face.font, 5)
-  expect label.lay_out(parts, Field { width: 14 }) fails :unknown_piece(4)
-  expect label.lay_out(face.spell("T T T _ _ up"), Field { width: 14 }) fails :no_room(6)
+  expect label.lay_out(parts, Field { width: 14, pitch: 6 }) fails :unknown_piece(4)
+  expect label.lay_out(face.spell("T T T _ _ up"), Field { width: 14, pitch: 6 }) fails :no_room(6)
 }
 
 test "a refusal leaves the label empty" {
   face = tiny_face()
   var label = Label.new(face.font, 5)
-  label.lay_out(face.spell("T _ T+up+up"), Field { width: 5 })
+  label.lay_out(face.spell("T _ T+up+up"), Field { width: 5, pitch: 6 })
   parts = face.spell(each("T _ T T T", "T T T _ up", "T _ T _ T _"))
-  expect label.lay_out(parts, Field { width: 14 }) fails _
-  expect label.size == 0 and label.row_count == 0
+  expect label.lay_out(parts, Field { width: 14, pitch: 6 }) fails _
+  expect label.size == 0 and label.row_count == 0 and label.bounds is none
 }

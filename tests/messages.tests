@@ -8,6 +8,7 @@ test "a failure's message says what to mend" {
   expect "{LayoutError.no_letter(3)}" == "part 3 is a mark with no letter before it in its cluster"
   expect "{DrawError.collision(Collision { first: 1, second: 4 })}" == "parts 1 and 4 collide"
   expect "{FieldError.word_too_wide(2, 15)}" == "the word at part 2 needs a field 15 pixels wide"
+  expect "{FieldError.too_far(4)}" == "the row at part 4 would be over 2^62 pixels into the field"
 
   bounds = Rect { left: -1, top: -4, right: 9, bottom: 3 }
   expect "{DrawError.does_not_fit(bounds)}" == "a line of 10 by 7 pixels would be clipped there"

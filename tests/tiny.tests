@@ -1,6 +1,8 @@
 // A font that's small enough to work out labels by hand.
 
-import stackedmarks { Anchor, Bitmap, Field, Font, Label, Letter, Mark, Part, PieceId, Row, Style }
+import stackedmarks {
+  Alignment, Anchor, Bitmap, Field, Font, Label, Letter, Mark, Part, PieceId, Row, Style,
+}
 import ./helpers { art, parts_of }
 
 pub data Tiny { font: Frozen<Font>, pieces: Map<Text, PieceId> }
@@ -38,11 +40,11 @@ pub fn Tiny.spell(self, spelling: Str) -> List<Part> {
   parts_of(spelling.words().map(names => names.split('+').map(name => @pieces[name])))
 }
 
-pub fn wrapped(spelling: Str, width: Int) -> Label {
+pub fn wrapped(spelling: Str, width: Int, pitch: Int = 6, alignment: Alignment = :left) -> Label {
   face = tiny_face()
   parts = face.spell(spelling)
   var label = Label.new(face.font, parts.size)
-  label.lay_out(parts, Field { width })
+  label.lay_out(parts, Field { width, pitch, alignment })
   label
 }
 
