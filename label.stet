@@ -63,7 +63,7 @@ pub fn Label.lay_out(edit self, parts: [Part], field: Field) fails LayoutError |
 
   edit slots = @slots[..parts.size]
   count = break_rows(@font.value, parts, field.width, edit @line, edit slots, edit @rows)
-  place_rows(field, edit @rows[..count])
+  place_rows(@font.value, field, slots, edit @rows[..count])
   @size = parts.size
   @row_count = count
   @bounds = measure_rows(@rows[..count])

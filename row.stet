@@ -17,6 +17,17 @@ internal data RowSlot {
   // Where its pen starts in the field, and the top of its headline.
   x: Int = 0,
   y: Int = 0,
+
+  // The edges of its parts' areas, measured from its headline.
+  top: Int = 0,
+  bottom: Int = 0,
+
+  // No part's area starts more than this far left of where an earlier one's ends, so a search to
+  // the right can stop.
+  span: Int = 0,
+
+  // The last row before it whose bottom is lower, so that a search upward can skip those between.
+  deeper: Int? = none,
 }
 
 // No row starts further right or down than this, which keeps every position inside an Int.

@@ -39,3 +39,23 @@ test "a row whose positions could overflow is refused" {
   expect wrapped("T _ T _ T", 5, 1 << 62) fails :too_far(4)
   expect wrapped("T _ T", 5, most) fails :too_far(2)
 }
+
+test "a row drops only where its ink would meet the row above, and the next follows it" {
+  expect headlines(wrapped("T+down _ T+up _ T", 5)) == [0, 8, 14]
+  expect headlines(wrapped("T+down T _ T T+up", 10)) == [0, 6]
+}
+
+test "rows are stacked after they're aligned" {
+  expect headlines(wrapped("T T+down _ T+up", 10)) == [0, 6]
+  expect headlines(wrapped("T T+down _ T+up", 10, alignment: :right)) == [0, 8]
+}
+
+test "a row clears every earlier row, and not just the last" {
+  expect headlines(wrapped("T T+tail _ T _ T T", 10)) == [0, 6, 13]
+  expect headlines(wrapped("T T+tail _ O _ O _ O _ T T", 10, pitch: 1)) == [0, 4, 7, 10, 13]
+}
+
+test "an opening counts as ink, in either row" {
+  expect headlines(wrapped("T+down _ O", 5, pitch: 3)) == [0, 6]
+  expect headlines(wrapped("danda ghost _ T+up", 5, pitch: 1)) == [0, 4]
+}
