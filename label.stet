@@ -3,10 +3,11 @@
 must only panic explicitly
 
 import ./attach { LayoutError, Part, max_parts }
+import ./collide { Collision, last_collision }
 import ./field { Field, FieldError }
 import ./font { Font }
 import ./geometry { Rect, nowhere }
-import ./line { Capacity, Line }
+import ./line { Capacity, Line, Placement, placement_of, report }
 import ./place { place_rows }
 import ./row { RowSlot }
 import ./slot { Slot }
@@ -27,6 +28,9 @@ pub type Label {
 
   // The smallest rectangle of the field that has all of the ink, or none if there's no ink.
   pub readonly bounds: Rect? = none,
+
+  // One of the collisions that are left, or none if the label is clear.
+  pub readonly collision: Collision? = none,
 } where row_count <= size <= slots.size <= max_parts and rows.size == slots.size
 
 // One row of a label.
@@ -59,6 +63,7 @@ pub fn Label.lay_out(edit self, parts: [Part], field: Field) fails LayoutError |
   @row_count = 0
   @size = 0
   @bounds = none
+  @collision = none
   if parts.size > @slots.size { fail LayoutError.no_room(parts.size) }
 
   edit slots = @slots[..parts.size]
@@ -67,6 +72,7 @@ pub fn Label.lay_out(edit self, parts: [Part], field: Field) fails LayoutError |
   @size = parts.size
   @row_count = count
   @bounds = measure_rows(@rows[..count])
+  @collision = first_collision(@rows[..count])
 }
 
 pub fn Label.row(self, number: Int) -> Row {
@@ -84,6 +90,46 @@ pub fn Label.row_of(self, part: Int) -> Int? {
 
   number = @rows[..@row_count].partition_point(row => row.end <= part)
   if number < @row_count and @rows[number].first <= part { number } else { none }
+}
+
+// Says where a part went in the field.
+pub fn Label.placement(self, part: Int) -> Placement {
+  require 0 <= part < @size
+  claim never allocates
+
+  number = @row_of(part) else return Placement { letter: part, bounds: none, collides: false }
+  row = @rows[number]
+  in_row = placement_of(@font.value, @slots[row.first..row.end], part - row.first)
+  Placement { ..in_row, letter: row.first + in_row.letter, bounds: row.in_field(in_row.bounds) }
+}
+
+// Calls `visit` once for each pair of parts that collide.
+pub fn Label.each_collision<E>(self, visit: fn(Collision) fails E) fails E {
+  for second in 0..@size {
+    var end = second
+    while @last_collision(second, end) is some(first) {
+      report(first, second, visit)
+      end = first
+    }
+  }
+}
+
+// Returns the last part before `end` that collides with the given one.
+fn Label.last_collision(self, part: Int, end: Int) -> Int? {
+  if not @slots[part].collides { return none }
+  row = @rows[try @row_of(part)]
+  slots = @slots[row.first..row.end]
+  row.first + (try last_collision(@font.value, slots, @slots[part], end - row.first))
+}
+
+fn first_collision(rows: [RowSlot]) -> Collision? {
+  for row in rows {
+    if row.collision is some(pair) {
+      return Collision { first: row.first + pair.first, second: row.first + pair.second }
+    }
+  }
+
+  none
 }
 
 fn measure_rows(rows: [RowSlot]) -> Rect? {

@@ -55,7 +55,7 @@ pub type Line {
 
 pub type Capacity = Size where it <= max_parts
 
-// Where one part of a line went.
+// Where one part of a line or a label went.
 pub data Placement {
   // The index of the letter that a mark is on. A letter has its own index.
   letter: Int,
@@ -171,13 +171,17 @@ pub fn Line.placement(self, part: Int) -> Placement {
     result.variant is none
   }
 
-  slot = @slots[part]
-  bounds = measure(@font.value, @slots[part..=part])
+  placement_of(@font.value, @slots[..@size], part)
+}
+
+internal inline fn placement_of(font: Font, slots: [Slot], part: Int) -> Placement {
+  slot = slots[part]
+  bounds = measure(font, slots[part..=part])
   var placement = Placement { letter: slot.letter, bounds, collides: slot.collides }
   if slot.is_mark {
-    choice = @font.choices(slot.piece)[slot.choice]
+    choice = font.choices(slot.piece)[slot.choice]
     placement.nudge = Point { x: i16(choice.x), y: i16(choice.y) }
-    first_variant = @font.pieces[slot.piece].first_shape + 1
+    first_variant = font.pieces[slot.piece].first_shape + 1
     if slot.shape >= first_variant { placement.variant = slot.shape - first_variant }
   }
 
@@ -220,7 +224,7 @@ pub fn Line.each_collision<E>(self, visit: fn(Collision) fails E) fails E {
 }
 
 // A claim can't name the calls of `visit`, so they all go through here.
-inline fn report<E>(first: Int, second: Int, visit: fn(Collision) fails E) fails E {
+internal inline fn report<E>(first: Int, second: Int, visit: fn(Collision) fails E) fails E {
   visit(Collision { first, second })
 }
 

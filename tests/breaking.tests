@@ -61,5 +61,8 @@ test "a refusal leaves the label empty" {
   label.lay_out(face.spell("T _ T+up+up"), Field { width: 5, pitch: 6 })
   parts = face.spell(each("T _ T T T", "T T T _ up", "T _ T _ T _"))
   expect label.lay_out(parts, Field { width: 14, pitch: 6 }) fails _
-  expect label.size == 0 and label.row_count == 0 and label.bounds is none
+  expect label.size == 0
+    and label.row_count == 0
+    and label.bounds is none
+    and label.collision is none
 }

@@ -1,4 +1,4 @@
-import stackedmarks { Bitmap, Font, Line, Part, PieceId, Point }
+import stackedmarks { Bitmap, Font, Label, Line, Part, PieceId, Point }
 
 pub fn art(rows: Str, x: i16 = 0, y: i16 = 0) -> Bitmap { Bitmap.from_art(rows, Point { x, y }) }
 
@@ -37,5 +37,11 @@ pub fn picture(line: Line) -> Text {
 pub fn collisions(line: Line) -> List<(Int, Int)> {
   var pairs = List<(Int, Int)>()
   line.each_collision(pair => pairs.push((pair.first, pair.second)))
+  pairs.sorted()
+}
+
+pub fn label_collisions(label: Label) -> List<(Int, Int)> {
+  var pairs = List<(Int, Int)>()
+  label.each_collision(pair => pairs.push((pair.first, pair.second)))
   pairs.sorted()
 }
