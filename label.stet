@@ -7,9 +7,10 @@ import ./collide { Collision, last_collision }
 import ./field { Field, FieldError }
 import ./font { Font }
 import ./geometry { Rect, nowhere }
-import ./line { Capacity, Line, Placement, placement_of, report }
+import ./line { Capacity, DrawError, Line, Placement, placement_of, report, stamp_parts }
 import ./place { place_rows }
 import ./row { RowSlot }
+import ./screen { Screen }
 import ./slot { Slot }
 import ./wrap { break_rows }
 
@@ -120,6 +121,29 @@ fn Label.last_collision(self, part: Int, end: Int) -> Int? {
   row = @rows[try @row_of(part)]
   slots = @slots[row.first..row.end]
   row.first + (try last_collision(@font.value, slots, @slots[part], end - row.first))
+}
+
+// Adds the label's ink to a screen, with the field's left edge at x and the top of the first
+// headline at y. It draws all of the rows, or fails and draws none.
+pub fn Label.draw(self, screen: Screen, edit pixels: [u8], x: Int, y: Int) fails DrawError {
+  claim never allocates
+
+  if @collision is some(pair) { fail :collision(pair) }
+  @draw_despite_collisions(screen, edit pixels, x, y)
+}
+
+// The same, but a part that collides is drawn whole in its default place, over whatever is there.
+pub fn Label.draw_despite_collisions(self, screen: Screen, edit pixels: [u8], x: Int, y: Int)
+    fails DrawError {
+  claim never allocates
+
+  if pixels.size < screen.byte_count() { fail :too_few_bytes(screen.byte_count()) }
+  bounds = @bounds else return
+  if not screen.fits(bounds, x, y) { fail :does_not_fit(bounds) }
+
+  for row in @rows[..@row_count] {
+    stamp_parts(@font.value, @slots[row.first..row.end], screen, edit pixels, x + row.x, y + row.y)
+  }
 }
 
 fn first_collision(rows: [RowSlot]) -> Collision? {

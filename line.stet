@@ -70,7 +70,7 @@ pub data Placement {
   collides: Bool,
 }
 
-// `too_few_bytes` has the number that the screen needs, and `does_not_fit` has the line's bounds.
+// `too_few_bytes` has the number that the screen needs, and `does_not_fit` has the ink's bounds.
 pub type DrawError = too_few_bytes(Int) | does_not_fit(Rect) | collision(Collision)
 
 DrawError is Shown {
@@ -269,20 +269,21 @@ pub fn Line.draw_despite_collisions(self, screen: Screen, edit pixels: [u8], x: 
   bounds = @bounds else return
   if not screen.fits(bounds, x, y) { fail :does_not_fit(bounds) }
 
-  for index, slot in @slots[..@size] {
+  stamp_parts(@font.value, @slots[..@size], screen, edit pixels, x, y)
+}
+
+internal inline fn stamp_parts(
+  font: Font,
+  slots: [Slot],
+  screen: Screen,
+  edit pixels: [u8],
+  x: Int,
+  y: Int,
+) {
+  for index, slot in slots {
     spec before = pixels
-    screen.stamp(edit pixels, @font.shapes[slot.shape].ink, x + slot.x, y + slot.y)
-    proof one_more_stamp(
-      @font.value,
-      @slots[..@size],
-      index,
-      screen,
-      old pixels,
-      before,
-      pixels,
-      x,
-      y,
-    )
+    screen.stamp(edit pixels, font.shapes[slot.shape].ink, x + slot.x, y + slot.y)
+    proof one_more_stamp(font, slots, index, screen, old pixels, before, pixels, x, y)
   }
 }
 

@@ -1,6 +1,6 @@
 // What a caller gets back from a label.
 
-import stackedmarks { Collision, Placement, Rect }
+import stackedmarks { Collision, Placement, Rect, Screen }
 import ./helpers { label_collisions }
 import ./tiny { wrapped }
 
@@ -24,4 +24,48 @@ test "collisions are numbered through the whole label, and cause no break" {
   expect wrapped("T _ T+up+up", 12).row_count == 1
   expect label_collisions(wrapped("T+up+up _ T _ T+up+up _ T", 5)) == [(1, 2), (7, 8)]
   expect wrapped("T+down _ T+up", 5, pitch: 1).collision is none
+}
+
+test "a label is drawn in one call, and the spaces that are in no row take no room" {
+  label = wrapped(each("T T _ T T _ T T", "_ T T _ T T _ _ T T _"), 22)
+  var pixels = [u8(0); 27]
+  label.draw(Screen.new(22, 9), edit pixels, 0, 0)
+  rows = pixels.chunks(3).map(bytes => bytes.map(byte => byte.to_radix(2, 8)).join(""))
+  expect rows.join("\n").replace("0", ".").replace("1", "#") == """
+    ##########..##########..
+    ..#....#......#....#....
+    ..#....#......#....#....
+    ........................
+    ........................
+    ........................
+    ##########..............
+    ..#....#................
+    ..#....#................
+    """
+}
+
+test "a refused draw draws no row" {
+  label = wrapped("T _ T+up+up", 5)
+  screen = Screen.new(5, 9)
+  var pixels = [u8(1); 9]
+  expect label.draw(screen, edit pixels, 0, 0) fails :collision(Collision { first: 3, second: 4 })
+  expect label.draw_despite_collisions(Screen.new(5, 8), edit pixels, 0, 0) fails :does_not_fit(
+    Rect { left: 0, top: 0, right: 5, bottom: 9 }
+  )
+  expect label.draw_despite_collisions(screen, edit pixels[..8], 0, 0) fails :too_few_bytes(9)
+  off = each(-1, 1, Int.min_value(), Int.max_value())
+  expect label.draw_despite_collisions(screen, edit pixels, off, 0) fails :does_not_fit(_)
+  expect label.draw_despite_collisions(screen, edit pixels, 0, off) fails :does_not_fit(_)
+  expect pixels == [1; 9]
+
+  label.draw_despite_collisions(screen, edit pixels, 0, 0)
+  expect pixels == [0xf9, 0x21, 0x21, 1, 0x21, 0x21, 0xf9, 0x21, 0x21]
+}
+
+test "only the ink has to be on the screen, and not the whole field" {
+  var pixels = [u8(0); 3]
+  wrapped("_ _", 99).draw(Screen.new(5, 3), edit pixels, Int.max_value(), -9)
+  expect pixels == [0; 3]
+  wrapped("T", 1 << 62, alignment: :right).draw(Screen.new(5, 3), edit pixels, 5 - (1 << 62), 0)
+  expect pixels == [0xf8, 0x20, 0x20]
 }
