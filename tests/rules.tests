@@ -1,7 +1,7 @@
 // Checks the rules in NOTES.md on random lines, against the plain version.
 
-import stackedmarks { Ink, Line, Rect, Screen }
-import ./helpers { collisions }
+import stackedmarks { Ink, Line, Screen }
+import ./helpers { bounds_of, collisions }
 import ./plain { Pixel, PlainPart, Sample }
 import ./samples { extreme_sample, random_sample, real_line, sliding_sample }
 
@@ -15,16 +15,6 @@ fn chosen_options(line: Line, parts: [PlainPart]) -> List<Int> {
     parts[part].options.find_where(option => option.form == form and option.nudge == nudge)
       else panic("part {part} was moved off its letter, or beyond its limits")
   })
-}
-
-fn bounds_of(ink: [Pixel]) -> Rect? {
-  (xs, ys) = (ink.map(pixel => pixel.x), ink.map(pixel => pixel.y))
-  Rect {
-    left: try xs.min(),
-    top: try ys.min(),
-    right: (try xs.max()) + 1,
-    bottom: (try ys.max()) + 1,
-  }
 }
 
 // The screen is exactly as large as the bounds, so this also shows that nothing is clipped.
