@@ -5,6 +5,7 @@ must only panic explicitly
 import ./attach { LayoutError, Part, place_defaults }
 import ./field { FieldError }
 import ./font { Font }
+import ./geometry { Rect, nowhere }
 import ./line { Line }
 import ./row { RowSlot }
 import ./slot { Slot }
@@ -20,7 +21,8 @@ internal fn break_rows(
   edit slots: [Slot],
   edit rows: [RowSlot],
 ) -> Size fails LayoutError | FieldError {
-  // This refuses whatever a line would, before any word can be found too wide.
+  // This refuses whatever a line would, before any word can be found too wide. The places that
+  // it gives are only used by `end_of_try`.
   place_defaults(font, parts, edit slots)
 
   var count = 0, end = 0
@@ -44,17 +46,58 @@ fn fill_row(
   edit line: Line,
   edit slots: [Slot],
 ) -> RowSlot fails LayoutError | FieldError {
-  line.lay_out(parts[word.first..word.end])
+  var reach = nowhere
+  line.lay_out(parts[word.first..end_of_try(font, parts, slots, word, width, edit reach)])
   if ink_width(line) > width { fail FieldError.word_too_wide(word.first, ink_width(line)) }
 
   var row = keep(line, word.first, edit slots)
   while next_word(font, parts, row.end) is some(next) {
-    line.lay_out(parts[word.first..next.end])
+    line.lay_out(parts[word.first..end_of_try(font, parts, slots, next, width, edit reach)])
     if ink_width(line) > width { break }
     row = keep(line, word.first, edit slots)
   }
 
   row
+}
+
+// A try for each word would take the square of a row's length. So a try adds one word, and then
+// each that can't affect whether the row fits: the row would fit wherever its marks went, or the
+// word has no ink and no mark can reach it. `reach` has everywhere that the row's ink could be,
+// measured as in one long line, which the slots that aren't in a row yet still hold.
+fn end_of_try(
+  font: Font,
+  parts: [Part],
+  slots: [Slot],
+  word: Word,
+  width: Int,
+  edit reach: Rect,
+) -> Int {
+  reach = reach.union(reach_of(font, slots[word.first..word.end]))
+  var end = word.end
+  while next_word(font, parts, end) is some(next) {
+    own = reach_of(font, slots[next.first..next.end])
+    changes_nothing = own.is_empty() and slots[next.first].x >= reach.right
+    if reach.union(own).width() > width and not changes_nothing { break }
+    reach = reach.union(own)
+    end = next.end
+  }
+
+  end
+}
+
+// Returns a rectangle around all of the ink that parts in their default places could come to have.
+fn reach_of(font: Font, slots: [Slot]) -> Rect {
+  var reach = nowhere
+  for slot in slots {
+    own = match font.pieces[slot.piece].role {
+      :letter(_) => font.shapes[slot.shape].ink.bounds
+      :mark(role) => role.reach
+    }
+
+    reach = reach.union(own.moved(slot.x, slot.y))
+  }
+
+  reach
 }
 
 fn ink_width(line: Line) -> Int {

@@ -1,6 +1,8 @@
 // Times ordinary labels, and then lines that are far longer or more crowded than any label.
 
-import stackedmarks { Anchor, Bitmap, Font, Letter, Line, Mark, Nudge, Part, PieceId, Screen }
+import stackedmarks {
+  Anchor, Bitmap, Field, Font, Label, Letter, Line, Mark, Nudge, Part, PieceId, Screen,
+}
 import extra/timing
 import ../demo/nepali { Typeface }
 
@@ -19,6 +21,10 @@ fn main() {
     typeface.spell("ka+dot+dot+dot+dot+reph ".repeat(100_000)),
   )
   time_one_letter()
+
+  for width in [64, 65_535, Int.max_value()] {
+    time_wrapped(typeface.font, typeface.spell(crowded_label.repeat(50_000)), width)
+  }
 }
 
 fn time_labels(typeface: Typeface) {
@@ -27,6 +33,7 @@ fn time_labels(typeface: Typeface) {
   var line = Line.new(typeface.font, 64), drawn = Line.new(typeface.font, 64)
   (clear, crowded) = (typeface.spell(clear_label), typeface.spell(crowded_label))
   drawn.lay_out(clear)
+  var label = Label.new(typeface.font, 64)
 
   xs = timing.inputs(List.filled_by(64, x => 7 * x))
   report = timing.run((edit bench) => {
@@ -38,6 +45,11 @@ fn time_labels(typeface: Typeface) {
     bench.time("lay out {crowded.size} with 2 collisions", xs, _ => {
       line.lay_out(crowded)
       line.bounds
+    })
+
+    bench.time("wrap {clear.size} clear parts", xs, _ => {
+      label.lay_out(clear, Field { width: 64, pitch: 14 })
+      label.bounds
     })
 
     bench.time("draw {clear.size} parts", xs, x => {
@@ -79,4 +91,15 @@ fn time_once(name: Str, font: Frozen<Font>, parts: [Part]) {
   elapsed = Clock.monotonic() - start
   outcome = if line.collision is none { "clear" } else { "collides" }
   Console.print("{name}, of {parts.size} parts: {elapsed}, {outcome}")
+}
+
+// With a pitch of 1, every row has to drop.
+fn time_wrapped(font: Frozen<Font>, parts: [Part], width: Int) {
+  var label = Label.new(font, parts.size)
+  start = Clock.monotonic()
+  label.lay_out(parts, Field { width, pitch: 1 })
+  elapsed = Clock.monotonic() - start
+  Console.print(
+    "{parts.size} crowded parts, in {label.row_count.with_noun("row", "rows")}: {elapsed}"
+  )
 }

@@ -40,6 +40,10 @@ test "a row doesn't look past a word that's too wide, for one that would narrow 
   expect wrapped("T+long _ T+up", 21) fails :word_too_wide(0, 22)
 }
 
+test "a word with no ink ends a row, if its opening would push a mark out of the field" {
+  expect breaks("T+hook _ ghost _ ghost _ ghost _ ghost", 23) == [(0, 5), (7, 9)]
+}
+
 test "the first word that's too wide is refused, but only after what a line refuses" {
   expect wrapped("T _ T T T", 14) fails :word_too_wide(2, 15)
   expect wrapped("T _ T T T _ T T T T", 14) fails :word_too_wide(2, 15)

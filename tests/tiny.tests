@@ -26,6 +26,10 @@ pub fn tiny_face(style: Style = Style {}) -> Tiny {
     ("down", Mark { bitmap: art("# #"), attaches_to: "below" }),
     ("tail", Mark { bitmap: art("# ".repeat(9)), attaches_to: "below" }),
     ("wide", Mark { bitmap: art("#######", 3), attaches_to: "above", variants: [art("###", 1)] }),
+    (
+      "hook",
+      Mark { bitmap: art("#", -20, -1), attaches_to: "above", variants: [art("#".repeat(31), 15)] },
+    ),
     ("long", Mark { bitmap: art("#".repeat(20)), attaches_to: "above", variants: [art("#")] }),
   ]
 
