@@ -87,6 +87,60 @@ demo/ has a small Nepali font and draws a form's labels, as in demo/expected.txt
 
 NOTES.md says what counts as a collision, and which way a mark is moved.
 
+## Wrapping a label
+
+A `Label` takes the same parts as a `Line`, and breaks them at spaces into rows that fit a field. A
+space is a cluster with no ink and no headline.
+
+```stet
+import local/stackedmarks { Bitmap, Field, Font, Label, Letter, Part, Screen }
+
+fn main() {
+  var font = Font.new()
+  art = "####### .#..#.. .#..#.. ##..#.. ....#.."
+  ga = font.add_letter(Letter { bitmap: Bitmap.from_art(art), advance: 7 })
+  space = font.add_letter(Letter { bitmap: Bitmap.blank(), advance: 2, headline: :absent })
+  pieces = [ga, ga, space, ga]
+  parts = List.filled_by(pieces.size, at => Part { piece: pieces[at], cluster: at })
+
+  // Make room once, and use it for any label and any field.
+  var label = Label.new(Frozen.of(font), capacity: 64)
+  var pixels = [u8(0); 24]
+
+  // The pitch is the usual distance between headlines. A row only drops lower to keep its ink clear.
+  label.lay_out(parts, Field { width: 16, pitch: 7, alignment: :center })
+  bounds = label.bounds else return
+  label.draw(Screen.new(16, 12), edit pixels, 0, -bounds.top)
+  for row in pixels.chunks(2) {
+    bits = row.map(byte => byte.to_radix(2, 8)).join("")
+    Console.print(bits.replace("0", ".").replace("1", "#"))
+  }
+}
+```
+
+That prints:
+
+    .##############.
+    ..#..#...#..#...
+    ..#..#...#..#...
+    .##..#..##..#...
+    .....#......#...
+    ................
+    ................
+    ....#######.....
+    .....#..#.......
+    .....#..#.......
+    ....##..#.......
+    ........#.......
+
+| Call | What it does |
+|-|-|
+| `label.lay_out(parts, field)` | Wraps a label, aligned `:left` (the default), `:center` or `:right`. It fails with a line's `LayoutError`, or else with a `FieldError` if a word that starts a row is wider than the field, or a row would start over 2^62 pixels into it. |
+| `label.row_count`, `label.row(n)` | Give each row's parts (`first` up to but not including `end`), its headline's `y` and its exact bounds. |
+| `label.row_of(i)` | Gives a part's row, or none for a space at a break or at either end. |
+| `label.bounds`, `placement`, `collision`, `each_collision` | As for a line. Positions are the field's, and parts are numbered through the whole label. |
+| `label.draw`, `draw_despite_collisions` | As for a line, given the field's left edge and the first headline's top. A refusal draws no row. |
+
 ## What's proved
 
 These hold for every font and every line, however often the line has been laid out before. Most are
@@ -141,7 +195,7 @@ version that works one pixel at a time (tests/plain.tests):
 - The one line that hands a pair to your closure.
 - How a layout's time grows (test/growth.stet).
 
-slow/install.sh follows "Using it" in new projects, with nothing cached. It takes a few minutes, so
+slow/install.sh follows both examples in new projects, with nothing cached. It takes a few minutes, so
 `stet test` doesn't run it.
 
 ## What's checked at run time

@@ -7,6 +7,7 @@
 वार्षिक कर (annual tax): 57 by 13
   part 3 took variant 0
   part 5 was nudged by 1, 0
+तपाईंको पूरा नाम (your full name), centered in 64: 2 rows
 
                          ▄▀▀ ▄▄        ▀▀▄
                          ▀▄  ▀▀           ▀▄
@@ -52,4 +53,20 @@
    █   ▄█  █   █  ▀▄▄▄█   █  ▄█▀  █       █  ▄█▀  █   ██▀
     ▀▀▀ █  █   █      █    ▀▀ █  ▄▀        ▀▀ █  ▄▀    ▀▄
         ▀  ▀   ▀      ▀       ▀               ▀          ▀
+                                    ▄▄           ▄▄
+                                   █   ██          ▀▄
+            ▄▄▄▄▄▄▄▄▄▄▄▄▄▄▄▄▄▄▄▄▄▄▄▄█▄▄▄▄▄▄▄▄▄▄▄▄▄▄▄▄█▄
+                  █   █   █  █    ▄▄█      ▄▄ █      █
+             ▄▀▀▀▀█   █   █  █   ▀▄▄▄     █  ▀█▄▀▀▄  █
+             █    █    ▀▀▀█  █   ▄▄▄▄▀    ▀▄▄▀█   █  █
+              ▀▄  █       █  █   ▀▀▄▄         █  ▀   █
+
+
+             ▄▄▄▄▄▄▄▄▄▄▄▄▄▄▄▄▄     ▄▄▄▄▄▄▄▄▄▄▄▄▄▄▄▄▄▄▄▄
+              █   █      █  █            █  █    █   █
+              █   █   ▄▄▄▀  █       ▄▄▄▄▄█  █   ▄█▄▄▄█
+               ▀▀▀█   ▀█    █       ▀█   █  █   ▀█   █
+                  █     ▀▄  █            █  █        █
+                ▄▀▀▄
+                 ▀▀ ▀▄
 

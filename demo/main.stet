@@ -1,6 +1,6 @@
 // Draws the labels of a Nepali form on a monochrome screen, and prints the screen.
 
-import stackedmarks { Line, Screen }
+import stackedmarks { Field, Label, Line, Screen }
 import ./nepali
 
 // Each label's meaning, and its clusters in the order that they're drawn.
@@ -17,7 +17,7 @@ const margin = 2
 
 fn main() {
   typeface = nepali.load()
-  screen = Screen.new(96, 92)
+  screen = Screen.new(96, 124)
   var pixels = List.filled(screen.byte_count(), u8(0))
   var line = Line.new(typeface.font, 32)
 
@@ -32,6 +32,15 @@ fn main() {
 
     Console.print("{title}: {bounds.width()} by {bounds.height()}")
     print_moves(line)
+  }
+
+  // The first label again, in a field that's too narrow for it.
+  var label = Label.new(typeface.font, 32)
+  field = Field { width: 64, pitch: 14, alignment: :center }
+  label.lay_out(typeface.spell(labels[0].1), field)
+  if label.bounds is some(bounds) {
+    label.draw(screen, edit pixels, margin, top - bounds.top)
+    Console.print("{labels[0].0}, centered in {field.width}: {label.row_count} rows")
   }
 
   print_screen(screen, pixels)

@@ -29,9 +29,15 @@ expect_picture() {
   diff "$work/picture" "$work/out"
 }
 
+# Takes the program and the picture from one section of README.md.
+read_example() {
+  sed -n "/^## $1\$/,/^## /p" "$readme" > "$work/section"
+  sed -n '/^```stet$/,/^```$/{/^```/!p;}' "$work/section" > "$work/example.stet"
+  sed -n 's/^    \([.#]\{8,\}\)$/\1/p' "$work/section" > "$work/picture"
+}
+
 name=$(sed -n 's|.*`stet add PATH/TO/THIS/FOLDER \([^`]*\)`.*|\1|p' "$readme")
-sed -n '/^```stet$/,/^```$/{/^```/!p;}' "$readme" > "$work/example.stet"
-sed -n 's/^    \([.#]\{8\}\)$/\1/p' "$readme" > "$work/picture"
+read_example "Using it"
 
 for project in first second; do
   expect_success stet new "$work/$project" tool empty
@@ -46,6 +52,10 @@ expect_picture
 # The same, with the dot read from a byte.
 sed 's/from_art("#", /from_bytes([128], 1, /' "$work/example.stet" > src/main.stet
 expect_success grep -q from_bytes src/main.stet
+expect_picture
+
+read_example "Wrapping a label"
+cp "$work/example.stet" src/main.stet
 expect_picture
 
 expect_success stet prove deps
