@@ -24,7 +24,7 @@ import ./slot { Slot, are_placed, can_search_left, is_clear, is_placed }
 
 // The font is frozen, so a line is always drawn with the pieces that it was laid out with.
 pub type Line {
-  font: Frozen<Font>,
+  internal readonly font: Frozen<Font>,
   internal readonly slots: List<Slot>,
 
   // Scratch space for the resolver, which can't allocate.
@@ -338,7 +338,7 @@ fn measure(font: Font, slots: [Slot]) -> Rect? {
 }
 
 // Whether `bounds` has each part's bitmap inside it, and one of them against each of its edges.
-spec fn encloses_tightly(bounds: Rect?, font: Font, slots: [Slot]) -> Bool {
+internal spec fn encloses_tightly(bounds: Rect?, font: Font, slots: [Slot]) -> Bool {
   outer = bounds else return every slot in slots { not has_any_ink(font, slot) }
   (every slot in slots {
     if has_any_ink(font, slot) {
