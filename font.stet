@@ -506,6 +506,7 @@ internal spec fn is_body(body: Mask, ink: Mask, headline: Headline, style: Style
 
 internal spec fn is_mark_shape(shape: Shape, style: Style) -> Bool {
   not shape.ink.bounds.is_empty()
+    and shape.opening.rows.is_empty()
     and shape.area.left == shape.ink.bounds.left - style.clearance
     and shape.area.top == shape.ink.bounds.top - style.clearance
     and shape.area.right == shape.ink.bounds.right + style.clearance

@@ -69,3 +69,33 @@ internal spec fn Spot.is_open_at(self, font: Font, p: Pixel) -> Bool {
 spec fn Spot.is_detached(self, font: Font) -> Bool {
   font.shapes.get(@shape) is some(shape) and shape.is_detached
 }
+
+// Whether a part has a pixel that isn't more than the clearance below one of an earlier row's part,
+// and is within the clearance of it sideways. Its row starts at x and y + headline from that row.
+internal spec fn crowds(
+  font: Font,
+  upper: Spot,
+  lower: Spot,
+  x: Int,
+  y: Int,
+  headline: Int,
+) -> Bool {
+  opaque
+  any p: Pixel {
+    any q: Pixel {
+      upper.covers(font, p)
+        and lower.covers(font, q)
+        and is_too_high(q.x + x - p.x, q.y + y + headline - p.y, font.style.clearance)
+    }
+  }
+}
+
+internal spec fn is_too_high(across: Int, down: Int, clearance: Int) -> Bool {
+  -clearance <= across <= clearance and down <= clearance
+}
+
+// Between rows, an opening counts as ink.
+internal spec fn Spot.covers(self, font: Font, p: Pixel) -> Bool {
+  opaque
+  @has_ink(font, p.x, p.y) or @is_open_at(font, p)
+}

@@ -53,6 +53,10 @@ internal spec fn RowSlot.own(self, slots: [Slot]) -> [Slot] {
   if 0 <= @first <= @end <= slots.size { slots[@first..@end] } else { [] }
 }
 
+internal spec fn RowSlot.is_in_range(self) -> Bool {
+  -line_limit <= @x <= farthest_row + line_limit and 0 <= @y <= farthest_row
+}
+
 internal spec fn RowSlot.ink_width(self) -> Int {
   if @ink is some(ink) { ink.right - ink.left } else { 0 }
 }
