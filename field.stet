@@ -30,6 +30,8 @@ FieldError is Shown {
 
 // Returns the column in which a row's ink starts.
 internal fn Field.indent(self, ink_width: Int) -> Int {
+  proved require 0 <= ink_width <= @width
+
   spare = @width - ink_width
   match @alignment {
     :left => 0

@@ -5,14 +5,39 @@ must only panic explicitly
 import ./field { Field, FieldError }
 import ./font { Font }
 import ./geometry { nowhere }
-import ./row { RowSlot, farthest_row }
-import ./slot { Slot }
-import ./stacking { drop_row, last_row_below, survey }
+import ./label_promises { is_aligned, is_stacked }
+import ./row { RowSlot, are_lines, farthest_row, line_limit }
+import ./slot { Slot, are_placed }
+import ./stacking { are_linked, drop_row, is_searchable, is_linked, last_row_below, survey }
 
 internal fn place_rows(font: Font, field: Field, slots: [Slot], edit rows: [RowSlot])
     fails FieldError {
+  proved require every row in rows { row.is_line(font, slots) and row.ink_width() <= field.width }
+  claim never panics
+  claim terminates
+  claim every number, row in rows { row.is_same_line((old rows)[number]) }
+  claim if succeeds {
+    every number, row in rows {
+      row.is_in_range()
+        and is_aligned(row, field)
+        and is_stacked(font, slots, rows[..number], row, field.pitch)
+    }
+  }
+
   for number in 0..rows.size {
+    invariant rows.size == old rows.size and are_linked(rows[..number])
+    invariant every other, row in rows { row.is_same_line((old rows)[other]) }
+    invariant every done in 0..number {
+      is_searchable(font, slots, rows[done]) and is_aligned(rows[done], field)
+    }
+
+    invariant every done in 0..number {
+      is_stacked(font, slots, rows[..done], rows[done], field.pitch)
+    }
+
+    spec before = rows
     rows[number] = place_row(font, field, slots, rows[..number], rows[number])
+    prove every done in 0..number + 1 { rows[..done] == before[..done] }
   }
 }
 
@@ -23,6 +48,21 @@ fn place_row(
   earlier: [RowSlot],
   unplaced: RowSlot,
 ) -> RowSlot fails FieldError {
+  proved require unplaced.is_line(font, slots) and unplaced.ink_width() <= field.width
+  proved require are_linked(earlier)
+    and every above in earlier { is_searchable(font, slots, above) }
+  claim never panics
+  claim terminates
+  claim if succeeds {
+    is_aligned(result, field) and is_stacked(font, slots, earlier, result, field.pitch)
+  }
+
+  claim if succeeds {
+    result.is_same_line(unplaced)
+      and is_searchable(font, slots, result)
+      and is_linked(earlier, earlier.size, result)
+  }
+
   var row = unplaced
   survey(edit row, slots[row.first..row.end])
 

@@ -57,6 +57,13 @@ internal spec fn RowSlot.is_in_range(self) -> Bool {
   -line_limit <= @x <= farthest_row + line_limit and 0 <= @y <= farthest_row
 }
 
+internal spec fn RowSlot.is_same_line(self, other: RowSlot) -> Bool {
+  @first == other.first
+    and @end == other.end
+    and @ink == other.ink
+    and @collision == other.collision
+}
+
 internal spec fn RowSlot.ink_width(self) -> Int {
   if @ink is some(ink) { ink.right - ink.left } else { 0 }
 }

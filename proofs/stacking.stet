@@ -33,14 +33,17 @@ internal spec fn is_searchable(font: Font, slots: [Slot], row: RowSlot) -> Bool 
 
 internal spec fn are_linked(rows: [RowSlot]) -> Bool {
   opaque
-  every number, row in rows {
-    row.is_in_range()
-      and -line_limit <= row.bottom <= line_limit
-      and (if row.deeper is some(deeper) { 0 <= deeper < number } else { true })
-      and every other in (row.deeper else -1) + 1..number {
-        rows[other].y + rows[other].bottom <= row.y + row.bottom
-      }
-  }
+  every number, row in rows { is_linked(rows, number, row) }
+}
+
+internal spec fn is_linked(rows: [RowSlot], number: Int, row: RowSlot) -> Bool {
+  number <= rows.size
+    and row.is_in_range()
+    and -line_limit <= row.bottom <= line_limit
+    and (if row.deeper is some(deeper) { 0 <= deeper < number } else { true })
+    and every other in (row.deeper else -1) + 1..number {
+      rows[other].y + rows[other].bottom <= row.y + row.bottom
+    }
 }
 
 spec fn crowds_bitmap(
