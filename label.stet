@@ -1,17 +1,29 @@
 // A label that's wrapped into a field, and can be laid out again and again in the same memory.
 
+part proofs/label
+
 must only panic explicitly
 
-import ./attach { LayoutError, Part, max_parts }
-import ./collide { Collision, last_collision }
+import ./attach { LayoutError, Part, are_well_formed, max_parts }
+import ./collide { Collision, is_collision, last_collision }
 import ./field { Field, FieldError }
 import ./font { Font }
 import ./geometry { Rect, nowhere }
-import ./line { Capacity, DrawError, Line, Placement, placement_of, report, stamp_parts }
+import ./label_promises {
+  adds_rows, aligned_rows_stay_in, ink_is_in_bounds, is_aligned, is_bounds_of_rows, is_inked_by,
+  is_inked_by_any, is_stacked, rows_keep_apart, stacked_rows_keep_apart, stays_in_field,
+}
+import ./line {
+  Capacity, DrawError, Line, Placement, has_room, names_choice, placement_of, report, stamp_parts,
+}
+import ./pixels { Pixel }
 import ./place { place_rows }
-import ./row { RowSlot }
+import ./promises { adds_ink, is_bounds_of_ink, is_inked }
+import ./row {
+  RowSlot, are_in_order, are_lines, bounds_are_near, farthest_row, line_limit, only_spaces_are_left,
+}
 import ./screen { Screen }
-import ./slot { Slot }
+import ./slot { Slot, is_clear, is_placed }
 import ./wrap { break_rows }
 
 pub type Label {
@@ -33,6 +45,14 @@ pub type Label {
   // One of the collisions that are left, or none if the label is clear.
   pub readonly collision: Collision? = none,
 } where row_count <= size <= slots.size <= max_parts and rows.size == slots.size
+  claim identical(@line.font, @font) and @line.slots.size == @slots.size
+  claim are_in_order(@rows[..@row_count]) and are_in_range(@rows[..@row_count])
+  // Each row keeps every claim that a Line does.
+  claim are_lines(@font.value, @slots[..@size], @rows[..@row_count])
+  claim rows_keep_apart(@font.value, @slots[..@size], @rows[..@row_count])
+  claim reports_rows(@font.value, @slots[..@size], @rows[..@row_count], @collision)
+  claim is_bounds_of_rows(@bounds, @font.value, @slots[..@size], @rows[..@row_count])
+  claim encloses_rows(@bounds, @rows[..@row_count])
 
 // One row of a label.
 pub data Row {
@@ -49,6 +69,8 @@ pub data Row {
 
 // Makes an empty label with room for `capacity` parts, in any field. Nothing after this allocates.
 pub fn Label.new(take font: Frozen<Font>, capacity: Capacity) -> Label {
+  claim result.size == 0 and result.slots.size == capacity and identical(result.font, font)
+
   Label {
     font,
     slots: List.filled(capacity, Slot {}),
@@ -60,6 +82,17 @@ pub fn Label.new(take font: Frozen<Font>, capacity: Capacity) -> Label {
 // Replaces the label's contents. If the parts are refused, the label is left empty.
 pub fn Label.lay_out(edit self, parts: [Part], field: Field) fails LayoutError | FieldError {
   claim never allocates
+  claim never panics
+  claim terminates
+  claim (fails LayoutError)
+    == not (parts.size <= old @slots.size and are_well_formed(@font.value, parts))
+  claim @size == if succeeds { parts.size } else { 0 }
+  claim @slots.size == old @slots.size and identical(@font, old @font)
+  claim if succeeds {
+    is_wrapped(@font.value, parts, field, @slots[..@size], @rows[..@row_count])
+  }
+
+  claim stays_in_field(@font.value, @slots[..@size], @rows[..@row_count], field.width)
 
   @row_count = 0
   @size = 0
@@ -67,18 +100,80 @@ pub fn Label.lay_out(edit self, parts: [Part], field: Field) fails LayoutError |
   @collision = none
   if parts.size > @slots.size { fail LayoutError.no_room(parts.size) }
 
-  edit slots = @slots[..parts.size]
-  count = break_rows(@font.value, parts, field.width, edit @line, edit slots, edit @rows)
-  place_rows(@font.value, field, slots, edit @rows[..count])
+  count = arrange(@font.value, parts, field, edit @line, edit @slots[..parts.size], edit @rows)
   @size = parts.size
   @row_count = count
   @bounds = measure_rows(@rows[..count])
   @collision = first_collision(@rows[..count])
+  proof {
+    row_bounds_fit_the_ink(@bounds, @font.value, @slots[..@size], @rows[..count])
+    reporting(@font.value, @slots[..@size], @rows[..count], @collision)
+  }
+}
+
+// Gives every part its row and every row its place, and returns how many rows there are.
+fn arrange(
+  font: Font,
+  parts: [Part],
+  field: Field,
+  edit line: Line,
+  edit slots: [Slot],
+  edit rows: [RowSlot],
+) -> Size fails LayoutError | FieldError {
+  proved require slots.size == parts.size <= min(rows.size, line.slots.size)
+  proved require identical(line.font.value, font)
+  claim never panics
+  claim terminates
+  claim (fails LayoutError) == not are_well_formed(font, parts)
+  claim line.slots.size == old line.slots.size and identical(line.font, old line.font)
+  claim if succeeds { result <= parts.size }
+  claim if succeeds {
+    are_in_order(rows[..result])
+      and are_in_range(rows[..result])
+      and are_lines(font, slots, rows[..result])
+  }
+
+  claim if succeeds { is_wrapped(font, parts, field, slots, rows[..result]) }
+  claim if succeeds {
+    stays_in_field(font, slots, rows[..result], field.width)
+      and rows_keep_apart(font, slots, rows[..result])
+  }
+
+  count = break_rows(font, parts, field.width, edit line, edit slots, edit rows)
+  place_rows(font, field, slots, edit rows[..count])
+  proof {
+    aligned_rows_stay_in(font, slots, rows[..count], field)
+    stacked_rows_keep_apart(font, slots, rows[..count], field.pitch)
+  }
+
+  count
+}
+
+// Whether the rows have every word, whole, and each row is where the field calls for.
+spec fn is_wrapped(
+  font: Font,
+  parts: [Part],
+  field: Field,
+  slots: [Slot],
+  rows: [RowSlot],
+) -> Bool {
+  opaque
+  only_spaces_are_left(font, parts, rows, parts.size) and every number, row in rows {
+    row.has_words(font, parts, slots)
+      and is_aligned(row, field)
+      and is_stacked(font, slots, rows[..number], row, field.pitch)
+  }
 }
 
 pub fn Label.row(self, number: Int) -> Row {
   require 0 <= number < @row_count
   claim never allocates
+  claim never panics
+  claim (result.first, result.end, result.y)
+    == (@rows[number].first, @rows[number].end, @rows[number].y)
+  claim is_bounds_of_rows(result.bounds, @font.value, @slots[..@size], @rows[number..=number]) by {
+    row_bounds_fit_the_ink(result.bounds, @font.value, @slots[..@size], @rows[number..=number])
+  }
 
   row = @rows[number]
   Row { first: row.first, end: row.end, y: row.y, bounds: row.in_field(row.ink) }
@@ -88,6 +183,11 @@ pub fn Label.row(self, number: Int) -> Row {
 pub fn Label.row_of(self, part: Int) -> Int? {
   require 0 <= part < @size
   claim never allocates
+  claim never panics
+  claim if result is some(found) { 0 <= found < @row_count }
+  claim every other, row in @rows[..@row_count] {
+    (result == other) == (row.first <= part < row.end)
+  }
 
   number = @rows[..@row_count].partition_point(row => row.end <= part)
   if number < @row_count and @rows[number].first <= part { number } else { none }
@@ -97,18 +197,73 @@ pub fn Label.row_of(self, part: Int) -> Int? {
 pub fn Label.placement(self, part: Int) -> Placement {
   require 0 <= part < @size
   claim never allocates
+  claim never panics
+  claim if @row_of(part) is some(found) {
+    describes(result, @font.value, @slots[..@size], @rows[found], part)
+  } else {
+    result == Placement { letter: part, bounds: none, collides: false }
+  }
 
   number = @row_of(part) else return Placement { letter: part, bounds: none, collides: false }
   row = @rows[number]
-  in_row = placement_of(@font.value, @slots[row.first..row.end], part - row.first)
+  (slots, index) = (@slots_of(row), part - row.first)
+  in_row = placement_of(@font.value, slots, index)
+  proof bounds_are_near(in_row.bounds, @font.value, slots[index..=index])
   Placement { ..in_row, letter: row.first + in_row.letter, bounds: row.in_field(in_row.bounds) }
+}
+
+spec fn describes(
+  placement: Placement,
+  font: Font,
+  slots: [Slot],
+  row: RowSlot,
+  part: Int,
+) -> Bool {
+  (own, index) = (row.own(slots), part - row.first)
+  slot = own.get(index) else return false
+  placement.letter == row.first + slot.letter
+    and placement.collides == not is_clear(font, own, slot.spot(), index)
+    and names_choice(placement, font, slot)
+    and any bounds: Rect? {
+      is_bounds_of_ink(bounds, font, own[index..=index])
+        and is_moved(bounds, placement.bounds, row.x, row.y)
+    }
+}
+
+spec fn is_moved(before: Rect?, after: Rect?, x: Int, y: Int) -> Bool {
+  from = before else return after is none
+  after is some(to)
+    and to.left == from.left + x
+    and to.right == from.right + x
+    and to.top == from.top + y
+    and to.bottom == from.bottom + y
 }
 
 // Calls `visit` once for each pair of parts that collide.
 pub fn Label.each_collision<E>(self, visit: fn(Collision) fails E) fails E {
+  claim before report(first, second, _) { @is_collision(first, second) } except [visit]
+  claim before report(first, second, _) { not report(first, second) called } except [visit]
+  claim if succeeds { @are_reported(@size) } except [visit]
+
   for second in 0..@size {
+    invariant @are_reported(second)
+    invariant every report(_, later, _) returned _ { later < second }
+    invariant report never failed
+
     var end = second
     while @last_collision(second, end) is some(first) {
+      decreases end
+      invariant 0 <= end <= second and @are_reported(second)
+      invariant every earlier in end..second {
+        if @is_collision(earlier, second) { report(earlier, second) called }
+      }
+
+      invariant every report(earlier, later, _) returned _ {
+        later < second or (later == second and earlier >= end)
+      }
+
+      invariant report never failed
+
       report(first, second, visit)
       end = first
     }
@@ -117,16 +272,43 @@ pub fn Label.each_collision<E>(self, visit: fn(Collision) fails E) fails E {
 
 // Returns the last part before `end` that collides with the given one.
 fn Label.last_collision(self, part: Int, end: Int) -> Int? {
-  if not @slots[part].collides { return none }
+  proved require 0 <= end <= part < @size
+  claim never panics
+  claim terminates
+  claim if result is some(found) { 0 <= found < end and @is_collision(found, part) }
+  claim every other in (result else -1) + 1..end { not @is_collision(other, part) }
+
   row = @rows[try @row_of(part)]
-  slots = @slots[row.first..row.end]
-  row.first + (try last_collision(@font.value, slots, @slots[part], end - row.first))
+  slots = @slots_of(row)
+  slot = slots[part - row.first]
+  if not slot.collides or end <= row.first { return none }
+  row.first + (try last_collision(@font.value, slots, slot, end - row.first))
+}
+
+spec fn Label.is_collision(self, first: Int, second: Int) -> Bool {
+  collide_in_a_row(@font.value, @slots[..@size], @rows[..@row_count], first, second)
+}
+
+// Whether each collision among the parts before `end` has been reported.
+spec fn Label.are_reported(self, end: Int) -> Bool {
+  every second in 0..end {
+    every first in 0..second {
+      if @is_collision(first, second) { report(first, second) called }
+    }
+  }
 }
 
 // Adds the label's ink to a screen, with the field's left edge at x and the top of the first
 // headline at y. It draws all of the rows, or fails and draws none.
 pub fn Label.draw(self, screen: Screen, edit pixels: [u8], x: Int, y: Int) fails DrawError {
   claim never allocates
+  claim never panics
+  claim terminates
+  claim fails == (@collision is not none or @is_refused(screen, old pixels.size, x, y))
+  claim if fails { pixels == old pixels }
+  claim if succeeds {
+    @is_drawn(screen, old pixels, pixels, x, y) and @is_on_screen(screen, x, y)
+  }
 
   if @collision is some(pair) { fail :collision(pair) }
   @draw_despite_collisions(screen, edit pixels, x, y)
@@ -136,17 +318,85 @@ pub fn Label.draw(self, screen: Screen, edit pixels: [u8], x: Int, y: Int) fails
 pub fn Label.draw_despite_collisions(self, screen: Screen, edit pixels: [u8], x: Int, y: Int)
     fails DrawError {
   claim never allocates
+  claim never panics
+  claim terminates
+  claim fails == @is_refused(screen, old pixels.size, x, y)
+  claim if fails { pixels == old pixels }
+  claim if succeeds {
+    @is_drawn(screen, old pixels, pixels, x, y) and @is_on_screen(screen, x, y)
+  }
 
   if pixels.size < screen.byte_count() { fail :too_few_bytes(screen.byte_count()) }
   bounds = @bounds else return
   if not screen.fits(bounds, x, y) { fail :does_not_fit(bounds) }
 
-  for row in @rows[..@row_count] {
-    stamp_parts(@font.value, @slots[row.first..row.end], screen, edit pixels, x + row.x, y + row.y)
+  stamp_rows(@font.value, @slots[..@size], @rows[..@row_count], screen, edit pixels, x, y)
+}
+
+fn stamp_rows(
+  font: Font,
+  slots: [Slot],
+  rows: [RowSlot],
+  screen: Screen,
+  edit pixels: [u8],
+  x: Int,
+  y: Int,
+) {
+  proved require pixels.size >= screen.stride * screen.height
+  proved require -field_limit <= x <= 3 * line_limit and -field_limit <= y <= 3 * line_limit
+  proved require are_lines(font, slots, rows) and are_in_range(rows)
+  proved require every row in rows {
+    if row.ink is some(ink) { screen.has_room(ink, x + row.x, y + row.y) }
+  }
+
+  claim never panics
+  claim terminates
+  claim adds_rows(font, slots, rows, screen, old pixels, pixels, x, y)
+
+  for number, row in rows {
+    invariant pixels.size == old pixels.size
+    invariant adds_rows(font, slots, rows[..number], screen, old pixels, pixels, x, y)
+
+    spec before = pixels
+    stamp_parts(font, slots[row.first..row.end], screen, edit pixels, x + row.x, y + row.y)
+    proof one_more_row(font, slots, rows, number, screen, old pixels, before, pixels, x, y)
   }
 }
 
+// Whether the label's ink has been added to a buffer, and no other bit of it has changed.
+pub spec fn Label.is_drawn(
+  self,
+  screen: Screen,
+  before: [u8],
+  after: [u8],
+  x: Int,
+  y: Int,
+) -> Bool {
+  adds_rows(@font.value, @slots[..@size], @rows[..@row_count], screen, before, after, x, y)
+}
+
+// Whether none of the label's ink is off the screen.
+pub spec fn Label.is_on_screen(self, screen: Screen, x: Int, y: Int) -> Bool {
+  every p: Pixel {
+    if is_inked_by_any(@font.value, @slots[..@size], @rows[..@row_count], p.x, p.y) {
+      0 <= x + p.x < screen.width and 0 <= y + p.y < screen.height
+    }
+  }
+}
+
+// Whether the buffer is too small for the screen, or any of the label's bounds would be off it.
+pub spec fn Label.is_refused(self, screen: Screen, byte_count: Int, x: Int, y: Int) -> Bool {
+  byte_count < screen.stride * screen.height
+    or (@bounds is some(bounds) and not screen.has_room(bounds, x, y))
+}
+
+inline fn Label.slots_of(self, row: RowSlot) -> [Slot] { @slots[..@size][row.first..row.end] }
+
 fn first_collision(rows: [RowSlot]) -> Collision? {
+  proved require are_in_range(rows)
+  claim never panics
+  claim is_from_a_row(result, rows)
+
   for row in rows {
     if row.collision is some(pair) {
       return Collision { first: row.first + pair.first, second: row.first + pair.second }
@@ -156,11 +406,44 @@ fn first_collision(rows: [RowSlot]) -> Collision? {
   none
 }
 
-fn measure_rows(rows: [RowSlot]) -> Rect? {
-  var bounds = nowhere
-  for row in rows {
-    if row.in_field(row.ink) is some(ink) { bounds = bounds.union(ink) }
+// Whether `found` is two parts that collide, or none if no two do.
+spec fn reports_rows(font: Font, slots: [Slot], rows: [RowSlot], found: Collision?) -> Bool {
+  opaque
+  if found is some(pair) {
+    return collide_in_a_row(font, slots, rows, pair.first, pair.second)
   }
 
-  if bounds.is_empty() { none } else { bounds }
+  every second in 0..slots.size {
+    every first in 0..second { not collide_in_a_row(font, slots, rows, first, second) }
+  }
+}
+
+// Rows keep apart, so there are no other collisions.
+spec fn collide_in_a_row(
+  font: Font,
+  slots: [Slot],
+  rows: [RowSlot],
+  first: Int,
+  second: Int,
+) -> Bool {
+  opaque
+  any row in rows {
+    is_collision(font, row.own(slots), first - row.first, second - row.first)
+  }
+}
+
+fn measure_rows(rows: [RowSlot]) -> Rect? {
+  proved require are_in_range(rows)
+  claim never panics
+  claim encloses_rows(result, rows)
+
+  var bounds: Rect? = none
+  for done, row in rows {
+    invariant encloses_rows(bounds, rows[..done])
+
+    ink = row.in_field(row.ink) else continue
+    bounds = ink.union(bounds else nowhere)
+  }
+
+  bounds
 }

@@ -8,6 +8,7 @@ import ./geometry { Rect }
 import ./pixels { Pixel, crowds }
 import ./promises { is_bounds_of_ink, is_inked }
 import ./row { RowSlot, are_lines }
+import ./screen { Screen }
 import ./slot { Slot }
 import ./stacking { crowds_parts, crowds_row, crowds_rows }
 
@@ -85,4 +86,55 @@ spec fn keep_apart(font: Font, slots: [Slot], a: RowSlot, b: RowSlot) -> Bool {
 
 spec fn is_covered(font: Font, slots: [Slot], p: Pixel) -> Bool {
   any slot in slots { slot.spot().covers(font, p) }
+}
+
+// Whether all of the rows' ink is inside `bounds`, and some of it is against each edge.
+internal spec fn is_bounds_of_rows(
+  bounds: Rect?,
+  font: Font,
+  slots: [Slot],
+  rows: [RowSlot],
+) -> Bool {
+  opaque
+  outer = bounds else return every p: Pixel { not is_inked_by_any(font, slots, rows, p.x, p.y) }
+  (every p: Pixel {
+    if is_inked_by_any(font, slots, rows, p.x, p.y) {
+      outer.left <= p.x < outer.right and outer.top <= p.y < outer.bottom
+    }
+  })
+    and (any y in outer.top..outer.bottom { is_inked_by_any(font, slots, rows, outer.left, y) })
+    and (any y in outer.top..outer.bottom {
+      is_inked_by_any(font, slots, rows, outer.right - 1, y)
+    })
+    and (any x in outer.left..outer.right { is_inked_by_any(font, slots, rows, x, outer.top) })
+    and (any x in outer.left..outer.right {
+      is_inked_by_any(font, slots, rows, x, outer.bottom - 1)
+    })
+}
+
+// Whether each pixel of a buffer shows ink just if it did before, or a row has ink there.
+internal spec fn adds_rows(
+  font: Font,
+  slots: [Slot],
+  rows: [RowSlot],
+  screen: Screen,
+  before: [u8],
+  after: [u8],
+  x: Int,
+  y: Int,
+) -> Bool {
+  opaque
+  after.size == before.size and every at in 0..after.size {
+    every bit in 0..8 {
+      screen.shows_ink(after[at], bit)
+        == (screen.shows_ink(before[at], bit)
+          or is_inked_by_any(
+            font,
+            slots,
+            rows,
+            screen.column_of(at, bit) - x,
+            screen.row_of(at) - y,
+          ))
+    }
+  }
 }

@@ -162,19 +162,19 @@ pub fn Line.placement(self, part: Int) -> Placement {
   claim result.letter == @slots[part].letter
   claim result.collides == not is_clear(@font.value, @slots[..@size], @slots[part].spot(), part)
   claim is_bounds_of_ink(result.bounds, @font.value, @slots[part..=part])
-  claim result.nudge.x == @slots[part].x - @slots[part].home_x
-  claim result.nudge.y == @slots[part].y - @slots[part].home_y
-  claim if @slots[part].is_mark {
-    form = @slots[part].shape - @font.pieces[@slots[part].piece].first_shape
-    if result.variant is some(variant) { variant >= 0 and form == variant + 1 } else { form == 0 }
-  } else {
-    result.variant is none
-  }
+  claim names_choice(result, @font.value, @slots[part])
 
   placement_of(@font.value, @slots[..@size], part)
 }
 
 internal inline fn placement_of(font: Font, slots: [Slot], part: Int) -> Placement {
+  proved require 0 <= part < slots.size and is_placed(font, slots[part])
+  claim never panics
+  claim result.letter == slots[part].letter and result.collides == slots[part].collides
+  claim is_bounds_of_ink(result.bounds, font, slots[part..=part])
+  claim encloses_tightly(result.bounds, font, slots[part..=part])
+  claim names_choice(result, font, slots[part])
+
   slot = slots[part]
   bounds = measure(font, slots[part..=part])
   var placement = Placement { letter: slot.letter, bounds, collides: slot.collides }
@@ -186,6 +186,19 @@ internal inline fn placement_of(font: Font, slots: [Slot], part: Int) -> Placeme
   }
 
   placement
+}
+
+// Whether a placement has the nudge and the variant that a part was given.
+internal spec fn names_choice(placement: Placement, font: Font, slot: Slot) -> Bool {
+  piece = font.pieces.get(slot.piece) else return false
+  form = slot.shape - piece.first_shape
+  placement.nudge.x == slot.x - slot.home_x
+    and placement.nudge.y == slot.y - slot.home_y
+    and if placement.variant is some(variant) {
+      slot.is_mark and variant >= 0 and form == variant + 1
+    } else {
+      not slot.is_mark or form == 0
+    }
 }
 
 // Calls `visit` once for each pair of parts that collide.
@@ -280,11 +293,25 @@ internal inline fn stamp_parts(
   x: Int,
   y: Int,
 ) {
+  proved require pixels.size >= screen.stride * screen.height
+  proved require -(3 << 61) <= x <= 3 << 61 and -(3 << 61) <= y <= 3 << 61
+  proved require every slot in slots {
+    is_placed(font, slot) and has_room(font, slot, screen, x, y)
+  }
+
+  claim never panics
+  claim terminates
+  claim pixels.size == old pixels.size and adds_ink(font, slots, screen, old pixels, pixels, x, y)
+
   for index, slot in slots {
     spec before = pixels
     screen.stamp(edit pixels, font.shapes[slot.shape].ink, x + slot.x, y + slot.y)
     proof one_more_stamp(font, slots, index, screen, old pixels, before, pixels, x, y)
   }
+}
+
+internal spec fn has_room(font: Font, slot: Slot, screen: Screen, x: Int, y: Int) -> Bool {
+  not has_any_ink(font, slot) or screen.has_room(own_bounds(font, slot), x + slot.x, y + slot.y)
 }
 
 // Whether the line's ink has been added to a buffer, and no other bit of it has changed.

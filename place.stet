@@ -6,8 +6,8 @@ import ./field { Field, FieldError }
 import ./font { Font }
 import ./geometry { nowhere }
 import ./label_promises { is_aligned, is_stacked }
-import ./row { RowSlot, are_lines, farthest_row, line_limit }
-import ./slot { Slot, are_placed }
+import ./row { RowSlot, farthest_row }
+import ./slot { Slot }
 import ./stacking { are_linked, drop_row, is_searchable, is_linked, last_row_below, survey }
 
 internal fn place_rows(font: Font, field: Field, slots: [Slot], edit rows: [RowSlot])

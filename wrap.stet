@@ -10,9 +10,11 @@ import ./attach {
 import ./field { FieldError }
 import ./font { Font }
 import ./geometry { Rect, nowhere }
-import ./line { Line, encloses_tightly }
-import ./row { RowSlot, are_in_order, are_laid_out, are_lines, line_limit, only_spaces_are_left }
-import ./slot { Slot, are_placed, is_placed }
+import ./line { Line }
+import ./row {
+  RowSlot, are_in_order, are_laid_out, bounds_are_near, line_limit, only_spaces_are_left,
+}
+import ./slot { Slot, is_placed }
 import ./words { Word, are_spaces, ends_word, is_between_clusters, is_in_space, next_word }
 
 // Fills in each row's parts and their slots, and returns how many rows there are. `line` is scratch

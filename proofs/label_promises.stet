@@ -15,7 +15,7 @@ internal proof fn aligned_rows_stay_in(font: Font, slots: [Slot], rows: [RowSlot
   }
 }
 
-proof fn ink_is_in_bounds(font: Font, slots: [Slot], row: RowSlot, x: Int, y: Int) {
+internal proof fn ink_is_in_bounds(font: Font, slots: [Slot], row: RowSlot, x: Int, y: Int) {
   require row.is_line(font, slots), is_inked_by(font, slots, row, x, y)
   claim row.ink is some(ink)
     and ink.left <= x - row.x < ink.right

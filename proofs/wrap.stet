@@ -11,11 +11,6 @@ spec fn are_same_before(before: [Slot], after: [Slot], end: Int) -> Bool {
   end <= after.size == before.size and every index in 0..end { after[index] == before[index] }
 }
 
-proof fn bounds_are_near(bounds: Rect?, font: Font, slots: [Slot]) {
-  require are_placed(font, slots), encloses_tightly(bounds, font, slots)
-  claim if bounds is some(ink) { ink.is_within(line_limit) and not ink.is_empty() }
-}
-
 proof fn one_more_row(
   font: Font,
   parts: [Part],
