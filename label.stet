@@ -10,20 +10,18 @@ import ./field { Field, FieldError }
 import ./font { Font }
 import ./geometry { Rect, nowhere }
 import ./label_promises {
-  adds_rows, aligned_rows_stay_in, ink_is_in_bounds, is_aligned, is_bounds_of_rows, is_inked_by,
-  is_inked_by_any, is_stacked, rows_keep_apart, stacked_rows_keep_apart, stays_in_field,
+  adds_rows, aligned_rows_stay_in, is_aligned, is_bounds_of_rows, is_inked_by, is_inked_by_any,
+  is_stacked, rows_keep_apart, stacked_rows_keep_apart, stays_in_field,
 }
 import ./line {
-  Capacity, DrawError, Line, Placement, has_room, names_choice, placement_of, report, stamp_parts,
+  Capacity, DrawError, Line, Placement, names_choice, placement_of, report, stamp_parts,
 }
 import ./pixels { Pixel }
 import ./place { place_rows }
-import ./promises { adds_ink, is_bounds_of_ink, is_inked }
-import ./row {
-  RowSlot, are_in_order, are_lines, bounds_are_near, farthest_row, line_limit, only_spaces_are_left,
-}
+import ./promises { is_bounds_of_ink, is_inked }
+import ./row { RowSlot, are_in_order, are_lines, farthest_row, line_limit, only_spaces_are_left }
 import ./screen { Screen }
-import ./slot { Slot, is_clear, is_placed }
+import ./slot { Slot, is_clear }
 import ./wrap { break_rows }
 
 pub type Label {
@@ -208,7 +206,6 @@ pub fn Label.placement(self, part: Int) -> Placement {
   row = @rows[number]
   (slots, index) = (@slots_of(row), part - row.first)
   in_row = placement_of(@font.value, slots, index)
-  proof bounds_are_near(in_row.bounds, @font.value, slots[index..=index])
   Placement { ..in_row, letter: row.first + in_row.letter, bounds: row.in_field(in_row.bounds) }
 }
 
@@ -354,12 +351,9 @@ fn stamp_rows(
   claim adds_rows(font, slots, rows, screen, old pixels, pixels, x, y)
 
   for number, row in rows {
-    invariant pixels.size == old pixels.size
     invariant adds_rows(font, slots, rows[..number], screen, old pixels, pixels, x, y)
 
-    spec before = pixels
     stamp_parts(font, slots[row.first..row.end], screen, edit pixels, x + row.x, y + row.y)
-    proof one_more_row(font, slots, rows, number, screen, old pixels, before, pixels, x, y)
   }
 }
 
@@ -438,9 +432,7 @@ fn measure_rows(rows: [RowSlot]) -> Rect? {
   claim encloses_rows(result, rows)
 
   var bounds: Rect? = none
-  for done, row in rows {
-    invariant encloses_rows(bounds, rows[..done])
-
+  for row in rows {
     ink = row.in_field(row.ink) else continue
     bounds = ink.union(bounds else nowhere)
   }

@@ -5,12 +5,12 @@ part proofs/label_promises
 import ./field { Field }
 import ./font { Font }
 import ./geometry { Rect }
-import ./pixels { Pixel, crowds }
-import ./promises { is_bounds_of_ink, is_inked }
+import ./pixels { Pixel }
+import ./promises { is_inked }
 import ./row { RowSlot, are_lines }
 import ./screen { Screen }
 import ./slot { Slot }
-import ./stacking { crowds_parts, crowds_row, crowds_rows }
+import ./stacking { crowds_row, crowds_rows }
 
 // Whether a row has ink at a position in the field.
 internal spec fn is_inked_by(font: Font, slots: [Slot], row: RowSlot, x: Int, y: Int) -> Bool {

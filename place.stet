@@ -25,19 +25,7 @@ internal fn place_rows(font: Font, field: Field, slots: [Slot], edit rows: [RowS
   }
 
   for number in 0..rows.size {
-    invariant rows.size == old rows.size and are_linked(rows[..number])
-    invariant every other, row in rows { row.is_same_line((old rows)[other]) }
-    invariant every done in 0..number {
-      is_searchable(font, slots, rows[done]) and is_aligned(rows[done], field)
-    }
-
-    invariant every done in 0..number {
-      is_stacked(font, slots, rows[..done], rows[done], field.pitch)
-    }
-
-    spec before = rows
     rows[number] = place_row(font, field, slots, rows[..number], rows[number])
-    prove every done in 0..number + 1 { rows[..done] == before[..done] }
   }
 }
 

@@ -1,7 +1,5 @@
 // What's known about each row of a label.
 
-part proofs/row
-
 import ./attach { Part, are_at_home, are_attached }
 import ./choices { are_resolved }
 import ./collide { Collision, are_flagged, reports }
@@ -12,8 +10,8 @@ import ./promises {
   clear_defaults_are_kept, is_bounds_of_ink, is_headline_unbroken, marks_stay_over_letters,
   openings_stay_open,
 }
-import ./slot { Slot, are_placed, can_search_left, is_placed }
-import ./words { are_spaces, ends_word, is_in_space }
+import ./slot { Slot, are_placed, can_search_left }
+import ./words { ends_word, is_in_space }
 
 // A row's slots are just those of a line of its own parts, so their positions and indexes are
 // measured from the row's start. So are `ink` and `collision`.

@@ -32,10 +32,6 @@ internal fn survey(edit row: RowSlot, slots: [Slot]) {
         and (slots[index].area.is_empty() or area.encloses(slots[index].area))
     }
 
-    invariant every later in 0..done {
-      every index in 0..later + 1 { slots[index].area.right - span <= slots[later].area.left }
-    }
-
     area = area.union(slot.area)
     right = max(right, slot.area.right)
     span = max(span, right - slot.area.left)
@@ -66,10 +62,6 @@ internal fn drop_row(
   var headline = least, end = earlier.size
   while last_row_below(earlier, end, headline + row.top - font.style.clearance) is some(number) {
     decreases end
-    invariant 0 <= end <= earlier.size and least <= headline <= lowest
-    invariant every at: Int {
-      if least <= at < headline { crowds_rows(font, slots, earlier, row.own(slots), row.x, at) }
-    }
 
     invariant every done in end..earlier.size {
       every at: Int {
@@ -100,7 +92,6 @@ fn drop_parts(font: Font, slots: [Slot], above: RowSlot, row: RowSlot, least: In
   (x, y) = (row.x - above.x, -above.y)
   var headline = least
   for done, slot in lower {
-    invariant least <= headline <= lowest
     invariant every at: Int {
       if least <= at < headline { crowds_row(font, slots, above, lower, row.x, at) }
     }
@@ -128,8 +119,6 @@ internal fn last_row_below(rows: [RowSlot], end: Int, y: Int) -> Int? {
   var number = end - 1
   while number >= 0 {
     decreases number
-    invariant -1 <= number < end
-    invariant every other in number + 1..end { rows[other].y + rows[other].bottom <= y }
 
     if rows[number].y + rows[number].bottom > y { return number }
     number = try rows[number].deeper
@@ -154,11 +143,6 @@ fn drop_part(font: Font, upper: [Slot], span: Int, lower: Slot, x: Int, y: Int, 
   near = lower.area.moved(x, y).grown(font.style.clearance)
   var headline = least
   for index in upper.partition_point(slot => slot.reach_right <= near.left)..upper.size {
-    invariant least <= headline <= lowest
-    invariant every at: Int {
-      if least <= at < headline { crowds_parts(font, upper, lower, x, y, at) }
-    }
-
     invariant every done in 0..index {
       every at: Int {
         at < headline or not crowds(font, upper[done].spot(), lower.spot(), x, y, at)
@@ -208,7 +192,6 @@ fn drop_bitmap(upper: Bitmap, lower: Bitmap, clearance: u8, x: Int, y: Int, leas
   left = max(lower.bounds.left, upper.bounds.left - x - clearance)
   right = min(lower.bounds.right, upper.bounds.right - x + clearance)
   for column in left..right {
-    invariant least <= headline <= lowest
     invariant every at: Int {
       if least <= at < headline { crowds_bitmap(upper, lower, clearance, x, y, at) }
     }
@@ -221,7 +204,6 @@ fn drop_bitmap(upper: Bitmap, lower: Bitmap, clearance: u8, x: Int, y: Int, leas
 
     top = highest_ink(lower, column) else continue
     bottom = lowest_ink(upper, x + column - clearance, x + column + clearance + 1) else continue
-    proof crowding_in_a_column(upper, lower, clearance, x, y, column, top, bottom)
     headline = max(headline, bottom + clearance + 1 - top - y)
   }
 

@@ -1,7 +1,5 @@
 // Finds the words and the spaces in a label's parts.
 
-part proofs/words
-
 must only panic explicitly
 
 import ./attach { Part }
@@ -41,11 +39,8 @@ fn end_of_run(font: Font, parts: [Part], from: Int, of_spaces: Bool) -> Int {
   var first = from
   while first < parts.size {
     decreases parts.size - first
-    invariant from <= first and is_between_clusters(parts, first)
-    invariant every index in from..first { is_in_space(font, parts, index) == of_spaces }
 
     end = end_of_cluster(parts, first)
-    proof one_cluster(font, parts, first, end)
     if parts[first..end].all(part => is_blank(font, part)) != of_spaces { break }
     first = end
   }

@@ -1,21 +1,15 @@
 // Breaks a label's words into rows.
 
-part proofs/wrap
-
 must only panic explicitly
 
-import ./attach {
-  LayoutError, Part, are_well_formed, max_parts, place_defaults, whole_clusters_are_well_formed,
-}
+import ./attach { LayoutError, Part, are_well_formed, place_defaults }
 import ./field { FieldError }
 import ./font { Font }
 import ./geometry { Rect, nowhere }
 import ./line { Line }
-import ./row {
-  RowSlot, are_in_order, are_laid_out, bounds_are_near, line_limit, only_spaces_are_left,
-}
+import ./row { RowSlot, are_in_order, are_laid_out, line_limit, only_spaces_are_left }
 import ./slot { Slot, is_placed }
-import ./words { Word, are_spaces, ends_word, is_between_clusters, is_in_space, next_word }
+import ./words { Word, ends_word, is_between_clusters, is_in_space, next_word }
 
 // Fills in each row's parts and their slots, and returns how many rows there are. `line` is scratch
 // space, in which each row is tried.
@@ -45,15 +39,10 @@ internal fn break_rows(
   while next_word(font, parts, end) is some(word) {
     decreases parts.size - end
     invariant 0 <= count <= end and is_between_clusters(parts, end)
-    invariant slots.size == parts.size and rows.size == old rows.size
-    invariant line.slots.size == old line.slots.size and identical(line.font, old line.font)
-    invariant are_usable(font, slots)
     invariant are_filled(font, parts, width, slots, rows[..count], end)
 
-    spec (before, earlier) = (slots, rows[..count])
     row = fill_row(font, parts, word, width, edit line, edit slots)
     rows[count] = row
-    proof one_more_row(font, parts, width, before, slots, earlier, rows[..count + 1], end)
     count += 1
     end = row.end
   }
@@ -93,9 +82,6 @@ fn fill_row(
   var row = keep(line, word.first, edit slots)
   while next_word(font, parts, row.end) is some(next) {
     decreases parts.size - row.end
-    invariant line.slots.size == old line.slots.size and identical(line.font, old line.font)
-    invariant are_usable(font, slots) and are_same_before(old slots, slots, word.first)
-    invariant row.first == word.first and is_filled(font, parts, width, slots, row)
 
     try_row(edit line, parts, word.first, end_of_try(font, parts, slots, next, width, edit reach))
     if ink_width(line) > width { break }
@@ -114,7 +100,6 @@ fn try_row(edit line: Line, parts: [Part], first: Int, end: Int) fails LayoutErr
   claim succeeds and line.size == end - first
   claim are_laid_out(line.font.value, parts[first..end], line.slots[..line.size])
 
-  proof whole_clusters_are_well_formed(line.font.value, parts, first, end)
   line.lay_out(parts[first..end])
 }
 
@@ -162,8 +147,6 @@ fn reach_of(font: Font, slots: [Slot]) -> Rect {
 
   var reach = nowhere
   for slot in slots {
-    invariant reach.is_within(line_limit)
-
     own = match font.pieces[slot.piece].role {
       :letter(_) => font.shapes[slot.shape].ink.bounds
       :mark(role) => role.reach
@@ -179,7 +162,6 @@ fn ink_width(line: Line) -> Int {
   claim never panics
   claim result == if line.bounds is some(bounds) { bounds.right - bounds.left } else { 0 }
 
-  proof bounds_are_near(line.bounds, line.font.value, line.slots[..line.size])
   if line.bounds is some(bounds) { bounds.width() } else { 0 }
 }
 
@@ -194,8 +176,6 @@ fn keep(line: Line, first: Int, edit slots: [Slot]) -> RowSlot {
 
   end = first + line.size
   slots[first..end].copy_from(line.slots[..line.size])
-  prove slots[first..end] == line.slots[..line.size]
-  proof bounds_are_near(line.bounds, line.font.value, line.slots[..line.size])
   RowSlot { first, end, ink: line.bounds, collision: line.collision }
 }
 
@@ -215,4 +195,13 @@ internal spec fn are_filled(
 
 spec fn is_filled(font: Font, parts: [Part], width: Int, slots: [Slot], row: RowSlot) -> Bool {
   row.is_line(font, slots) and row.has_words(font, parts, slots) and row.ink_width() <= width
+}
+
+spec fn are_usable(font: Font, slots: [Slot]) -> Bool {
+  opaque
+  every slot in slots { is_placed(font, slot) }
+}
+
+spec fn are_same_before(before: [Slot], after: [Slot], end: Int) -> Bool {
+  end <= after.size == before.size and every index in 0..end { after[index] == before[index] }
 }

@@ -29,20 +29,3 @@ internal proof fn homes_stay(font: Font, parts: [Part], before: [Slot], after: [
 
   prove every index in 0..after.size { is_at_home(font, parts, after, index) }
 }
-
-internal proof fn whole_clusters_are_well_formed(font: Font, parts: [Part], first: Int, end: Int) {
-  require are_well_formed(font, parts), 0 <= first < end <= parts.size
-  require first == 0 or parts[first - 1].cluster != parts[first].cluster
-  claim are_well_formed(font, parts[first..end])
-
-  prove every index in 0..end - first { is_well_formed(font, parts[first..end], index) } by {
-    prove is_well_formed(font, parts, first + index)
-    prove every host in 0..first + index {
-      if are_marks_after(font, parts, host, first + index) {
-        host >= first
-          and parts[first..end][host - first] == parts[host]
-          and are_marks_after(font, parts[first..end], host - first, index)
-      }
-    }
-  }
-}

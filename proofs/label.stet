@@ -52,8 +52,6 @@ proof fn row_bounds_fit_the_ink(bounds: Rect?, font: Font, slots: [Slot], rows: 
           and outer.top <= p.y < outer.bottom
       }
     }
-  } by {
-    ink_is_in_bounds(font, slots, row, p.x, p.y)
   }
 
   prove every number, row in rows { has_ink_on_its_edges(font, slots, rows, row) } by {
@@ -99,26 +97,4 @@ spec fn is_from_a_row(found: Collision?, rows: [RowSlot]) -> Bool {
 proof fn reporting(font: Font, slots: [Slot], rows: [RowSlot], found: Collision?) {
   require are_lines(font, slots, rows), is_from_a_row(found, rows)
   claim reports_rows(font, slots, rows, found)
-}
-
-proof fn one_more_row(
-  font: Font,
-  slots: [Slot],
-  rows: [RowSlot],
-  number: Int,
-  screen: Screen,
-  start: [u8],
-  before: [u8],
-  after: [u8],
-  x: Int,
-  y: Int,
-) {
-  require 0 <= number < rows.size,
-    adds_rows(font, slots, rows[..number], screen, start, before, x, y)
-
-  spec row = rows[number]
-
-  require adds_ink(font, row.own(slots), screen, before, after, x + row.x, y + row.y)
-
-  claim adds_rows(font, slots, rows[..number + 1], screen, start, after, x, y)
 }

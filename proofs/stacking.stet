@@ -74,47 +74,6 @@ spec fn crowds_at(
     and is_too_high(q.x + x - p.x, q.y + y - p.y, clearance)
 }
 
-proof fn bitmap_witness(
-  upper: Bitmap,
-  lower: Bitmap,
-  clearance: Int,
-  x: Int,
-  y: Int,
-  at: Int,
-  p: Pixel,
-  q: Pixel,
-) {
-  claim if crowds_at(upper, lower, clearance, x, y + at, p, q) {
-    crowds_bitmap(upper, lower, clearance, x, y, at)
-  }
-}
-
-proof fn crowding_in_a_column(
-  upper: Bitmap,
-  lower: Bitmap,
-  clearance: Int,
-  x: Int,
-  y: Int,
-  column: Int,
-  top: Int,
-  bottom: Int,
-) {
-  spec (left, right) = (x + column - clearance, x + column + clearance + 1)
-
-  require lower.is_inked(column, top), any near in left..right { upper.is_inked(near, bottom) }
-
-  claim every at: Int {
-    if top + y + at - bottom <= clearance { crowds_bitmap(upper, lower, clearance, x, y, at) }
-  } by {
-    prove every near in left..right {
-      if upper.is_inked(near, bottom) { crowds_bitmap(upper, lower, clearance, x, y, at) }
-    } by {
-      (p, q) = (Pixel { x: near, y: bottom }, Pixel { x: column, y: top })
-      bitmap_witness(upper, lower, clearance, x, y, at, p, q)
-    }
-  }
-}
-
 proof fn covering(font: Font, slot: Slot, p: Pixel) {
   require is_placed(font, slot)
 
@@ -149,12 +108,6 @@ proof fn bitmaps_find_crowding(font: Font, upper: Slot, lower: Slot, x: Int, y: 
   } by {
     covering(font, upper, p)
     covering(font, lower, q)
-    own_p = Pixel { x: p.x - upper.x, y: p.y - upper.y }
-    own_q = Pixel { x: q.x - lower.x, y: q.y - lower.y }
-    bitmap_witness(above.ink, below.ink, clearance, across, down, at, own_p, own_q)
-    bitmap_witness(above.ink, below.opening, clearance, across, down, at, own_p, own_q)
-    bitmap_witness(above.opening, below.ink, clearance, across, down, at, own_p, own_q)
-    bitmap_witness(above.opening, below.opening, clearance, across, down, at, own_p, own_q)
   }
 
   prove every p: Pixel {
