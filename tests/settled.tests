@@ -1,0 +1,57 @@
+// Behavior that could look like a fault, and that the owner has chosen to keep.
+
+import stackedmarks { Anchor, Bitmap, Font, Letter, Mark, Nudge, PieceId, Rect }
+import ./helpers { art, laid_out, picture }
+
+fn add_bar(edit font: Font) -> PieceId {
+  anchors: List<Anchor> = [
+    Anchor { name: "top", x: 2, y: -2 },
+    Anchor { name: "high", x: 2, y: -5 },
+  ]
+  font.add_letter(Letter { bitmap: Bitmap.blank(), advance: 5, anchors })
+}
+
+fn dot(nudge: Nudge = Nudge {}) -> Mark { Mark { bitmap: art("#"), attaches_to: "top", nudge } }
+
+test "an id from another font draws this font's piece with that number" {
+  var font = Font.new(), other = Font.new()
+  _ = add_bar(edit font)
+  foreign = other.add_letter(Letter { bitmap: art("#"), advance: 1 })
+  expect picture(laid_out(font, [[foreign]])) == "#####"
+}
+
+test "a letter's overhang may fill the next letter's opening" {
+  var font = Font.new()
+  long = font.add_letter(Letter { bitmap: art("####"), advance: 3 })
+  open = font.add_letter(Letter { bitmap: Bitmap.blank(), advance: 3, headline: :open(0, 1) })
+  line = laid_out(font, [[long], [open]])
+  expect picture(line) == "######" and line.collision is none
+}
+
+test "a nudge may take a mark across the headline" {
+  var font = Font.new()
+  pieces: List<PieceId> = [
+    add_bar(edit font),
+    font.add_mark(dot()),
+    font.add_mark(dot(Nudge { down: 3 })),
+  ]
+  expect laid_out(font, [pieces]).placement(2).bounds?.top == 1
+}
+
+test "a stacked mark doesn't follow the mark under it" {
+  var font = Font.new()
+  (bar, fixed) = (add_bar(edit font), font.add_mark(dot()))
+  anchors: List<Anchor> = [Anchor { name: "top", x: 0, y: -2 }]
+  lower = font.add_mark(Mark { ..dot(Nudge { right: 2 }), anchors })
+  line = laid_out(font, [[bar, fixed, lower, fixed]])
+  expect line.placement(2).nudge.x == 2
+  expect line.placement(3).bounds == Rect { left: 2, top: -4, right: 3, bottom: -3 }
+}
+
+test "three marks aren't searched together" {
+  var font = Font.new()
+  bar = add_bar(edit font)
+  free =
+    font.add_mark(Mark { ..dot(Nudge { left: 1, right: 1, up: 1, down: 1 }), attaches_to: "high" })
+  expect laid_out(font, [[bar, free, free, free]]).collision is not none
+}
