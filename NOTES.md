@@ -73,8 +73,8 @@ None.
   bounds, and is aligned as if it had ink of no width where its pen starts.
 - The first headline's top is at y = 0. Each later one is a pitch below the one before, or lower by
   the fewest pixels that put each of its row's pixels more than the clearance below every pixel of
-  an earlier row that's within the clearance of it sideways. An opening counts as ink here, in either
-  row, even where it's outside the field.
+  an earlier row that's within the clearance of it sideways. An opening counts as ink here, in
+  either row, even where it's outside the field.
 - Parts that a line would refuse are refused first, for the same reason. Next, the first word that
   starts a row and is wider than the field by itself is refused, with its first part and its width.
 - A width or a pitch is any Int from 1 up. So that rule 8 holds, a label is refused, last of all, if

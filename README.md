@@ -3,8 +3,8 @@
 Assembles letter clusters from your bitmap pieces, for scripts such as Devanagari that hang letters
 from a headline and add marks above and below. It keeps the headline unbroken, moves a mark that
 collides to a narrower variant or by a small nudge, reports the collisions that it can't resolve,
-and draws on a screen with one bit for each pixel. It doesn't read Unicode or reorder text: you give
-it clusters in the order that they're drawn.
+wraps a label into a field, and draws on a screen with one bit for each pixel. It doesn't read
+Unicode or reorder text: you give it clusters in the order that they're drawn.
 
 ## Using it
 
@@ -14,7 +14,7 @@ Add it to your project with `stet add PATH/TO/THIS/FOLDER local/stackedmarks`.
 because Stet proves there that the package's indexes and sums are safe. Later installs use its cache
 and take under a second, and a build doesn't repeat those proofs.
 
-The install mentions 10 unproved guards and 4 loops that may not terminate. The claims below cover
+The install mentions 10 unproved guards and 11 loops that may not terminate. The claims below cover
 both: the loops end, and the guards are `Rect`'s sums, which only overflow on a `Rect` of your own.
 `stet prove deps` proves all of the claims in your project, in about a minute.
 
@@ -70,8 +70,8 @@ That prints गें. The dot would have touched the vowel, so it was nudged to
     ##..#...
     ....#...
 
-demo/ has a small Nepali font and draws a form's labels, as in demo/expected.txt. Build it with
-`stet build demo/main.stet -o tmp/demo`, and run `tmp/demo`.
+demo/ has a small Nepali font and draws a form's labels, one of them wrapped, as in
+demo/expected.txt. Build it with `stet build demo/main.stet -o tmp/demo`, and run `tmp/demo`.
 
 | Call | What it does |
 |-|-|
@@ -107,7 +107,7 @@ fn main() {
   var label = Label.new(Frozen.of(font), capacity: 64)
   var pixels = [u8(0); 24]
 
-  // The pitch is the usual distance between headlines. A row only drops lower to keep its ink clear.
+  // The pitch is the usual distance between headlines. A row only drops lower to stay clear.
   label.lay_out(parts, Field { width: 16, pitch: 7, alignment: :center })
   bounds = label.bounds else return
   label.draw(Screen.new(16, 12), edit pixels, 0, -bounds.top)
@@ -177,6 +177,22 @@ choices.stet.
 - **No allocation.** `lay_out`, `placement`, `has_ink`, `each_collision` and both ways to draw
   allocate no memory. The compiler checks this.
 
+These hold for every label and every field. They're claims on `Label`, in label.stet, and are worded
+in label_promises.stet and row.stet.
+
+- **Each row keeps all that's said above of a line's** pieces, attachment, defaults, collisions,
+  headline and bounds. What's said of bounds, reporting collisions, drawing, panics, hangs and
+  allocation holds for the whole label too.
+- **Refusals.** A label fails with a `LayoutError` exactly when a line would. Any refusal leaves it
+  empty.
+- **Words.** Otherwise every word is in one row, whole and in order. A row starts and ends with a
+  word, and only spaces are in no row.
+- **The field.** All of the ink is inside the field's width, and each row with ink is aligned as
+  asked.
+- **Stacking.** The first headline is at 0, and each later one is at the first place, from a pitch
+  below the last, where its row is clear below all earlier rows. No ink or opening of one row is
+  within the clearance of another row's.
+
 What's said of `each_collision` is proved with one closure, which only counts (proved.stet). Yours
 may fail, panic or allocate.
 
@@ -193,7 +209,14 @@ version that works one pixel at a time (tests/plain.tests):
 - That two marks are moved together when that would clear them, and that a run of marks is tried at
   its narrowest. The proofs only cover what one mark could do alone.
 - The one line that hands a pair to your closure.
-- How a layout's time grows (test/growth.stet).
+- How a layout's time grows (test/growth.stet and test/label_growth.stet).
+
+For labels, these are tested by examples, and most against a plain version in tests/wrapping.tests:
+
+- Where a row ends. The proofs say that it fits, and not that it took every word that it should.
+- When a label fails with a `FieldError`, and which part any failure names.
+- That a piece is blank just if it has no ink and no headline.
+- That a row has the very same pixels as a new `Line` of its parts.
 
 slow/install.sh follows both examples in new projects, with nothing cached. It takes a few minutes, so
 `stet test` doesn't run it.
@@ -211,3 +234,7 @@ On one core of an x86-64 machine, bench/main.stet lays out a label of 17 parts i
 950,000 parts with 100,000 collisions takes 0.3 s. The time grows in step with a line's length, but
 with the square of the number of marks on one letter, and of a mark's choices: two marks of the
 largest size, with 867 choices each and no way out, take 50 ms.
+
+Wrapping the 17 parts into two rows takes 1 µs, and the 950,000 take 0.5 s in a narrow field or a
+wide one. A label's time grows in step with its number of words. It takes about three times the
+memory of a line with the same capacity.
