@@ -78,5 +78,5 @@ None.
 - Parts that a line would refuse are refused first, for the same reason. Next, the first word that
   starts a row and is wider than the field by itself is refused, with its first part and its width.
 - A width or a pitch is any Int from 1 up. So that rule 8 holds, a label is refused, last of all, if
-  a row would start more than 2^62 pixels to the right or down, where its positions could overflow.
+  a row would start over 2^62 pixels to the right or down, where its positions could overflow.
 - A label is drawn with a line's refusals, and a refused draw draws no row.
