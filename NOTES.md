@@ -1,7 +1,12 @@
 # Notes
 
 ## Open questions
-None.
+1. **What should a highlight do with ink that's above or below its bar?** The bar's height comes
+   from the pitch and the rise, and not from the ink. With a rise of 3, a vowel that's 4 above the
+   headline would have its top drawn as background on the background, and a dot could vanish. That
+   breaks rule 1, so today the draw is refused (`ink_outside_bar`), though the ticket lists no such
+   refusal. The bar could grow instead, but then the bars in a list would differ. Or that ink could
+   be drawn dark, but then a mark would change color at the bar's edge.
 
 ## Rules that must always hold
 1. Every mark that I give is drawn, whole. A line that doesn't fit is refused, and never clipped.
@@ -17,6 +22,7 @@ None.
 11. Each of those rules holds for a wrapped label too.
 12. All of a label's ink is inside its field's width, and no row's ink comes within the clearance of
     another row's.
+13. A highlighted draw that's refused leaves the buffer as it was.
 
 ## Other rules that a user would notice
 - Touching is a collision by default, since on a monochrome screen two marks that touch read as one.
@@ -55,8 +61,9 @@ None.
 - A piece's id is just a number, so one from another font draws this font's piece with that number.
 - A mark or a variant with no ink is refused, since it would look like a dropped mark.
 - A line has room for at most 2^40 parts, which is more than memory can hold.
-- A layout that's refused leaves the line empty. A line with no ink has no bounds, and fits anywhere.
-- Drawing adds ink, and never clears the background.
+- A layout that's refused leaves the line empty. A line with no ink has no bounds, and fits
+  anywhere.
+- A plain draw adds ink, and never clears the background.
 
 ### Wrapped labels
 - A space is a cluster whose pieces have no ink and no headline. A word is a run of other clusters,
@@ -80,3 +87,17 @@ None.
 - A width or a pitch is any Int from 1 up. So that rule 8 holds, a label is refused, last of all, if
   a row would start over 2^62 pixels to the right or down, where its positions could overflow.
 - A label is drawn with a line's refusals, and a refused draw draws no row.
+
+### Highlighted labels
+- A rise and a margin are each from 0 to 255. The bar spans the field of the latest layout, and the
+  margin on each side. It starts the rise above the first headline, and ends just before the last
+  headline's y plus the pitch, less the rise. A rise that isn't less than the pitch is refused.
+- A label with no rows has no bar, whatever the rise, and draws nothing. A buffer that's too small
+  is still refused. A label whose rows have no ink has a bar.
+- The label's ink shows as background and the rest of the bar as ink, whatever was there before. No
+  other bit of the buffer changes.
+- So that rule 8 holds, a bar is refused if its width or its height wouldn't fit in an Int.
+- So that rule 1 holds, a draw is refused if any ink is outside the bar. Ink may touch the bar's
+  edge. Asking for the rectangle isn't refused for this, since it draws nothing.
+- A draw's refusals come in this order: a plain draw's, the rise, a bar that's too large for an Int,
+  a bar that's partly off the screen, and ink outside the bar.
