@@ -9,6 +9,7 @@ import ./collide { Collision, is_collision, last_collision }
 import ./field { Field, FieldError }
 import ./font { Font }
 import ./geometry { Rect, nowhere }
+import ./highlight { Highlight, HighlightError }
 import ./label_promises {
   adds_rows, aligned_rows_stay_in, is_aligned, is_bounds_of_rows, is_inked_by, is_inked_by_any,
   is_stacked, rows_keep_apart, stacked_rows_keep_apart, stays_in_field,
@@ -31,6 +32,9 @@ pub type Label {
 
   // Scratch space, in which each row is tried.
   line: Line,
+
+  // The field that the rows are in. It isn't used while there are none.
+  field: Field = Field { width: 1, pitch: 1 },
 
   // How many parts the label has, counting the spaces that are in no row.
   pub readonly size: Size = 0,
@@ -99,6 +103,7 @@ pub fn Label.lay_out(edit self, parts: [Part], field: Field) fails LayoutError |
   if parts.size > @slots.size { fail LayoutError.no_room(parts.size) }
 
   count = arrange(@font.value, parts, field, edit @line, edit @slots[..parts.size], edit @rows)
+  @field = field
   @size = parts.size
   @row_count = count
   @bounds = measure_rows(@rows[..count])
@@ -328,6 +333,12 @@ pub fn Label.draw_despite_collisions(self, screen: Screen, edit pixels: [u8], x:
   if not screen.fits(bounds, x, y) { fail :does_not_fit(bounds) }
 
   stamp_rows(@font.value, @slots[..@size], @rows[..@row_count], screen, edit pixels, x, y)
+}
+
+// Returns the rectangle of the field that a highlight fills, or none if the label has no rows.
+pub fn Label.bar(self, highlight: Highlight) -> Rect? fails HighlightError {
+  last = try @rows[..@row_count].last()
+  highlight.bar(@field, last.y)
 }
 
 fn stamp_rows(

@@ -9,6 +9,7 @@ import ./collide
 import ./field
 import ./font
 import ./geometry
+import ./highlight
 import ./label
 import ./line
 import ./screen
@@ -48,6 +49,8 @@ pub type Field = field.Field
 pub type Length = field.Length
 pub type Alignment = field.Alignment
 pub type FieldError = field.FieldError
+pub type Highlight = highlight.Highlight
+pub type HighlightError = highlight.HighlightError
 
 pub type Screen = screen.Screen
 pub type Ink = screen.Ink

@@ -1,3 +1,4 @@
+import stackedmarks { Highlight, Rect }
 import system { FakeLog, FakeStdout }
 
 const expected: [u8] = embed "expected.txt"
@@ -23,4 +24,14 @@ test "the longest label wraps in a narrow field" {
   expect label.bounds?.top == -4 and label.bounds?.bottom == 27
 
   expect label.lay_out(parts, Field { width: 40, pitch: 14 }) fails :word_too_wide(0, 43)
+}
+
+test "its bar spans the field and both rows" {
+  typeface = nepali.load()
+  parts = typeface.spell(labels[0].1)
+  var label = Label.new(typeface.font, parts.size)
+  label.lay_out(parts, Field { width: 64, pitch: 20, alignment: :center })
+  expect label.row_count == 2 and label.row(0).y == 0 and label.row(1).y == 20
+  expect label.bar(Highlight { rise: 5, margin: 2 })
+    == Rect { left: -2, top: -5, right: 66, bottom: 35 }
 }

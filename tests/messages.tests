@@ -1,4 +1,6 @@
-import stackedmarks { BitmapError, Collision, DrawError, FieldError, FontError, LayoutError, Rect }
+import stackedmarks {
+  BitmapError, Collision, DrawError, FieldError, FontError, HighlightError, LayoutError, Rect,
+}
 
 test "a failure's message says what to mend" {
   expect "{BitmapError.too_wide(57)}" == "the ink is 57 pixels wide, and the limit is 56"
@@ -12,4 +14,10 @@ test "a failure's message says what to mend" {
 
   bounds = Rect { left: -1, top: -4, right: 9, bottom: 3 }
   expect "{DrawError.does_not_fit(bounds)}" == "a line of 10 by 7 pixels would be clipped there"
+}
+
+test "so does a highlight's" {
+  expect "{HighlightError.rise_too_large(6)}"
+    == "the rise has to be less than the pitch, which is 6"
+  expect "{HighlightError.bar_too_large}" == "the bar's width or height wouldn't fit in an Int"
 }
