@@ -13,14 +13,23 @@ pub data Highlight {
   margin: u8,
 }
 
-// `rise_too_large` has the pitch.
-pub type HighlightError = rise_too_large(Int) | bar_too_large
+// `rise_too_large` has the pitch, `bar_does_not_fit` has the bar, and `ink_outside_bar` has the
+// ink's bounds. Only a draw fails with those two.
+pub type HighlightError =
+  | rise_too_large(Int)
+  | bar_too_large
+  | bar_does_not_fit(Rect)
+  | ink_outside_bar(Rect)
 
 HighlightError is Shown {
   fn text(self) -> Text {
     match self {
       :rise_too_large(pitch) => "the rise has to be less than the pitch, which is {pitch}"
       :bar_too_large => "the bar's width or height wouldn't fit in an Int"
+      :bar_does_not_fit(bar) =>
+        "a bar of {bar.width()} by {bar.height()} pixels would be clipped there"
+      :ink_outside_bar(ink) =>
+        "the bar doesn't cover the ink, which is {ink.height()} pixels tall from y = {ink.top}"
     }
   }
 }

@@ -328,17 +328,64 @@ pub fn Label.draw_despite_collisions(self, screen: Screen, edit pixels: [u8], x:
     @is_drawn(screen, old pixels, pixels, x, y) and @is_on_screen(screen, x, y)
   }
 
-  if pixels.size < screen.byte_count() { fail :too_few_bytes(screen.byte_count()) }
-  bounds = @bounds else return
-  if not screen.fits(bounds, x, y) { fail :does_not_fit(bounds) }
+  @check_room(screen, pixels.size, x, y)
+  if @bounds is none { return }
 
   stamp_rows(@font.value, @slots[..@size], @rows[..@row_count], screen, edit pixels, x, y)
+}
+
+inline fn Label.check_room(self, screen: Screen, byte_count: Int, x: Int, y: Int) fails DrawError {
+  if byte_count < screen.byte_count() { fail :too_few_bytes(screen.byte_count()) }
+  bounds = @bounds else return
+  if not screen.fits(bounds, x, y) { fail :does_not_fit(bounds) }
 }
 
 // Returns the rectangle of the field that a highlight fills, or none if the label has no rows.
 pub fn Label.bar(self, highlight: Highlight) -> Rect? fails HighlightError {
   last = try @rows[..@row_count].last()
   highlight.bar(@field, last.y)
+}
+
+// Draws the label as background on a bar of ink, whatever was there before. It's placed as for
+// `draw`, and draws all of the bar and the label, or fails and draws nothing.
+pub fn Label.draw_highlighted(
+  self,
+  screen: Screen,
+  edit pixels: [u8],
+  x: Int,
+  y: Int,
+  highlight: Highlight,
+) fails DrawError | HighlightError {
+  if @collision is some(pair) { fail DrawError.collision(pair) }
+  @draw_highlighted_despite_collisions(screen, edit pixels, x, y, highlight)
+}
+
+// The same, but a part that collides is drawn whole in its default place.
+pub fn Label.draw_highlighted_despite_collisions(
+  self,
+  screen: Screen,
+  edit pixels: [u8],
+  x: Int,
+  y: Int,
+  highlight: Highlight,
+) fails DrawError | HighlightError {
+  @check_room(screen, pixels.size, x, y)
+  bar = @bar(highlight) else return
+  if not screen.fits(bar, x, y) { fail HighlightError.bar_does_not_fit(bar) }
+
+  // Outside the bar, a mark would be background on the background, and so be lost.
+  if @bounds is some(ink) and bar.union(ink) != bar { fail HighlightError.ink_outside_bar(ink) }
+
+  screen.fill(edit pixels, bar.moved(x, y))
+  stamp_rows(
+    @font.value,
+    @slots[..@size],
+    @rows[..@row_count],
+    screen.reversed(),
+    edit pixels,
+    x,
+    y,
+  )
 }
 
 fn stamp_rows(

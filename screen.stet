@@ -69,6 +69,41 @@ internal inline fn Screen.stamp(self, edit pixels: [u8], bitmap: Bitmap, x: Int,
   }
 }
 
+// The same screen with the other kind of ink, so that what's drawn on it shows here as background.
+internal fn Screen.reversed(self) -> Screen {
+  Screen { ..self, ink: if @ink == :ones { :zeros } else { :ones } }
+}
+
+// Inks every pixel of a rectangle.
+internal fn Screen.fill(self, edit pixels: [u8], area: Rect) {
+  proved require pixels.size >= @stride * @height and @has_room(area, 0, 0) and not area.is_empty()
+
+  for row in area.top..area.bottom {
+    first = 8 * row * @stride
+    @fill_run(edit pixels, first + area.left, first + area.right)
+  }
+}
+
+// Inks a run of pixels, which are counted from the start of the buffer.
+fn Screen.fill_run(self, edit pixels: [u8], from: Int, end: Int) {
+  proved require 0 <= from <= end <= 8 * pixels.size
+
+  var at = from
+  while at < end {
+    shift = at % 8
+    count = min(end - at, 64 - shift)
+    @stamp_row(edit pixels, at / 8, run_mask(shift, count))
+    at += count
+  }
+}
+
+// Returns a mask with ink in `count` columns, starting at `first`.
+fn run_mask(first: Int, count: Int) -> u64 {
+  proved require 0 <= first and 1 <= count <= 64 - first
+
+  (u64.max_value() <<% (64 - count)) >> first
+}
+
 // Adds the ink of a mask to the eight bytes from `start`, or to as many of them as there are.
 inline fn Screen.stamp_row(self, edit pixels: [u8], start: Int, mask: u64) {
   proved require 0 <= start <= pixels.size

@@ -20,4 +20,10 @@ test "so does a highlight's" {
   expect "{HighlightError.rise_too_large(6)}"
     == "the rise has to be less than the pitch, which is 6"
   expect "{HighlightError.bar_too_large}" == "the bar's width or height wouldn't fit in an Int"
+
+  area = Rect { left: -1, top: -4, right: 9, bottom: 3 }
+  expect "{HighlightError.bar_does_not_fit(area)}"
+    == "a bar of 10 by 7 pixels would be clipped there"
+  expect "{HighlightError.ink_outside_bar(area)}"
+    == "the bar doesn't cover the ink, which is 7 pixels tall from y = -4"
 }
