@@ -1,10 +1,10 @@
 // Checks random labels against a plain version of wrapping, which makes a new line for each try at
-// a row, and compares every pair of pixels.
+// a row, and compares every pair of pixels. It draws a highlight one pixel at a time.
 
 import random { Rng }
 import stackedmarks {
-  Alignment, Bitmap, Field, FieldError, Font, Label, Letter, Line, Part, PieceId, Placement, Row,
-  Screen,
+  Alignment, Bitmap, Field, FieldError, Font, Highlight, Label, Letter, Line, Part, PieceId,
+  Placement, Rect, Row, Screen,
 }
 import ./helpers { bounds_of, collisions, label_collisions, parts_of }
 import ./plain { Pixel, Sample }
@@ -210,11 +210,111 @@ fn expect_picture(label: Label, ink: [Pixel]) {
   expect drawn == expected
 }
 
-data Tally { refused: Int = 0, dropped: Int = 0, at_pitch: Int = 0 }
+// Highlights the label over noise, at a random place on a screen that may be a little too small.
+fn expect_highlight(
+  label: Label,
+  rows: [PlainRow],
+  field: Field,
+  edit rng: Rng,
+  edit tally: Tally,
+) {
+  (rise, margin) = (rng.below(min(field.pitch, 6) + 1), rng.below(4))
+  highlight = Highlight { rise: u8(rise), margin: u8(margin) }
+  last = rows.last() else {
+    expect label.bar(highlight) is none
+    return
+  }
+
+  if rise >= field.pitch {
+    expect label.bar(highlight) fails :rise_too_large(_)
+    return
+  }
+
+  bar = Rect {
+    left: -margin,
+    top: -rise,
+    right: field.width + margin,
+    bottom: last.y + field.pitch - rise,
+  }
+
+  expect label.bar(highlight) == bar
+
+  (x, y) = (margin - 1 + rng.below(12), rise - 1 + rng.below(12))
+  (width, height) = (x + bar.right - 1 + rng.below(12), y + bar.bottom - 1 + rng.below(12))
+  screen = Screen {
+    width: u16(max(width, 0)),
+    height: u16(max(height, 0)),
+    stride: u16(width / 8 + 1 + rng.below(3)),
+    ink: if rng.chance(0.5) { :ones } else { :zeros },
+  }
+
+  var drawn = List.filled_by(screen.byte_count() + rng.below(9), _ => u8(rng.below(256)))
+  var expected = copy drawn
+  (ink, filled) = (rows.flat_map(row => row.ink), pixels_of(bar))
+  if moved(ink, x, y).any(pixel => is_off(screen, pixel)) {
+    expect label.draw_highlighted_despite_collisions(
+      screen,
+      edit drawn,
+      x,
+      y,
+      highlight,
+    ) fails :does_not_fit(_)
+  } else if moved(filled, x, y).any(pixel => is_off(screen, pixel)) {
+    expect label.draw_highlighted_despite_collisions(
+      screen,
+      edit drawn,
+      x,
+      y,
+      highlight,
+    ) fails :bar_does_not_fit(_)
+  } else if ink.any(pixel => not bar.has(pixel.x, pixel.y)) {
+    expect label.draw_highlighted_despite_collisions(
+      screen,
+      edit drawn,
+      x,
+      y,
+      highlight,
+    ) fails :ink_outside_bar(_)
+    tally.uncovered += 1
+  } else {
+    label.draw_highlighted_despite_collisions(screen, edit drawn, x, y, highlight)
+    for pixel in moved(filled, x, y) { set_bit(screen, edit expected, pixel, screen.ink == :ones) }
+    for pixel in moved(ink, x, y) { set_bit(screen, edit expected, pixel, screen.ink == :zeros) }
+    tally.highlighted += 1
+  }
+
+  expect drawn == expected
+}
+
+fn pixels_of(area: Rect) -> List<Pixel> {
+  var pixels = List<Pixel>()
+  for y in area.top..area.bottom {
+    for x in area.left..area.right { pixels.push(Pixel { x, y }) }
+  }
+
+  pixels
+}
+
+fn is_off(screen: Screen, pixel: Pixel) -> Bool {
+  not (0 <= pixel.x < screen.width and 0 <= pixel.y < screen.height)
+}
+
+fn set_bit(screen: Screen, edit pixels: [u8], pixel: Pixel, is_one: Bool) {
+  (at, bit) = (pixel.y * screen.stride + pixel.x / 8, u8(128) >> (pixel.x % 8))
+  pixels[at] = if is_one { pixels[at] | bit } else { pixels[at] & ~bit }
+}
+
+data Tally {
+  refused: Int = 0,
+  dropped: Int = 0,
+  at_pitch: Int = 0,
+  highlighted: Int = 0,
+  uncovered: Int = 0,
+}
 
 // One label is used for several fields, so this also shows that nothing is left over.
 fn check(sample: Sample, seed: Int, edit tally: Tally) {
-  var rng = random.new(~seed)
+  var rng = random.new(~seed), highlight_rng = random.new(seed ^ 1)
   plain_label = random_label(sample, edit rng)
   parts = plain_label.parts(0, plain_label.clusters.size)
   var label = Label.new(plain_label.font, parts.size)
@@ -238,6 +338,7 @@ fn check(sample: Sample, seed: Int, edit tally: Tally) {
 
     expect_parts(label, rows)
     expect_picture(label, rows.flat_map(row => row.ink))
+    expect_highlight(label, rows, field, edit highlight_rng, edit tally)
     for number in 1..rows.size {
       if rows[number].y - rows[number - 1].y > field.pitch {
         tally.dropped += 1
@@ -261,4 +362,5 @@ test "so are a thousand fixed ones, which have plenty of each outcome" {
   var tally = Tally {}
   for seed in 0..1000 { check(random_sample(seed), seed, edit tally) }
   expect tally.refused > 300 and tally.dropped > 300 and tally.at_pitch > 300
+  expect tally.highlighted > 300 and tally.uncovered > 300
 }
