@@ -70,7 +70,7 @@ That prints गें. The dot would have touched the vowel, so it was nudged to
     ##..#...
     ....#...
 
-demo/ has a small Nepali font and draws a form's labels, one of them wrapped, as in
+demo/ has a small Nepali font and draws a form's labels, plain, wrapped and highlighted, as in
 demo/expected.txt. Build it with `stet build demo/main.stet -o tmp/demo`, and run `tmp/demo`.
 
 | Call | What it does |
@@ -140,6 +140,58 @@ That prints:
 | `label.row_of(i)` | Gives a part's row, or none for a space at a break or at either end. |
 | `label.bounds`, `placement`, `collision`, `each_collision` | As for a line. Positions are the field's, and parts are numbered through the whole label. |
 | `label.draw`, `draw_despite_collisions` | As for a line, given the field's left edge and the first headline's top. A refusal draws no row. |
+
+## Highlighting a label
+
+To show that a field has the focus, draw its label as background on a bar of ink. The bar spans the
+field and a `margin` on each side. It starts `rise` pixels above the first headline, and ends where a
+further row's bar would start, so every label of one row gets a bar that's one pitch tall.
+
+```stet
+import local/stackedmarks { Bitmap, Field, Font, Highlight, Label, Letter, Part, Screen }
+
+fn main() {
+  var font = Font.new()
+  art = "####### .#..#.. .#..#.. ##..#.. ....#.."
+  ga = font.add_letter(Letter { bitmap: Bitmap.from_art(art), advance: 7 })
+  var label = Label.new(Frozen.of(font), capacity: 64)
+  label.lay_out([Part { piece: ga, cluster: 0 }], Field { width: 14, pitch: 8 })
+  var pixels = [u8(0); 16]
+
+  // The rise has to cover your highest mark, and the rest of the pitch your lowest ink.
+  highlight = Highlight { rise: 2, margin: 1 }
+  bar = label.bar(highlight) else return
+  label.draw_highlighted(Screen.new(16, 8), edit pixels, -bar.left, -bar.top, highlight)
+  for row in pixels.chunks(2) {
+    bits = row.map(byte => byte.to_radix(2, 8)).join("")
+    Console.print(bits.replace("0", ".").replace("1", "#"))
+  }
+}
+```
+
+That prints:
+
+    ################
+    ################
+    #.......########
+    ##.##.##########
+    ##.##.##########
+    #..##.##########
+    #####.##########
+    ################
+
+| Call | What it does |
+|-|-|
+| `label.bar(highlight)` | Gives the bar's `Rect` in the field's positions, or none if the label has no rows. Use `bar.has(x, y)` to test a tap. It fails with a `HighlightError` if the rise isn't less than the pitch, or the bar's width or height wouldn't fit in an Int. |
+| `label.draw_highlighted` | Takes the same position as `draw`, and replaces whatever was under the bar. It fails, and draws nothing, with `draw`'s `DrawError`, or else with a `HighlightError` if `bar` fails, the bar is partly off the screen, or any ink is outside the bar. |
+| `label.draw_highlighted_despite_collisions` | The same, but draws marks that collide in their default places. |
+
+**The bar doesn't grow to fit the ink.** A mark above or below it would be background on the
+background, so that draw is refused with `ink_outside_bar`. Give it a greater rise or pitch. Ink may
+touch the bar's edge, but it's easier to read with a pixel to spare.
+
+A plain draw only adds ink, so clear the bar's rectangle before you draw a label that has lost the
+focus.
 
 ## What's proved
 
@@ -218,7 +270,7 @@ For labels, these are tested by examples, and most against a plain version in te
 - That a piece is blank just if it has no ink and no headline.
 - That a row has the very same pixels as a new `Line` of its parts.
 
-slow/install.sh follows both examples in new projects, with nothing cached. It takes a few minutes, so
+slow/install.sh follows each example in new projects, with nothing cached. It takes a few minutes, so
 `stet test` doesn't run it.
 
 ## What's checked at run time

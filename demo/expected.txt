@@ -8,6 +8,7 @@
   part 3 took variant 0
   part 5 was nudged by 1, 0
 तपाईंको पूरा नाम (your full name), centered in 64: 2 rows
+तपाईंको पूरा नाम (your full name), highlighted: a bar of 68 by 40
 
                          ▄▀▀ ▄▄        ▀▀▄
                          ▀▄  ▀▀           ▀▄
@@ -69,4 +70,25 @@
                   █     ▀▄  █            █  █        █
                 ▄▀▀▄
                  ▀▀ ▀▄
+
+  ████████████████████████████████████▀▀███████████▀▀█████████████████
+  ███████████████████████████████████ ███  ██████████▄▀███████████████
+  ████████████▀▀▀▀▀▀▀▀▀▀▀▀▀▀▀▀▀▀▀▀▀▀▀▀ ▀▀▀▀▀▀▀▀▀▀▀▀▀▀▀▀ ▀█████████████
+  ██████████████████ ███ ███ ██ ████▀▀ ██████▀▀█ ██████ ██████████████
+  █████████████▀▄▄▄▄ ███ ███ ██ ███▄▀▀▀█████ ██▄ ▀▄▄▀██ ██████████████
+  █████████████ ████ ████▄▄▄ ██ ███▀▀▀▀▄████▄▀▀▄ ███ ██ ██████████████
+  ██████████████▄▀██ ███████ ██ ███▄▄▀▀█████████ ██▄███ ██████████████
+  ████████████████████████████████████████████████████████████████████
+  ████████████████████████████████████████████████████████████████████
+  ████████████████████████████████████████████████████████████████████
+  ████████████████████████████████████████████████████████████████████
+  ████████████████████████████████████████████████████████████████████
+  █████████████▀▀▀▀▀▀▀▀▀▀▀▀▀▀▀▀▀█████▀▀▀▀▀▀▀▀▀▀▀▀▀▀▀▀▀▀▀▀█████████████
+  ██████████████ ███ ██████ ██ ████████████ ██ ████ ███ ██████████████
+  ██████████████ ███ ███▀▀▀▄██ ███████▀▀▀▀▀ ██ ███▀ ▀▀▀ ██████████████
+  ███████████████▄▄▄ ███▄ ████ ███████▄ ███ ██ ███▄ ███ ██████████████
+  ██████████████████ █████▄▀██ ████████████ ██ ████████ ██████████████
+  ████████████████▀▄▄▀████████████████████████████████████████████████
+  █████████████████▄▄█▄▀██████████████████████████████████████████████
+  ████████████████████████████████████████████████████████████████████
 

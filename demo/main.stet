@@ -1,6 +1,6 @@
 // Draws the labels of a Nepali form on a monochrome screen, and prints the screen.
 
-import stackedmarks { Field, Label, Line, Screen }
+import stackedmarks { Field, Highlight, Label, Line, Screen }
 import ./nepali
 
 // Each label's meaning, and its clusters in the order that they're drawn.
@@ -17,7 +17,7 @@ const margin = 2
 
 fn main() {
   typeface = nepali.load()
-  screen = Screen.new(96, 124)
+  screen = Screen.new(96, 166)
   var pixels = List.filled(screen.byte_count(), u8(0))
   var line = Line.new(typeface.font, 32)
 
@@ -41,6 +41,15 @@ fn main() {
   if label.bounds is some(bounds) {
     label.draw(screen, edit pixels, margin, top - bounds.top)
     Console.print("{labels[0].0}, centered in {field.width}: {label.row_count} rows")
+    top += bounds.height() + margin
+  }
+
+  // And once more, as it looks when it has the focus. This pitch leaves room for all of its marks.
+  label.lay_out(typeface.spell(labels[0].1), Field { ..field, pitch: 20 })
+  highlight = Highlight { rise: 5, margin: 2 }
+  if label.bar(highlight) is some(bar) {
+    label.draw_highlighted(screen, edit pixels, margin - bar.left, top - bar.top, highlight)
+    Console.print("{labels[0].0}, highlighted: a bar of {bar.width()} by {bar.height()}")
   }
 
   print_screen(screen, pixels)

@@ -1,4 +1,4 @@
-import stackedmarks { Highlight, Rect }
+import stackedmarks { Rect }
 import system { FakeLog, FakeStdout }
 
 const expected: [u8] = embed "expected.txt"

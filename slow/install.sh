@@ -54,8 +54,10 @@ sed 's/from_art("#", /from_bytes([128], 1, /' "$work/example.stet" > src/main.st
 expect_success grep -q from_bytes src/main.stet
 expect_picture
 
-read_example "Wrapping a label"
-cp "$work/example.stet" src/main.stet
-expect_picture
+for section in "Wrapping a label" "Highlighting a label"; do
+  read_example "$section"
+  cp "$work/example.stet" src/main.stet
+  expect_picture
+done
 
 expect_success stet prove deps
