@@ -388,7 +388,8 @@ pub fn Label.draw_highlighted_despite_collisions(
   )
 }
 
-fn stamp_rows(
+// This is inline so that a plain draw is no slower in a program that also highlights.
+inline fn stamp_rows(
   font: Font,
   slots: [Slot],
   rows: [RowSlot],
