@@ -1,7 +1,7 @@
 // Times ordinary labels, and then lines that are far longer or more crowded than any label.
 
 import stackedmarks {
-  Anchor, Bitmap, Field, Font, Label, Letter, Line, Mark, Nudge, Part, PieceId, Screen,
+  Anchor, Bitmap, Field, Font, Highlight, Label, Letter, Line, Mark, Nudge, Part, PieceId, Screen,
 }
 import extra/timing
 import ../demo/nepali { Typeface }
@@ -33,7 +33,8 @@ fn time_labels(typeface: Typeface) {
   var line = Line.new(typeface.font, 64), drawn = Line.new(typeface.font, 64)
   (clear, crowded) = (typeface.spell(clear_label), typeface.spell(crowded_label))
   drawn.lay_out(clear)
-  var label = Label.new(typeface.font, 64)
+  var label = Label.new(typeface.font, 64), focused = Label.new(typeface.font, 64)
+  focused.lay_out(clear, Field { width: 64, pitch: 20 })
 
   xs = timing.inputs(List.filled_by(64, x => 7 * x))
   report = timing.run((edit bench) => {
@@ -54,6 +55,11 @@ fn time_labels(typeface: Typeface) {
 
     bench.time("draw {clear.size} parts", xs, x => {
       drawn.draw(screen, edit pixels, x, 10 + x)
+      pixels[(10 + x) * screen.stride + x / 8]
+    })
+
+    bench.time("highlight {clear.size} parts", xs, x => {
+      focused.draw_highlighted(screen, edit pixels, 2 + x, 10 + x, Highlight { rise: 5, margin: 2 })
       pixels[(10 + x) * screen.stride + x / 8]
     })
   })
