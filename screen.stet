@@ -71,14 +71,23 @@ internal inline fn Screen.stamp(self, edit pixels: [u8], bitmap: Bitmap, x: Int,
 
 // The same screen with the other kind of ink, so that what's drawn on it shows here as background.
 internal fn Screen.reversed(self) -> Screen {
+  claim result.width == @width and result.height == @height and result.stride == @stride
+  claim result.ink != @ink
+
   Screen { ..self, ink: if @ink == :ones { :zeros } else { :ones } }
 }
 
 // Inks every pixel of a rectangle.
 internal fn Screen.fill(self, edit pixels: [u8], area: Rect) {
   proved require pixels.size >= @stride * @height and @has_room(area, 0, 0) and not area.is_empty()
+  claim never panics
+  claim terminates
+  claim @adds_area(old pixels, pixels, area)
 
   for row in area.top..area.bottom {
+    invariant @adds_area(old pixels, pixels, Rect { ..area, bottom: row })
+
+    proof run_lands(self, pixels.size, area, row)
     first = 8 * row * @stride
     @fill_run(edit pixels, first + area.left, first + area.right)
   }
@@ -87,9 +96,15 @@ internal fn Screen.fill(self, edit pixels: [u8], area: Rect) {
 // Inks a run of pixels, which are counted from the start of the buffer.
 fn Screen.fill_run(self, edit pixels: [u8], from: Int, end: Int) {
   proved require 0 <= from <= end <= 8 * pixels.size
+  claim never panics
+  claim terminates
+  claim @adds_run(old pixels, pixels, from, end)
 
   var at = from
   while at < end {
+    decreases end - at
+    invariant from <= at <= end and @adds_run(old pixels, pixels, from, at)
+
     shift = at % 8
     count = min(end - at, 64 - shift)
     @stamp_row(edit pixels, at / 8, run_mask(shift, count))
@@ -100,6 +115,11 @@ fn Screen.fill_run(self, edit pixels: [u8], from: Int, end: Int) {
 // Returns a mask with ink in `count` columns, starting at `first`.
 fn run_mask(first: Int, count: Int) -> u64 {
   proved require 0 <= first and 1 <= count <= 64 - first
+  claim every column: Int {
+    has_column(result, column) == (first <= column < first + count)
+  } by {
+    if 0 <= column < 64 { column_of_a_run(first, count, column) }
+  }
 
   (u64.max_value() <<% (64 - count)) >> first
 }
@@ -147,6 +167,27 @@ pub spec fn Screen.row_of(self, at: Int) -> Int {
 pub spec fn Screen.column_of(self, at: Int, bit: Int) -> Int {
   opaque
   8 * (at % max(Int(@stride), 1)) + bit
+}
+
+// Whether each pixel of a buffer shows ink just if it did before, or is in `area`.
+internal spec fn Screen.adds_area(self, before: [u8], after: [u8], area: Rect) -> Bool {
+  after.size == before.size and every at in 0..after.size {
+    every bit in 0..8 {
+      @shows_ink(after[at], bit)
+        == (@shows_ink(before[at], bit)
+          or (area.left <= @column_of(at, bit) < area.right
+            and area.top <= @row_of(at) < area.bottom))
+    }
+  }
+}
+
+// The same, for a run of pixels that are counted from the start of the buffer.
+spec fn Screen.adds_run(self, before: [u8], after: [u8], from: Int, end: Int) -> Bool {
+  after.size == before.size and every at in 0..after.size {
+    every bit in 0..8 {
+      @shows_ink(after[at], bit) == (@shows_ink(before[at], bit) or from <= 8 * at + bit < end)
+    }
+  }
 }
 
 internal spec fn Screen.has_room(self, bounds: Rect, x: Int, y: Int) -> Bool {

@@ -82,3 +82,38 @@ proof fn row_lands(
     if 0 <= column < 64 { shifting_a_row(bitmap.rows[index], left % 8, column) }
   }
 }
+
+proof fn column_of_a_run(first: Int, count: Int, column: Int) {
+  require 0 <= first < 64, 1 <= count <= 64 - first, 0 <= column < 64
+  claim ((((u64.max_value() <<% (64 - count)) >> first) >> (63 - column)) & 1 == 1)
+    == (first <= column < first + count) by bits
+}
+
+// The run for one of an area's rows is in the buffer, and has just that row's pixels.
+proof fn run_lands(screen: Screen, size: Int, area: Rect, row: Int) {
+  require screen.has_room(area, 0, 0), area.left < area.right, area.top <= row < area.bottom
+  require size >= screen.stride * screen.height
+
+  spec first = 8 * row * screen.stride
+
+  claim 0 <= first and first + area.right <= 8 * size
+  claim every at in 0..size {
+    every bit in 0..8 {
+      (first + area.left <= 8 * at + bit < first + area.right)
+        == (screen.row_of(at) == row and area.left <= screen.column_of(at, bit) < area.right)
+    }
+  }
+}
+
+// A screen with the other kind of ink has the same pixels, and shows each as its opposite.
+internal proof fn reversing(screen: Screen, other: Screen) {
+  require other.stride == screen.stride, other.ink != screen.ink
+  claim every byte: u8 {
+    every bit in 0..8 { other.shows_ink(byte, bit) != screen.shows_ink(byte, bit) }
+  }
+
+  claim every at: Int { other.row_of(at) == screen.row_of(at) }
+  claim every at: Int {
+    every bit in 0..8 { other.column_of(at, bit) == screen.column_of(at, bit) }
+  }
+}
