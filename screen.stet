@@ -85,6 +85,7 @@ internal fn Screen.fill(self, edit pixels: [u8], area: Rect) {
   claim @adds_area(old pixels, pixels, area)
 
   for row in area.top..area.bottom {
+    // The rows above this one are filled.
     invariant @adds_area(old pixels, pixels, Rect { ..area, bottom: row })
 
     proof run_lands(self, pixels.size, area, row)
@@ -117,8 +118,6 @@ fn run_mask(first: Int, count: Int) -> u64 {
   proved require 0 <= first and 1 <= count <= 64 - first
   claim every column: Int {
     has_column(result, column) == (first <= column < first + count)
-  } by {
-    if 0 <= column < 64 { column_of_a_run(first, count, column) }
   }
 
   (u64.max_value() <<% (64 - count)) >> first

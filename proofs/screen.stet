@@ -83,12 +83,6 @@ proof fn row_lands(
   }
 }
 
-proof fn column_of_a_run(first: Int, count: Int, column: Int) {
-  require 0 <= first < 64, 1 <= count <= 64 - first, 0 <= column < 64
-  claim ((((u64.max_value() <<% (64 - count)) >> first) >> (63 - column)) & 1 == 1)
-    == (first <= column < first + count) by bits
-}
-
 // The run for one of an area's rows is in the buffer, and has just that row's pixels.
 proof fn run_lands(screen: Screen, size: Int, area: Rect, row: Int) {
   require screen.has_room(area, 0, 0), area.left < area.right, area.top <= row < area.bottom
