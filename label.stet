@@ -11,8 +11,8 @@ import ./font { Font }
 import ./geometry { Rect, nowhere }
 import ./highlight { Highlight, HighlightError }
 import ./label_promises {
-  Edges, edges_of, reverses_rows, adds_rows, aligned_rows_stay_in, is_aligned, is_bounds_of_rows,
-  is_inked_by, is_inked_by_any, is_stacked, rows_keep_apart, stacked_rows_keep_apart,
+  Edges, adds_rows, aligned_rows_stay_in, edges_of, is_aligned, is_bounds_of_rows, is_inked_by,
+  is_inked_by_any, is_stacked, reverses_rows, rows_keep_apart, stacked_rows_keep_apart,
   stays_in_field,
 }
 import ./line {
