@@ -3,8 +3,9 @@
 Assembles letter clusters from your bitmap pieces, for scripts such as Devanagari that hang letters
 from a headline and add marks above and below. It keeps the headline unbroken, moves a mark that
 collides to a narrower variant or by a small nudge, reports the collisions that it can't resolve,
-wraps a label into a field, and draws on a screen with one bit for each pixel. It doesn't read
-Unicode or reorder text: you give it clusters in the order that they're drawn.
+wraps a label into a field, and draws it plain or highlighted on a screen with one bit for each
+pixel. It doesn't read Unicode or reorder text: you give it clusters in the order that they're
+drawn.
 
 ## Using it
 
@@ -144,8 +145,8 @@ That prints:
 ## Highlighting a label
 
 To show that a field has the focus, draw its label as background on a bar of ink. The bar spans the
-field and a `margin` on each side. It starts `rise` pixels above the first headline, and ends where a
-further row's bar would start, so every label of one row gets a bar that's one pitch tall.
+field and a `margin` on each side. It starts `rise` pixels above the first headline, and ends where
+a further row's bar would start, so every label of one row gets a bar that's one pitch tall.
 
 ```stet
 import local/stackedmarks { Bitmap, Field, Font, Highlight, Label, Letter, Part, Screen }
@@ -245,6 +246,20 @@ in label_promises.stet and row.stet.
   below the last, where its row is clear below all earlier rows. No ink or opening of one row is
   within the clearance of another row's.
 
+These hold for every highlight, and are claims on `Label` too.
+
+- **The bar** has the edges that are described above, in the field of the latest layout, and is none
+  just if the label has no rows. `bar` is refused exactly when there are rows, and the rise isn't
+  less than the pitch or the bar's width or height wouldn't fit in an Int.
+- **Refusals.** A highlighted draw fails with a `DrawError` exactly when the plain draw would.
+  Otherwise it's refused exactly when there's a bar, and its rise is too large, it's partly off the
+  screen or some ink is outside it. A refusal leaves the buffer as it was.
+- **Drawing.** Otherwise the label's ink shows as background and the rest of the bar as ink, with
+  either kind of `Ink`, and no other bit of the buffer changes.
+- **No ink is lost.** All of a highlighted label's ink is on its bar, and all of that is on the
+  screen.
+- `bar` and both highlighted draws always end, never panic and allocate no memory.
+
 What's said of `each_collision` is proved with one closure, which only counts (proved.stet). Yours
 may fail, panic or allocate.
 
@@ -269,6 +284,7 @@ For labels, these are tested by examples, and most against a plain version in te
 - When a label fails with a `FieldError`, and which part any failure names.
 - That a piece is blank just if it has no ink and no headline.
 - That a row has the very same pixels as a new `Line` of its parts.
+- Which reason a refused highlight gives, and what that holds (tests/highlighting.tests).
 
 slow/install.sh follows each example in new projects, with nothing cached. It takes a few minutes, so
 `stet test` doesn't run it.
@@ -290,3 +306,6 @@ largest size, with 867 choices each and no way out, take 50 ms.
 Wrapping the 17 parts into two rows takes 1 µs, and the 950,000 take 0.5 s in a narrow field or a
 wide one. A label's time grows in step with its number of words. It takes about three times the
 memory of a line with the same capacity.
+
+Highlighting the 17 parts on a bar of 68 by 40 takes 0.4 µs. A million words on a bar that fills a
+screen of 65,535 by 65,535 take half a second, layout included (test/largest_bar.stet).
