@@ -206,27 +206,30 @@ choices.stet.
 - **Pieces.** Otherwise the line has every piece that it was given, in order. A letter has just the
   ink of its bitmap and its headline, and a mark has one of its bitmaps, nudged within its limits.
   `placement(i)` says which bitmap, and which nudge.
-- **Attachment.** Each mark belongs to the last letter before it, in its own cluster, and its
-  default place is on the latest anchor that's offered for it there. No nudge or variant takes its
-  origin, the middle of its ink or the whole of its ink sideways off that letter, or further off
-  than its font put it. Up and down, only its nudge limits hold it.
+- **Attachment.** Each mark belongs to the last letter before it, in its own cluster. Its default
+  place is on that letter's anchor, or on the last earlier mark there that has the same anchor. No
+  nudge or variant takes its origin, the middle of its ink or the whole of its ink sideways off that
+  letter, or further off than its font put it. Up and down, only its nudge limits hold it.
 - **Defaults.** A mark is in its default place if that was clear before anything moved, or is clear
-  at the end. Otherwise it has the first of its choices that's clear and on its letter. It's only
-  left colliding if it has no such choice, and is then in its default place.
-- **Collisions.** `line.collision` is two parts whose ink collides, and is none just if no two do.
-  `placement(i).collides` is true just of the parts that collide, and `each_collision` reports each
-  such pair once, and no other.
-- **The headline** has ink in all of its rows across each letter that has one, except at a declared
-  opening, and across the gap between two such letters. No mark has ink in an opening, unless it's
-  reported as colliding. A neighboring letter's ink may still overhang one.
+  at the end. Otherwise it takes its first choice of variant and nudge that's on its letter, and
+  clear of where the other parts ended up. If there's none, it stays in its default place and
+  collides, even if moving other marks could have made room.
+- **Collisions.** `line.collision` gives two parts that collide, or none if no two do.
+  `placement(i).collides` says whether a part collides, and `each_collision` reports each colliding
+  pair once, and no other. **Not every overlap is a collision.** The letters of one cluster may
+  overlap, and a letter's headline may run over a neighboring letter or digit.
+- **The headline** is unbroken, at its full thickness, across each letter that has one and across
+  the gap between two such letters. The exception is an opening that a letter declares. No mark has
+  ink in an opening, unless it's reported as colliding. A neighboring letter that overhangs can fill
+  one, and that isn't reported.
 - **Bounds.** All of a line's ink is inside its bounds, and there's ink against each edge. The same
   is true of each part's bounds.
 - **Drawing** is refused exactly when the buffer is too small, some ink would be off the screen, or
   (for `draw`) there's a collision. A refusal leaves the buffer as it was. Otherwise every pixel of
   the line's ink shows, with either kind of `Ink`, and no other bit of the buffer changes.
 - **No panic and no hang.** Reading a bitmap, adding a piece, laying out, drawing and
-  `each_collision` always end, and never panic unless memory runs out. Nor do `has_ink` and
-  `placement` panic. Their indexes and sums may still have a test at run time, which can't fail.
+  `each_collision` always end, and never panic unless memory runs out. How long they take isn't
+  proved. `has_ink` never panics, and nor does `placement` for a part that the line has.
 - **No allocation.** `lay_out`, `placement`, `has_ink`, `each_collision` and both ways to draw
   allocate no memory. The compiler checks this.
 
@@ -236,28 +239,31 @@ in label_promises.stet and row.stet.
 - **Each row keeps all that's said above of a line's** pieces, attachment, defaults, collisions,
   headline and bounds. What's said of bounds, reporting collisions, drawing, panics, hangs and
   allocation holds for the whole label too.
-- **Refusals.** A label fails with a `LayoutError` exactly when a line would. Any refusal leaves it
+- **Refusals.** A label fails with a `LayoutError` exactly when a line would. It may also fail with
+  a `FieldError`, and it's only tested that a label which fits never does. Any refusal leaves it
   empty.
-- **Words.** Otherwise every word is in one row, whole and in order. A row starts and ends with a
-  word, and only spaces are in no row.
+- **Words.** If the label isn't refused, every word is in one row, whole and in order. A row starts
+  and ends with a word, and only spaces are in no row.
 - **The field.** All of the ink is inside the field's width, and each row with ink is aligned as
   asked.
-- **Stacking.** The first headline is at 0, and each later one is at the first place, from a pitch
-  below the last, where its row is clear below all earlier rows. No ink or opening of one row is
+- **Stacking.** The first headline is at 0. Each later one is a pitch below the one before, or just
+  as much lower as its row needs to be clear below all earlier rows. No ink or opening of one row is
   within the clearance of another row's.
 
 These hold for every highlight, and are claims on `Label` too.
 
-- **The bar** has the edges that are described above, in the field of the latest layout, and is none
-  just if the label has no rows. `bar` is refused exactly when there are rows, and the rise isn't
-  less than the pitch or the bar's width or height wouldn't fit in an Int.
-- **Refusals.** A highlighted draw fails with a `DrawError` exactly when the plain draw would.
-  Otherwise it's refused exactly when there's a bar, and its rise is too large, it's partly off the
-  screen or some ink is outside it. A refusal leaves the buffer as it was.
+- **The bar** has the edges that are described above, in the field of the latest layout. A label
+  with no rows has no bar. For any other, `bar` is refused exactly when the rise isn't less than the
+  pitch, or the bar's width or height wouldn't fit in an Int.
+- **Refusals.** A highlighted draw fails with a `DrawError` exactly when the plain draw would. It's
+  also refused if the label has rows and the rise isn't less than the pitch, the bar is partly off
+  the screen, or some ink is outside the bar. Nothing else is refused, and a refusal leaves the
+  buffer as it was.
 - **Drawing.** Otherwise the label's ink shows as background and the rest of the bar as ink, with
   either kind of `Ink`, and no other bit of the buffer changes.
-- **No ink is lost.** All of a highlighted label's ink is on its bar, and all of that is on the
-  screen.
+- **No ink is off the bar,** and none of the bar is off the screen. That's checked on every draw, so
+  a label that can be drawn plain may still be refused. Ink on the bar's very edge is allowed, and
+  merges with the background around the bar.
 - `bar` and both highlighted draws always end, never panic and allocate no memory.
 
 What's said of `each_collision` is proved with one closure, which only counts (proved.stet). Yours
@@ -291,8 +297,8 @@ slow/install.sh follows each example in new projects, with nothing cached. It ta
 
 ## What's checked at run time
 
-A caller's mistake panics: asking for the placement of a part that the line doesn't have, a number
-that's outside its type's range, a `Screen` that's wider than its stride, or arithmetic that
+A caller's mistake panics: asking about a part or a row that the line or the label doesn't have, a
+number that's outside its type's range, a `Screen` that's wider than its stride, or arithmetic that
 overflows on a `Rect` of your own.
 
 ## Speed
