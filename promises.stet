@@ -135,7 +135,8 @@ spec fn headline_start(font: Font, slots: [Slot], index: Int) -> Int {
   }
 }
 
-// Whether no mark has ink in the opening of a letter's headline, unless it's flagged as colliding.
+// Whether no mark has ink in the opening of a letter's headline, or right across it, unless it's
+// flagged as colliding.
 internal spec fn openings_stay_open(font: Font, slots: [Slot]) -> Bool {
   opaque
   every mark in slots {
@@ -148,9 +149,10 @@ internal spec fn openings_stay_open(font: Font, slots: [Slot]) -> Bool {
 spec fn keeps_out_of_opening(font: Font, mark: Slot, letter: Slot) -> Bool {
   role = letter_role(font, letter) else return true
   :open(from, to) = role.headline else return true
-  every p: Pixel {
-    if from <= p.x - letter.x < to and 0 <= p.y < font.style.headline_thickness {
-      not mark.spot().has_ink(font, p.x, p.y)
-    }
-  }
+  (left, right, bottom) = (letter.x + from, letter.x + to, Int(font.style.headline_thickness))
+  (every p: Pixel {
+    if left <= p.x < right and 0 <= p.y < bottom { not mark.spot().has_ink(font, p.x, p.y) }
+  })
+    and (any x in left..right { not mark.spot().has_ink(font, x, -1) })
+    and (any x in left..right { not mark.spot().has_ink(font, x, bottom) })
 }

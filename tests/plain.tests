@@ -4,12 +4,12 @@
 pub data Pixel { x: Int, y: Int }
 
 // Anchors are named by their index. A letter offers all of them, and a mark may offer its own
-// again.
+// again. `opening` has the columns in which a letter that hangs is open.
 pub data PlainLetter {
   ink: List<Pixel>,
   advance: Int,
   hangs: Bool,
-  opening: Int?,
+  opening: List<Int>,
   anchors: List<Pixel>,
 }
 
@@ -30,14 +30,14 @@ pub data Sample { thickness: Int, gap: Int, clearance: Int, stacks: List<Stack> 
 // One place that a part may have. Form 0 is the usual one.
 pub data Option { form: Int, nudge: Pixel, ink: List<Pixel> }
 
-// The options are in order of preference. A letter has just one. `opening` is a column of the line.
+// The options are in order of preference. A letter has just one. `opening` has columns of the line.
 pub data PlainPart {
   cluster: Int,
   letter: Int,
   is_mark: Bool,
   is_detached: Bool = false,
   hangs: Bool = false,
-  opening: Int? = none,
+  opening: List<Int> = [],
   options: List<Option>,
 }
 
@@ -59,18 +59,13 @@ pub fn Sample.parts(self) -> List<PlainPart> {
     origin = Pixel { x: pen, y: 0 }
     var ink = letter.ink.map(pixel => pixel.plus(origin))
     for x in headline_start..pen + letter.advance {
-      if not letter.hangs or letter.opening == x - pen { continue }
+      if not letter.hangs or letter.opening.has(x - pen) { continue }
       for y in 0..@thickness { ink.push(Pixel { x, y }) }
     }
 
     owner = parts.size
     options: List<Option> = [Option { form: 0, nudge: still, ink }]
-    opening: Int? = if letter.hangs and letter.opening is some(column) {
-      pen + column
-    } else {
-      none
-    }
-
+    opening = if letter.hangs { letter.opening.map(column => pen + column) } else { [] }
     parts.push(PlainPart {
       cluster,
       letter: owner,
@@ -145,7 +140,7 @@ fn columns_of(ink: [Pixel]) -> (Int, Int) {
 
 // Whether two parts collide, when they have the given options.
 pub fn Sample.collide(self, a: PlainPart, a_option: Int, b: PlainPart, b_option: Int) -> Bool {
-  if @fills_opening(a, a_option, b) or @fills_opening(b, b_option, a) { return true }
+  if @closes_opening(a, a_option, b) or @closes_opening(b, b_option, a) { return true }
   for p in a.options[a_option].ink {
     for q in b.options[b_option].ink {
       distance = max((p.x - q.x).abs(), (p.y - q.y).abs())
@@ -166,13 +161,15 @@ pub fn Sample.collide(self, a: PlainPart, a_option: Int, b: PlainPart, b_option:
   false
 }
 
-fn Sample.fills_opening(self, mark: PlainPart, option: Int, letter: PlainPart) -> Bool {
-  mark.is_mark
-    and mark.options[option].ink.any(p => letter.opening == p.x and 0 <= p.y < @thickness)
+fn Sample.closes_opening(self, mark: PlainPart, option: Int, letter: PlainPart) -> Bool {
+  if not mark.is_mark or letter.opening.is_empty() { return false }
+  ink = mark.options[option].ink
+  ink.any(p => letter.opening.has(p.x) and 0 <= p.y < @thickness)
+    or [-1, @thickness].any(y => letter.opening.all(x => ink.has(Pixel { x, y })))
 }
 
 fn Sample.is_headline(self, part: PlainPart, pixel: Pixel) -> Bool {
-  part.hangs and 0 <= pixel.y < @thickness and part.opening != pixel.x
+  part.hangs and 0 <= pixel.y < @thickness and not part.opening.has(pixel.x)
 }
 
 // The parts that one would collide with if it had `option`, and the others had theirs in `chosen`.

@@ -3,7 +3,7 @@
 import stackedmarks { Ink, Line, Screen }
 import ./helpers { bounds_of, collisions }
 import ./plain { Pixel, PlainPart, Sample }
-import ./samples { extreme_sample, random_sample, real_line, sliding_sample }
+import ./samples { bridging_sample, extreme_sample, random_sample, real_line, sliding_sample }
 
 // Returns the option that each part took. It has to be one that the plain version allows.
 fn chosen_options(line: Line, parts: [PlainPart]) -> List<Int> {
@@ -68,13 +68,17 @@ fn expect_reports(line: Line, sample: Sample, parts: [PlainPart], chosen: [Int])
   }
 }
 
-// No mark is in a letter's opening, unless the caller is told that it collides.
+// No mark is in a letter's opening or right across it, unless the caller is told that it collides.
 fn expect_open_openings(line: Line, sample: Sample, parts: [PlainPart], chosen: [Int]) {
-  openings = parts.filter_map(part => part.opening)
+  openings = parts.map(part => part.opening).filter(columns => not columns.is_empty())
   for index, part in parts {
     if not part.is_mark or line.placement(index).collides { continue }
-    for pixel in part.options[chosen[index]].ink {
-      expect not (openings.has(pixel.x) and 0 <= pixel.y < sample.thickness)
+    ink = part.options[chosen[index]].ink
+    for columns in openings {
+      for y in -1..=sample.thickness {
+        blank = columns.count(x => not ink.has(Pixel { x, y }))
+        expect if 0 <= y < sample.thickness { blank == columns.size } else { blank > 0 }
+      }
     }
   }
 }
@@ -124,6 +128,7 @@ fn check(sample: Sample) -> Line {
 test "a random line keeps every rule" (seed: Int) {
   _ = check(random_sample(seed))
   _ = check(sliding_sample(seed))
+  _ = check(bridging_sample(seed))
 }
 
 test "so does one in a font with extreme settings" (seed: Int) {
@@ -151,4 +156,9 @@ test "so do a thousand fixed ones, which have plenty of each outcome" {
 test "and so do lines whose marks slide toward each other" {
   set_time_limit(120s)
   for seed in 0..4000 { _ = check(sliding_sample(seed)) }
+}
+
+test "and lines whose marks lie along the headline, near its openings" {
+  set_time_limit(120s)
+  for seed in 0..2000 { _ = check(bridging_sample(seed)) }
 }

@@ -34,11 +34,41 @@ pub fn sliding_sample(seed: Int) -> Sample {
       greatest_nudge: random_pixel(edit rng, 0, 4, 0, 0),
     })
 
-    letter = PlainLetter { ink: [], advance, hangs: true, opening: none, anchors }
+    letter = PlainLetter { ink: [], advance, hangs: true, opening: [], anchors }
     Stack { letter, marks, starts_cluster: true }
   })
 
   Sample { thickness: 1, gap: 0, clearance: pick(edit rng, 1, 3), stacks }
+}
+
+// Letters with wide openings, and flat marks that start near the headline, on either side of it.
+pub fn bridging_sample(seed: Int) -> Sample {
+  var rng = random.new(seed)
+  thickness = pick(edit rng, 1, 3)
+  stacks = List.filled_by(pick(edit rng, 1, 4), _ => {
+    advance = pick(edit rng, 1, 7)
+    from = rng.below(advance)
+    opening = List.filled_by(rng.below(advance - from + 1), at => from + at)
+    above = random_pixel(edit rng, 0, advance - 1, -2, -1)
+    below = random_pixel(edit rng, 0, advance - 1, thickness, thickness + 1)
+    marks = List.filled_by(rng.below(3), _ => PlainMark {
+      ..random_mark(edit rng),
+      forms: List.filled_by(pick(edit rng, 1, 2), _ => random_bar(edit rng)),
+    })
+
+    letter = PlainLetter { ink: [], advance, hangs: true, opening, anchors: [above, below] }
+    Stack { letter, marks, starts_cluster: rng.chance(0.7) }
+  })
+
+  Sample { thickness, gap: rng.below(2), clearance: rng.below(3), stacks }
+}
+
+// A row of ink through the origin, which may have holes.
+fn random_bar(edit rng: Rng) -> List<Pixel> {
+  left = -rng.below(5)
+  List
+    .filled_by(pick(edit rng, 1, 5) - left, at => Pixel { x: left + at, y: 0 })
+    .filter(pixel => pixel.x == 0 or rng.chance(0.9))
 }
 
 // Lines in fonts that use the whole range of each setting, so that marks are thrown far.
@@ -77,7 +107,7 @@ fn random_letter(edit rng: Rng) -> PlainLetter {
     random_pixel(edit rng, -overhang, advance - 1 + overhang, -overhang, 4 + overhang)
   })
 
-  opening: Int? = if rng.chance(0.2) { rng.below(advance) } else { none }
+  opening: List<Int> = if rng.chance(0.2) { [rng.below(advance)] } else { [] }
   above = random_pixel(edit rng, -1, advance, -3, -1)
   below = random_pixel(edit rng, -1, advance, 4, 6)
   PlainLetter { ink, advance, hangs: rng.chance(0.8), opening, anchors: [above, below] }
@@ -129,7 +159,10 @@ pub fn real_line(sample: Sample) -> Line {
 
 fn real_letter(letter: PlainLetter) -> Letter {
   var headline = Headline.full
-  if letter.opening is some(column) { headline = :open(u16(column), u16(column + 1)) }
+  if letter.opening.first() is some(from) {
+    headline = :open(u16(from), u16(from + letter.opening.size))
+  }
+
   if not letter.hangs { headline = :absent }
 
   anchors = List.filled_by(2, number => real_anchor(number, letter.anchors[number]))

@@ -8,7 +8,7 @@ import stackedmarks {
 }
 import ./helpers { bounds_of, collisions, label_collisions, parts_of }
 import ./plain { Pixel, Sample }
-import ./samples { extreme_sample, random_sample, real_parts, sliding_sample }
+import ./samples { bridging_sample, extreme_sample, random_sample, real_parts, sliding_sample }
 import ./tiny { rows_of }
 
 // What the plain version knows about a piece. A mark has no advance.
@@ -135,7 +135,7 @@ fn clusters_of(sample: Sample, parts: [Part]) -> List<List<PlainPiece>> {
     pieces.push(PlainPiece {
       id: parts[at].piece,
       advance: letter.advance,
-      opening: if letter.hangs and letter.opening is some(column) { [column] } else { [] },
+      opening: if letter.hangs { letter.opening } else { [] },
       is_blank: letter.ink.is_empty() and not letter.hangs,
     })
 
@@ -352,9 +352,8 @@ fn check(sample: Sample, seed: Int, edit tally: Tally) {
 test "a random label is wrapped as the plain version wraps it" (seed: Int) {
   set_time_limit(120s)
   var tally = Tally {}
-  for sample in [random_sample(seed), sliding_sample(seed), extreme_sample(seed)] {
-    check(sample, seed, edit tally)
-  }
+  samples = [random_sample(seed), sliding_sample(seed), extreme_sample(seed), bridging_sample(seed)]
+  for sample in samples { check(sample, seed, edit tally) }
 }
 
 test "so are a thousand fixed ones, which have plenty of each outcome" {
