@@ -13,7 +13,8 @@
 2. A mark stays on its own letter, however it's moved.
 3. A mark whose default place is clear stays there.
 4. I'm told of every collision that's left, and of no others.
-5. The headline runs unbroken through a word, and no mark closes a letter's opening unreported.
+5. The headline runs unbroken through a word. No mark lies in a letter's opening, or right across
+   it, without my being told.
 6. A line's measured bounds are exactly the bounds of its ink.
 7. Laying out, measuring and drawing a line allocate no memory.
 8. Laying out and drawing a line always end, and never panic.
@@ -40,6 +41,9 @@
 - A letter may declare a gap in its headline, such as tells भ from म and ध from घ. That isn't a
   break, and it's left as the letter's bitmap has it. So a mark with ink in it collides with that
   letter, even in its default place.
+- So does a mark with ink in every column of the opening, in the row just above the headline or in
+  the row just below it. That goes for any cluster's mark, at any clearance. A mark may cover only
+  some of those columns, as words such as र्थिक need.
 - A mark's choices are its default, then its variants in order, then nudges from the shortest. Ties
   go to the earlier variant, then sideways before vertical, left before right, and up before down.
 - Of two marks that collide, the later moves if it can.

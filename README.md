@@ -219,9 +219,11 @@ choices.stet.
   pair once, and no other. **Not every overlap is a collision.** The letters of one cluster may
   overlap, and a letter's headline may run over a neighboring letter or digit.
 - **The headline** is unbroken, at its full thickness, across each letter that has one and across
-  the gap between two such letters. The exception is an opening that a letter declares. No mark has
-  ink in an opening, unless it's reported as colliding. A neighboring letter that overhangs can fill
-  one, and that isn't reported.
+  the gap between two such letters. The exception is an opening that a letter declares.
+- **Openings.** Unless it's reported as colliding, no mark has ink in an opening, or in all of its
+  columns in the row just above the headline or the row just below it. **Nothing is reported if an
+  opening is bridged in another way:** further from the headline, by several marks together, by a
+  letter (whose overhang may even fill it), or by another row of a label at a clearance of 0.
 - **Bounds.** All of a line's ink is inside its bounds, and there's ink against each edge. The same
   is true of each part's bounds.
 - **Drawing** is refused exactly when the buffer is too small, some ink would be off the screen, or
@@ -237,8 +239,8 @@ These hold for every label and every field. They're claims on `Label`, in label.
 in label_promises.stet and row.stet.
 
 - **Each row keeps all that's said above of a line's** pieces, attachment, defaults, collisions,
-  headline and bounds. What's said of bounds, reporting collisions, drawing, panics, hangs and
-  allocation holds for the whole label too.
+  headline, openings and bounds. What's said of bounds, reporting collisions, drawing, panics, hangs
+  and allocation holds for the whole label too.
 - **Refusals.** A label fails with a `LayoutError` exactly when a line would. It may also fail with
   a `FieldError`, and it's only tested that a label which fits never does. Any refusal leaves it
   empty.

@@ -107,6 +107,17 @@ internal fn overlap(a: Mask, b: Mask, x: Int, y: Int) -> Bool {
   false
 }
 
+// Whether a row has ink in every column from `left` up to `right`.
+internal fn spans(ink: Mask, left: Int, right: Int, y: Int) -> Bool {
+  claim result == ink.is_inked_across(left, right, y)
+
+  for x in left..right {
+    if not ink.has_ink(x, y) { return false }
+  }
+
+  true
+}
+
 // Returns the ink and every pixel within `distance` of it, counting diagonal steps as one.
 internal fn spread(ink: Bitmap, distance: u8) -> Mask {
   require distance <= 4
@@ -250,6 +261,10 @@ spec fn has_ink_on_each_edge(bounds: Rect, rows: [u64]) -> Bool {
 }
 
 pub spec fn Mask.is_inked(self, x: Int, y: Int) -> Bool { has_pixel(@bounds, @rows, x, y) }
+
+internal spec fn Mask.is_inked_across(self, left: Int, right: Int, y: Int) -> Bool {
+  every x in left..right { @is_inked(x, y) }
+}
 
 internal spec fn Mask.is_inked_near(self, x: Int, y: Int, distance: Int) -> Bool {
   any near_y in y - distance..y + distance + 1 {

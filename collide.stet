@@ -4,7 +4,7 @@ part proofs/collide
 
 must only panic explicitly
 
-import ./bitmap { Mask, is_spread, overlap, share_a_pixel }
+import ./bitmap { Mask, is_spread, overlap, share_a_pixel, spans }
 import ./font { Font, Headline, Style, is_along_headline, is_body }
 import ./pixels { Pixel, Spot, clash, clash_at, is_valid }
 import ./slot { Slot, are_placed, can_search_left, can_search_right, is_clear, is_placed }
@@ -13,9 +13,10 @@ import ./slot { Slot, are_placed, can_search_left, can_search_right, is_clear, i
 pub data Collision { first: Int, second: Int }
 
 // The rule for what collides, where a letter's body is all of its ink that isn't headline:
-// - A mark can't share a pixel with anything, or be in the opening of a letter's headline. It has
-//   to keep the font's clearance from other marks and from the bodies of other clusters' letters.
-//   It may touch the headline, and unless it's detached, its own cluster's letters.
+// - A mark can't share a pixel with anything, or be in the opening of a letter's headline, or span
+//   that opening in a row next to the headline. It has to keep the font's clearance from other
+//   marks and from the bodies of other clusters' letters. It may touch the headline, and unless
+//   it's detached, its own cluster's letters.
 // - The bodies of two clusters' letters can't share a pixel. Those of one cluster may, as a half
 //   form is meant to run into the next letter.
 internal inline fn collide(font: Font, a: Slot, b: Slot) -> Bool {
@@ -52,6 +53,9 @@ fn mark_collides(font: Font, mark: Slot, other: Slot) -> Bool {
   overlap(own.ink, theirs.ink, x, y)
     or overlap(own.ink, theirs.opening, x, y)
     or (keeps_away and overlap(own.fence, theirs.fence, x, y))
+    or (theirs.headline is :open(from, to)
+      and (spans(own.ink, x + from, x + to, y - 1)
+        or spans(own.ink, x + from, x + to, y + font.style.headline_thickness)))
 }
 
 // Returns the last part before `end` that collides with the given one.

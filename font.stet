@@ -123,7 +123,7 @@ internal data Shape {
   // The opening in a letter's headline, filled in. No mark may share a pixel with it.
   opening: Bitmap = Bitmap.blank(),
 
-  // The bounds of all three.
+  // The bounds of all three, and of the rows just above and below the opening.
   area: Rect,
 
   headline: Headline = :absent,
@@ -241,7 +241,7 @@ fn letter_shape(ink: Bitmap, role: LetterRole, style: Style) -> Shape {
   })
 
   opening = opening_of(role.headline, style)
-  area = ink.bounds.union(opening.bounds)
+  area = ink.bounds.union(around_opening(role.headline, style))
   Shape { ink, fence: body, opening, area, headline: role.headline }
 }
 
@@ -251,6 +251,12 @@ fn opening_of(headline: Headline, style: Style) -> Bitmap {
 
   :open(from, to) = headline else return Bitmap.blank()
   traced(Rect { left: from, top: 0, right: to, bottom: style.headline_thickness }, (_, _) => true)
+}
+
+// Returns an opening with one more row above it and below it, where a mark could lie across it.
+fn around_opening(headline: Headline, style: Style) -> Rect {
+  :open(from, to) = headline else return nowhere
+  Rect { left: from, top: -1, right: to, bottom: Int(style.headline_thickness) + 1 }
 }
 
 // The shortest nudge comes first, and then the earliest variant. Of the rest, a sideways nudge
@@ -479,7 +485,8 @@ spec fn has_room(reach: Rect, area: Rect, choice: Choice) -> Bool {
 }
 
 internal spec fn is_letter_shape(shape: Shape, style: Style) -> Bool {
-  shape.area == shape.ink.bounds.union(shape.opening.bounds)
+  shape.area == shape.ink.bounds.union(around_opening(shape.headline, style))
+    and (if shape.headline is :open(from, to) { from < to } else { true })
     and not shape.is_detached
     and is_body(shape.fence, shape.ink, shape.headline, style)
     and is_opening(shape.opening, shape.headline, style)

@@ -63,7 +63,7 @@ internal spec fn is_stacked(
 }
 
 // Whether no ink or opening of one row is within the clearance of another row's. So parts of
-// different rows never collide, and no row closes another's opening.
+// different rows never collide, and no row has ink in another's opening.
 internal spec fn rows_keep_apart(font: Font, slots: [Slot], rows: [RowSlot]) -> Bool {
   opaque
   every later in 0..rows.size {

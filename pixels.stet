@@ -18,9 +18,22 @@ internal spec fn Spot.has_ink(self, font: Font, x: Int, y: Int) -> Bool {
 // Whether two parts collide.
 internal spec fn clash(font: Font, a: Spot, b: Spot) -> Bool {
   opaque
-  any p: Pixel {
+  a.lies_across(font, b) or b.lies_across(font, a) or any p: Pixel {
     any q: Pixel { clash_at(font, a, b, p, q) }
   }
+}
+
+// Whether a mark has ink in every column of a letter's opening, just above the headline or just
+// below it.
+internal spec fn Spot.lies_across(self, font: Font, letter: Spot) -> Bool {
+  opaque
+  shape = font.shapes.get(letter.shape) else return false
+  :open(from, to) = shape.headline else return false
+  (left, right) = (letter.x + from, letter.x + to)
+  @is_mark
+    and not letter.is_mark
+    and ((every x in left..right { @has_ink(font, x, -1) })
+      or every x in left..right { @has_ink(font, x, font.style.headline_thickness) })
 }
 
 // Whether a's pixel at p is too close to b's at q.

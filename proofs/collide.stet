@@ -12,12 +12,30 @@ spec fn masks_collide(font: Font, a: Spot, b: Spot) -> Bool {
     or (a.is_mark and share_a_pixel(own.ink, theirs.opening, x, y))
     or ((own.is_detached or a.cluster != b.cluster)
       and share_a_pixel(own.fence, theirs.fence, x, y))
+    or masks_lie_across(font, a, b)
+}
+
+spec fn masks_lie_across(font: Font, a: Spot, b: Spot) -> Bool {
+  own = font.shapes.get(a.shape) else return false
+  theirs = font.shapes.get(b.shape) else return false
+  :open(from, to) = theirs.headline else return false
+  (x, y) = (b.x - a.x, b.y - a.y)
+  a.is_mark
+    and not b.is_mark
+    and (own.ink.is_inked_across(x + from, x + to, y - 1)
+      or own.ink.is_inked_across(x + from, x + to, y + font.style.headline_thickness))
+}
+
+proof fn masks_see_across(font: Font, a: Spot, b: Spot) {
+  require is_valid(font, a), is_valid(font, b), a.is_mark or not b.is_mark
+  claim masks_lie_across(font, a, b) == a.lies_across(font, b) and not b.lies_across(font, a)
 }
 
 proof fn masks_find_clashes(font: Font, a: Spot, b: Spot) {
   require is_valid(font, a), is_valid(font, b), a.is_mark or not b.is_mark
   claim masks_collide(font, a, b) == clash(font, a, b)
 
+  masks_see_across(font, a, b)
   prove every p: Pixel {
     every q: Pixel {
       if clash_at(font, a, b, p, q) { masks_collide(font, a, b) }

@@ -28,7 +28,11 @@ pub fn tiny_face(style: Style = Style {}) -> Tiny {
     ("wide", Mark { bitmap: art("#######", 3), attaches_to: "above", variants: [art("###", 1)] }),
     (
       "hook",
-      Mark { bitmap: art("#", -20, -1), attaches_to: "above", variants: [art("#".repeat(31), 15)] },
+      Mark {
+        bitmap: art("#", -20, -1),
+        attaches_to: "above",
+        variants: [art("#".repeat(31), 15, 1)],
+      },
     ),
     ("long", Mark { bitmap: art("#".repeat(20)), attaches_to: "above", variants: [art("#")] }),
   ]
