@@ -1,6 +1,7 @@
 // Each of these takes minutes, and so runs out of time, if a move makes the resolver start over.
 
-import stackedmarks { Anchor, Bitmap, Font, Letter, Mark, Nudge, PieceId }
+import stackedmarks { Anchor, Bitmap, Field, Font, Label, Letter, Line, Mark, Nudge, PieceId }
+import ../test/chains { line_of_pairs, stack_of_pairs }
 import ./helpers { art, laid_out }
 
 test "a tall stack of marks that all collide is resolved in time" {
@@ -29,4 +30,19 @@ test "so is a long line in which each move makes room for the next" {
   })
 
   expect laid_out(font, List<List<PieceId>>.filled(10_000, [a, wide])).collision is none
+}
+
+test "so is one in which each pair that moves makes room for the next pair's partner" {
+  (font, parts) = line_of_pairs().repeated(each(1600, 6400))
+  var line = Line.new(font, parts.size), label = Label.new(font, parts.size)
+  line.lay_out(parts)
+  label.lay_out(parts, Field { width: 40_000, pitch: 12 })
+  expect line.collision is none and label.collision is none
+}
+
+test "and so is a stack of such pairs" {
+  (font, parts) = stack_of_pairs().repeated(each(640, 2560) / 4)
+  var line = Line.new(font, parts.size)
+  line.lay_out(parts)
+  expect line.collision is none
 }

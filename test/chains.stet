@@ -1,0 +1,62 @@
+// Rare fonts, in which each collision can only be resolved once the one before it has been.
+
+import stackedmarks { Anchor, Bitmap, Font, Letter, Mark, Nudge, Part, Point, Style }
+
+// `pattern` has indexes of `marks`. It's repeated on one letter if `is_stack`, or else on many.
+pub data Chain {
+  clearance: u8 = 0,
+  advance: u16,
+  anchors: List<Anchor>,
+  marks: List<Mark>,
+  pattern: List<Int>,
+  is_stack: Bool = false,
+}
+
+pub fn Chain.repeated(self, times: Int) -> (Frozen<Font>, List<Part>) {
+  var font = Font.new(Style { clearance: @clearance }), parts = List<Part>()
+  letter = font.add_letter(Letter { bitmap: Bitmap.blank(), advance: @advance, anchors: @anchors })
+  marks = @marks.map(mark => font.add_mark(mark))
+  for at in 0..times {
+    cluster = if @is_stack { 0 } else { at }
+    if cluster == at { parts.push(Part { piece: letter, cluster }) }
+    for kind in @pattern { parts.push(Part { piece: marks[kind], cluster }) }
+  }
+
+  (Frozen.of(font), parts)
+}
+
+// Solid ink, whose pixel at x and y goes on the anchor.
+pub fn block(width: Int, height: Int, x: Int, y: Int) -> Bitmap {
+  Bitmap.from_art(("#".repeat(width) + " ").repeat(height), Point { x: i16(x), y: i16(y) })
+}
+
+fn top(x: i16, y: i16) -> List<Anchor> { [Anchor { name: "top", x, y }] }
+
+fn mark(
+  bitmap: Bitmap,
+  variants: List<Bitmap> = [],
+  nudge: Nudge = Nudge {},
+  anchors: List<Anchor> = [],
+) -> Mark {
+  Mark { bitmap, attaches_to: "top", variants, nudge, anchors }
+}
+
+// Each link of these two is a pair of marks that move together.
+pub fn line_of_pairs() -> Chain {
+  marks: List<Mark> = [
+    mark(block(2, 1, 1, 0), nudge: Nudge { left: 2, right: 1 }),
+    mark(block(1, 3, 0, 2), nudge: Nudge { left: 3, right: 3, up: 1, down: 1 }),
+    mark(block(5, 3, 0, 2), [block(3, 3, 1, 2)], Nudge { right: 3, up: 1, down: 1 }),
+  ]
+
+  Chain { advance: 5, anchors: top(4, -4), marks, pattern: [0, 1, 2] }
+}
+
+pub fn stack_of_pairs() -> Chain {
+  nudge = Nudge { left: 1, right: 2 }
+  flat = mark(Bitmap.from_art("###..#", Point { x: 4 }), [block(2, 2, 0, 1)], nudge)
+  variants: List<Bitmap> = [block(1, 3, 0, 2), block(3, 1, 2, 0)]
+  tall = mark(block(4, 3, 1, 2), variants, Nudge { ..nudge, down: 1 }, top(0, -3))
+  marks: List<Mark> = [flat, tall]
+  Chain { advance: 6, anchors: top(1, -5), marks, pattern: [0, 0, 0, 1], is_stack: true }
+}
