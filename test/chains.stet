@@ -1,5 +1,6 @@
 // Rare fonts, in which each collision can only be resolved once the one before it has been.
 
+import random { Rng }
 import stackedmarks { Anchor, Bitmap, Font, Letter, Mark, Nudge, Part, Point, Style }
 
 // `pattern` has indexes of `marks`. It's repeated on one letter if `is_stack`, or else on many.
@@ -12,7 +13,8 @@ pub data Chain {
   is_stack: Bool = false,
 }
 
-pub fn Chain.repeated(self, times: Int) -> (Frozen<Font>, List<Part>) {
+// `pile` is a number of marks to add at the end, which are all in one place and can't get clear.
+pub fn Chain.repeated(self, times: Int, pile: Int = 0) -> (Frozen<Font>, List<Part>) {
   var font = Font.new(Style { clearance: @clearance }), parts = List<Part>()
   letter = font.add_letter(Letter { bitmap: Bitmap.blank(), advance: @advance, anchors: @anchors })
   marks = @marks.map(mark => font.add_mark(mark))
@@ -20,6 +22,11 @@ pub fn Chain.repeated(self, times: Int) -> (Frozen<Font>, List<Part>) {
     cluster = if @is_stack { 0 } else { at }
     if cluster == at { parts.push(Part { piece: letter, cluster }) }
     for kind in @pattern { parts.push(Part { piece: marks[kind], cluster }) }
+  }
+
+  piling = font.add_mark(mark(block(1, 1, 0, 20), [block(1, 1, 0, 21)]))
+  for _ in 0..pile {
+    parts.push(Part { piece: piling, cluster: parts[parts.size - 1].cluster })
   }
 
   (Frozen.of(font), parts)
@@ -59,4 +66,47 @@ pub fn stack_of_pairs() -> Chain {
   tall = mark(block(4, 3, 1, 2), variants, Nudge { ..nudge, down: 1 }, top(0, -3))
   marks: List<Mark> = [flat, tall]
   Chain { advance: 6, anchors: top(1, -5), marks, pattern: [0, 0, 0, 1], is_stack: true }
+}
+
+// Each link of these two is a few marks that only fit if they're all narrow.
+pub fn line_of_runs() -> Chain {
+  marks: List<Mark> = [
+    mark(block(1, 1, 0, 3), [block(1, 1, 3, 3)], anchors: top(0, -4)),
+    mark(block(4, 3, 1, 1), [block(3, 1, -3, 0)], anchors: top(0, -2)),
+  ]
+
+  Chain { clearance: 1, advance: 9, anchors: top(3, -5), marks, pattern: [0, 1, 1, 1] }
+}
+
+// Here a pair has to move between each run and the next.
+pub fn stack_of_runs() -> Chain {
+  marks: List<Mark> = [
+    mark(block(1, 2, 1, 5), [block(1, 2, 1, 0)], anchors: top(0, -4)),
+    mark(block(5, 4, 5, 2), [block(5, 1, 1, 0)], Nudge { left: 1 }, top(0, -1)),
+  ]
+
+  Chain { advance: 12, anchors: top(8, -5), marks, pattern: [1, 1, 0, 1], is_stack: true }
+}
+
+pub fn all_chains() -> List<Chain> {
+  [line_of_pairs(), stack_of_pairs(), line_of_runs(), stack_of_runs()]
+}
+
+// Returns the chain with one thing changed at random, which often leaves a chain of another shape.
+pub fn Chain.varied(take self, edit rng: Rng) -> Chain {
+  (kind, limit) = (rng.below(@marks.size), u8(rng.below(4)))
+  bitmap = block(1 + rng.below(6), 1 + rng.below(3), rng.below(5), rng.below(3))
+  match rng.below(9) {
+    0 => @advance = u16(max(Int(@advance) + rng.below(5) - 2, 1))
+    1 => @pattern.insert(rng.below(@pattern.size + 1), kind)
+    2 => @marks[kind].bitmap = bitmap
+    3 => @marks[kind].variants.insert(0, bitmap)
+    4 => @marks[kind].variants.push(bitmap)
+    5 => @marks[kind].nudge.left = limit
+    6 => @marks[kind].nudge.right = limit
+    7 => @marks[kind].nudge.up = limit
+    else => @marks[kind].nudge.down = limit
+  }
+
+  self
 }
