@@ -16,6 +16,12 @@ import ./slot {
   Slot, are_placed, can_search_left, can_search_right, is_clear, is_placed, same_part, same_parts,
 }
 
+// Each round goes over the whole line, and ordinary text needs one or two. A line that needs more
+// than this has a chain, in which each move makes room for the next, and could need a round for
+// each link. So later rounds follow a chain to its end. That's slower for each move, and can settle
+// on other places, which is why the first rounds don't.
+const plain_rounds = 8
+
 // Resolves what it can of the flagged collisions, and returns one that's left. `due` is scratch
 // space, with a flag for each part.
 internal fn resolve(font: Font, edit slots: [Slot], edit due: [Bool]) -> Collision? {
@@ -33,6 +39,7 @@ internal fn resolve(font: Font, edit slots: [Slot], edit due: [Bool]) -> Collisi
   spec widened = slots
 
   // Each round leaves fewer marks colliding than the one before.
+  var rounds = 0
   loop {
     decreases slots.count(slot => is_waiting(slot))
 
@@ -49,11 +56,12 @@ internal fn resolve(font: Font, edit slots: [Slot], edit due: [Bool]) -> Collisi
     }
 
     if left is none { return none }
-    if not move_pairs(font, edit slots, edit due)
+    if not move_pairs(font, edit slots, edit due, follows_pairs: rounds == plain_rounds)
         and not narrow_together(font, edit slots, edit due) {
       return left
     }
 
+    if rounds < plain_rounds { rounds += 1 }
     proof {
       following(widened, checked, slots)
       fewer_wait(start, checked)
@@ -150,14 +158,43 @@ fn wake(font: Font, slots: [Slot], edit due: [Bool], index: Int, area: Rect) -> 
   claim terminates
   claim index < result <= slots.size and are_woken(font, slots, old due, due, area, result)
 
-  var end = index + 1
-  while end < slots.size and slots[end].reach_left < area.right { end += 1 }
-  for other in reverse 0..end {
-    if slots[other].reach_right <= area.left { break }
+  (first, end) = neighbors(slots, index, area)
+  for other in first..end {
     if can_reach(font, slots[other], area) { due[other] = true }
   }
 
   end
+}
+
+// Returns a rectangle around an area, and around everywhere that the marks which can reach it could
+// go. When the area is emptied, one of those may have a way out, and so make room for another.
+fn surroundings(font: Font, slots: [Slot], index: Int, area: Rect) -> Rect {
+  proved require 0 <= index < slots.size and is_workable(font, slots)
+  claim never panics
+  claim terminates
+
+  (first, end) = neighbors(slots, index, area)
+  var around = area
+  for slot in slots[first..end] {
+    if reach_of(font, slot) is some(reach) and reach.meets(area) { around = around.union(reach) }
+  }
+
+  around
+}
+
+// Returns a range of parts around `index`, outside which none can come into an area's columns.
+fn neighbors(slots: [Slot], index: Int, area: Rect) -> (Int, Int) {
+  proved require 0 <= index < slots.size and reach_is_in_order(slots)
+  claim never panics
+  claim terminates
+  claim 0 <= result.0 <= index < result.1 <= slots.size
+  claim every other in 0..result.0 { slots[other].reach_right <= area.left }
+  claim every other in result.1..slots.size { slots[other].reach_left >= area.right }
+
+  var first = index, end = index + 1
+  while first > 0 and slots[first - 1].reach_right > area.left { first -= 1 }
+  while end < slots.size and slots[end].reach_left < area.right { end += 1 }
+  (first, end)
 }
 
 // Whether a part is a mark that might meet an area, with one of its choices.
@@ -166,9 +203,14 @@ fn can_reach(font: Font, slot: Slot, area: Rect) -> Bool {
   claim never panics
   claim result == is_in_reach(font, slot, area)
 
-  :mark(role) = font.pieces[slot.piece].role else return false
+  reach_of(font, slot) is some(reach) and reach.meets(area)
+}
+
+// Returns a rectangle around all of a mark's choices, or none for a letter.
+inline fn reach_of(font: Font, slot: Slot) -> Rect? {
+  :mark(role) = font.pieces[slot.piece].role else return none
   choice = role.choices[slot.choice]
-  role.reach.moved(slot.x - choice.x, slot.y - choice.y).meets(area)
+  role.reach.moved(slot.x - choice.x, slot.y - choice.y)
 }
 
 // Gives a mark the first of its choices that's clear, and returns whether it moved.
@@ -214,8 +256,9 @@ inline fn first_clear(font: Font, slots: [Slot], index: Int, end: Int) -> Slot? 
 }
 
 // Two marks may each have to give a little. The room that they leave is offered to their neighbors
-// at once, so that a chain of such moves takes one round. Returns whether any pair was moved.
-fn move_pairs(font: Font, edit slots: [Slot], edit due: [Bool]) -> Bool {
+// at once. With `follows_pairs` it's offered to their neighbors' neighbors too, which leaves no
+// pair for another round. Returns whether any pair was moved.
+fn move_pairs(font: Font, edit slots: [Slot], edit due: [Bool], follows_pairs: Bool) -> Bool {
   proved require due.size == slots.size
   proved require is_workable(font, slots) and only_waiting_collide(font, slots)
   claim never panics
@@ -238,15 +281,15 @@ fn move_pairs(font: Font, edit slots: [Slot], edit due: [Bool]) -> Bool {
     if not due[end] { continue }
     due[end] = false
     spec before = slots
-    area = slots[end].area
-    if has_moved and improve(font, edit slots, end) {
-      end = wake(font, slots, edit due, end, area)
-    } else if is_stuck(font, slots, end) {
+    var vacated = slots[end].area
+    if not (has_moved and improve(font, edit slots, end)) {
+      if not is_stuck(font, slots, end) { continue }
       vacated = move_with_partner(font, edit slots, end) else continue
-      end = wake(font, slots, edit due, end, vacated)
       has_moved = true
     }
 
+    if follows_pairs { vacated = surroundings(font, slots, end, vacated) }
+    end = wake(font, slots, edit due, end, vacated)
     proof fewer_wait(before, slots)
   }
 
