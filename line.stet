@@ -29,6 +29,7 @@ pub type Line {
 
   // Scratch space for the resolver, which can't allocate.
   due: List<Bool>,
+  trial_due: List<Bool>,
 
   // How many parts the line has. They're in the first slots.
   pub readonly size: Size = 0,
@@ -39,7 +40,7 @@ pub type Line {
 
   // One of the collisions that are left, or none if the line is clear.
   pub readonly collision: Collision? = none,
-} where size <= slots.size <= max_parts and due.size == slots.size
+} where size <= slots.size <= max_parts and due.size == slots.size and trial_due.size == slots.size
   claim are_placed(@font.value, @slots[..@size]) and can_search_left(@slots[..@size])
   // `collision` and the parts' flags tell of just the collisions that the ink has.
   claim reports(@font.value, @slots[..@size], @collision)
@@ -89,7 +90,12 @@ DrawError is Shown {
 pub fn Line.new(take font: Frozen<Font>, capacity: Capacity) -> Line {
   claim result.size == 0 and result.slots.size == capacity and identical(result.font, font)
 
-  Line { font, slots: List.filled(capacity, Slot {}), due: List.filled(capacity, false) }
+  Line {
+    font,
+    slots: List.filled(capacity, Slot {}),
+    due: List.filled(capacity, false),
+    trial_due: List.filled(capacity, false),
+  }
 }
 
 // Replaces the line's contents. If the parts are refused, the line is left empty.
@@ -110,15 +116,27 @@ pub fn Line.lay_out(edit self, parts: [Part]) fails LayoutError {
   @collision = none
   if parts.size > @slots.size { fail :no_room(parts.size) }
 
-  @collision = arrange(@font.value, parts, edit @slots[..parts.size], edit @due[..parts.size])
+  @collision = arrange(
+    @font.value,
+    parts,
+    edit @slots[..parts.size],
+    edit @due[..parts.size],
+    edit @trial_due[..parts.size],
+  )
   @size = parts.size
   @bounds = measure(@font.value, @slots[..parts.size])
 }
 
 // Gives every part its place, and returns a collision that's left.
-fn arrange(font: Font, parts: [Part], edit slots: [Slot], edit due: [Bool]) -> Collision?
-    fails LayoutError {
-  proved require slots.size == parts.size <= max_parts and due.size == slots.size
+fn arrange(
+  font: Font,
+  parts: [Part],
+  edit slots: [Slot],
+  edit due: [Bool],
+  edit trial_due: [Bool],
+) -> Collision? fails LayoutError {
+  proved require slots.size == parts.size <= max_parts
+  proved require due.size == slots.size and trial_due.size == slots.size
   claim never panics
   claim terminates
   claim succeeds == are_well_formed(font, parts)
@@ -143,7 +161,10 @@ fn arrange(font: Font, parts: [Part], edit slots: [Slot], edit due: [Bool]) -> C
   var collision: Collision? = none
   has_collisions = flag_collisions(font, edit slots)
   spec flagged = slots
-  if has_collisions { collision = resolve(font, edit slots, edit due) }
+  if has_collisions {
+    collision = resolve(font, edit slots, edit due, edit trial_due)
+  }
+
   proof {
     homes_stay(font, parts, defaults, slots)
     resolved_marks_stay(font, slots)

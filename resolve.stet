@@ -10,7 +10,7 @@ must only panic explicitly
 import ./choices { are_resolved, has_best_choice, keeps_to_letter, may_take }
 import ./collide { Collision, are_flagged, find_blocker, only_flags_differ, reports }
 import ./font { Font }
-import ./geometry { Rect }
+import ./geometry { Rect, everywhere, nowhere }
 import ./pixels { clash }
 import ./slot {
   Slot, are_placed, can_search_left, can_search_right, is_clear, is_placed, same_part, same_parts,
@@ -18,14 +18,19 @@ import ./slot {
 
 // Each round goes over the whole line, and ordinary text needs one or two. A line that needs more
 // than this has a chain, in which each move makes room for the next, and could need a round for
-// each link. So later rounds follow a chain to its end. That's slower for each move, and can settle
-// on other places, which is why the first rounds don't.
+// each link. So later rounds follow a chain of pairs to its end, and once this many have narrowed a
+// run, a chain of runs too. The first rounds don't, as that's slower and may choose other places.
 const plain_rounds = 8
 
-// Resolves what it can of the flagged collisions, and returns one that's left. `due` is scratch
-// space, with a flag for each part.
-internal fn resolve(font: Font, edit slots: [Slot], edit due: [Bool]) -> Collision? {
-  proved require due.size == slots.size
+// Resolves what it can of the flagged collisions, and returns one that's left. `due` and
+// `trial_due` are scratch space, with a flag for each part.
+internal fn resolve(
+  font: Font,
+  edit slots: [Slot],
+  edit due: [Bool],
+  edit trial_due: [Bool],
+) -> Collision? {
+  proved require due.size == slots.size and trial_due.size == slots.size
   proved require are_placed(font, slots) and are_flagged(font, slots)
   proved require every slot in slots { slot.choice == 0 }
   claim never panics
@@ -39,7 +44,7 @@ internal fn resolve(font: Font, edit slots: [Slot], edit due: [Bool]) -> Collisi
   spec widened = slots
 
   // Each round leaves fewer marks colliding than the one before.
-  var rounds = 0
+  var rounds = 0, narrowings = 0
   loop {
     decreases slots.count(slot => is_waiting(slot))
 
@@ -56,9 +61,10 @@ internal fn resolve(font: Font, edit slots: [Slot], edit due: [Bool]) -> Collisi
     }
 
     if left is none { return none }
-    if not move_pairs(font, edit slots, edit due, follows_pairs: rounds == plain_rounds)
-        and not narrow_together(font, edit slots, edit due) {
-      return left
+    (follows_pairs, follows_runs) = (rounds == plain_rounds, narrowings == plain_rounds)
+    if not move_together(font, edit slots, edit due, edit trial_due, follows_pairs, follows_runs) {
+      if narrow_together(font, edit slots, edit trial_due, 0, everywhere) is none { return left }
+      if narrowings < plain_rounds { narrowings += 1 }
     }
 
     if rounds < plain_rounds { rounds += 1 }
@@ -257,9 +263,17 @@ inline fn first_clear(font: Font, slots: [Slot], index: Int, end: Int) -> Slot? 
 
 // Two marks may each have to give a little. The room that they leave is offered to their neighbors
 // at once. With `follows_pairs` it's offered to their neighbors' neighbors too, which leaves no
-// pair for another round. Returns whether any pair was moved.
-fn move_pairs(font: Font, edit slots: [Slot], edit due: [Bool], follows_pairs: Bool) -> Bool {
-  proved require due.size == slots.size
+// pair for another round. With `follows_runs`, a mark that has no partner is narrowed along with
+// those around it. Returns whether any marks were moved.
+fn move_together(
+  font: Font,
+  edit slots: [Slot],
+  edit due: [Bool],
+  edit trial_due: [Bool],
+  follows_pairs: Bool,
+  follows_runs: Bool,
+) -> Bool {
+  proved require due.size == slots.size and trial_due.size == slots.size
   proved require is_workable(font, slots) and only_waiting_collide(font, slots)
   claim never panics
   claim terminates
@@ -270,11 +284,11 @@ fn move_pairs(font: Font, edit slots: [Slot], edit due: [Bool], follows_pairs: B
   var end = slots.size, has_moved = false
   while end > 0 {
     decreases (slots.count(slot => is_waiting(slot)), moves_left(font, slots), end)
-    invariant 0 <= end <= slots.size and due.size == slots.size
+    invariant 0 <= end <= slots.size and due.size == slots.size and trial_due.size == slots.size
     invariant is_workable(font, slots) and only_waiting_collide(font, slots)
     invariant follows(old slots, slots)
 
-    // Nothing moves before the first pair does, and that leaves one fewer mark waiting.
+    // No mark moves alone before some have moved together, and that leaves fewer waiting.
     invariant if has_moved { frees_one(old slots, slots) } else { slots == old slots }
 
     end -= 1
@@ -284,7 +298,12 @@ fn move_pairs(font: Font, edit slots: [Slot], edit due: [Bool], follows_pairs: B
     var vacated = slots[end].area
     if not (has_moved and improve(font, edit slots, end)) {
       if not is_stuck(font, slots, end) { continue }
-      vacated = move_with_partner(font, edit slots, end) else continue
+      var freed = move_with_partner(font, edit slots, end)
+      if freed is none and follows_runs and is_first_of_pile(font, slots, end) {
+        freed = narrow_together(font, edit slots, edit trial_due, end, slots[end].area)
+      }
+
+      vacated = freed else continue
       has_moved = true
     }
 
@@ -351,46 +370,87 @@ fn is_stuck(font: Font, slots: [Slot], index: Int) -> Bool {
   slot.is_mark and slot.collides and find_blocker(font, slots, slot, index) is not none
 }
 
-// A run of wide marks may only fit if all of them are narrow. This gives every flagged mark its
-// last variant, and then puts back those that still collide. Returns whether any stayed narrow.
-fn narrow_together(font: Font, edit slots: [Slot], edit due: [Bool]) -> Bool {
-  proved require due.size == slots.size
+// Whether no earlier mark is stuck in the same area. Narrowing around each mark of a pile would do
+// the same thing each time, and take the cube of their number.
+fn is_first_of_pile(font: Font, slots: [Slot], index: Int) -> Bool {
+  proved require 0 <= index < slots.size and is_workable(font, slots)
+  claim never panics
+  claim terminates
+
+  area = slots[index].area
+  for other in neighbors(slots, index, area).0..index {
+    if slots[other].area == area and is_stuck(font, slots, other) { return false }
+  }
+
+  true
+}
+
+// A run of wide marks may only fit if all of them are narrow. This gives its last variant to every
+// stuck mark that can reach an area around the one at `index`, and then puts back those that still
+// collide. Returns a rectangle around the places that the others have left, if there are any.
+fn narrow_together(
+  font: Font,
+  edit slots: [Slot],
+  edit due: [Bool],
+  index: Int,
+  area: Rect,
+) -> Rect? {
+  proved require 0 <= index < slots.size and due.size == slots.size
   proved require is_workable(font, slots) and only_waiting_collide(font, slots)
-  proved require every slot in slots { not is_on_trial(slot) }
   claim never panics
   claim terminates
   claim is_workable(font, slots) and only_waiting_collide(font, slots) and follows(old slots, slots)
-  claim if result { frees_one(old slots, slots) } else { slots == old slots }
+  claim if result is not none { frees_one(old slots, slots) } else { slots == old slots }
 
-  for index in 0..slots.size {
-    if slots[index].collides and font.pieces[slots[index].piece].role is :mark(role) {
-      narrow = with_choice(font, slots, index, role.last_variant) else continue
+  (first, end) = neighbors(slots, index, area)
+  for other in first..end {
+    due[other] = can_reach(font, slots[other], area) and is_stuck(font, slots, other)
+  }
+
+  for other in first..end {
+    invariant is_workable(font, slots) and only_flagged_moved(old slots, slots)
+    invariant only_due_are_on_trial(slots, due, first, end)
+
+    if due[other] and font.pieces[slots[other].piece].role is :mark(role) {
+      narrow = with_choice(font, slots, other, role.last_variant) else continue
       spec before = slots
-      slots[index] = Slot { ..narrow, collides: true }
-      proof moving(font, before, slots, index)
+      slots[other] = Slot { ..narrow, collides: true }
+      proof moving(font, before, slots, other)
     }
   }
 
-  put_back(font, edit slots, edit due)
-  proof narrowing(font, old slots, slots)
-  slots.any(slot => slot.collides and slot.choice != 0)
+  put_back(font, edit slots, edit due, first, end)
+  spec tried = slots
+  var vacated: Rect? = none
+  for other in first..end {
+    invariant is_workable(font, slots) and are_trials_over(tried, slots, other)
+    invariant (vacated is not none) == any done in 0..other { is_on_trial(tried[done]) }
+
+    if slots[other].collides and slots[other].choice != 0 {
+      slots[other].collides = false
+      vacated = placed(font, slots[other], 0).area.union(vacated else nowhere)
+    }
+  }
+
+  proof narrowing(font, old slots, tried, slots)
+  vacated
 }
 
 // Returns each narrowed mark that collides to its default, from last to first, until none does.
-fn put_back(font: Font, edit slots: [Slot], edit due: [Bool]) {
-  proved require due.size == slots.size
-  proved require is_workable(font, slots)
+fn put_back(font: Font, edit slots: [Slot], edit due: [Bool], first: Int, run_end: Int) {
+  proved require due.size == slots.size and 0 <= first <= run_end <= slots.size
+  proved require is_workable(font, slots) and only_due_are_on_trial(slots, due, first, run_end)
   claim never panics
   claim terminates
   claim is_workable(font, slots) and only_flagged_moved(old slots, slots)
-  claim trials_are_clear(font, slots)
+  claim trials_are_clear(font, slots) and no_trial_is_new(old slots, slots)
 
-  due.fill(true)
-  var end = slots.size
-  while end > 0 {
+  var end = run_end
+  while end > first {
     decreases (slots.count(slot => is_on_trial(slot)), end)
     invariant due.size == slots.size and only_due_trials_collide(font, slots, due, end)
     invariant is_workable(font, slots) and only_flagged_moved(old slots, slots)
+    invariant no_trial_is_new(old slots, slots)
 
     end -= 1
     if not due[end] { continue }

@@ -57,7 +57,7 @@ spec fn is_on_trial(slot: Slot) -> Bool { slot.collides and slot.choice != 0 }
 spec fn only_waiting_collide(font: Font, slots: [Slot]) -> Bool {
   opaque
   every index, slot in slots {
-    is_waiting(slot) or is_clear(font, slots, slot.spot(), index)
+    if slot.collides { slot.choice == 0 } else { is_clear(font, slots, slot.spot(), index) }
   }
 }
 
@@ -81,6 +81,25 @@ spec fn trials_are_clear(font: Font, slots: [Slot]) -> Bool {
 spec fn is_clear_if_on_trial(font: Font, slots: [Slot], index: Int) -> Bool {
   slot = slots.get(index) else return false
   not is_on_trial(slot) or is_clear(font, slots, slot.spot(), index)
+}
+
+spec fn only_due_are_on_trial(slots: [Slot], due: [Bool], first: Int, end: Int) -> Bool {
+  every index, slot in slots {
+    not is_on_trial(slot) or (first <= index and is_due(due, end, index))
+  }
+}
+
+spec fn no_trial_is_new(before: [Slot], after: [Slot]) -> Bool {
+  after.size == before.size
+    and every index, slot in after { is_on_trial(before[index]) or not is_on_trial(slot) }
+}
+
+// Whether the marks before `end` that were on trial have lost their flags, and nothing else has
+// changed.
+spec fn are_trials_over(before: [Slot], after: [Slot], end: Int) -> Bool {
+  only_flags_differ(before, after) and every index, slot in after {
+    slot.collides == (before[index].collides and not (index < end and is_on_trial(before[index])))
+  }
 }
 
 spec fn is_in_reach(font: Font, slot: Slot, area: Rect) -> Bool {
@@ -203,7 +222,6 @@ proof fn finishing(font: Font, slots: [Slot]) {
   require is_workable(font, slots), only_waiting_collide(font, slots)
   require are_settled(font, slots), are_flagged(font, slots)
   claim are_placed(font, slots) and can_search_left(slots) and are_resolved(font, slots)
-  claim every slot in slots { not is_on_trial(slot) }
 }
 
 proof fn following(first: [Slot], second: [Slot], third: [Slot]) {
@@ -305,12 +323,12 @@ proof fn moving_a_pair(
   claim only_waiting_collide(font, after) and follows(before, after) and frees_one(before, after)
 }
 
-proof fn narrowing(font: Font, before: [Slot], after: [Slot]) {
+proof fn narrowing(font: Font, before: [Slot], tried: [Slot], after: [Slot]) {
   require is_workable(font, before), only_waiting_collide(font, before)
-  require every slot in before { not is_on_trial(slot) }
-  require is_workable(font, after), only_flagged_moved(before, after), trials_are_clear(font, after)
+  require is_workable(font, tried), only_flagged_moved(before, tried), trials_are_clear(font, tried)
+  require are_trials_over(tried, after, tried.size)
   claim only_waiting_collide(font, after) and follows(before, after)
-  claim if any slot in after { is_on_trial(slot) } {
+  claim if any slot in tried { is_on_trial(slot) } {
     frees_one(before, after)
   } else {
     after == before
