@@ -88,8 +88,23 @@ pub fn stack_of_runs() -> Chain {
   Chain { advance: 12, anchors: top(8, -5), marks, pattern: [1, 1, 0, 1], is_stack: true }
 }
 
+// Here a run takes in more than the marks that can reach any one of them.
+pub fn stack_of_long_runs() -> Chain {
+  side = Anchor { name: "side", x: 0, y: -5 }
+  marks: List<Mark> = [
+    mark(block(7, 2, -3, 0), [block(1, 1, -1, 0)], Nudge { right: 1, up: 1 }, top(0, -4)),
+    Mark {
+      ..mark(block(9, 4, 4, 1), [block(3, 4, -3, 0)], Nudge { left: 1, right: 1, up: 1 }, [side]),
+      attaches_to: side.name,
+    },
+  ]
+
+  anchors = top(1, -5) + [Anchor { ..side, x: 6, y: -4 }]
+  Chain { clearance: 1, advance: 12, anchors, marks, pattern: [0, 0, 0, 1, 1], is_stack: true }
+}
+
 pub fn all_chains() -> List<Chain> {
-  [line_of_pairs(), stack_of_pairs(), line_of_runs(), stack_of_runs()]
+  [line_of_pairs(), stack_of_pairs(), line_of_runs(), stack_of_runs(), stack_of_long_runs()]
 }
 
 // Returns the chain with one thing changed at random, which often leaves a chain of another shape.
