@@ -24,6 +24,7 @@
 12. All of a label's ink is inside its field's width, and no row's ink comes within the clearance of
     another row's.
 13. A highlighted draw that's refused leaves the buffer as it was.
+14. A layout's time grows no faster than README.md says, for a line and for a wrapped label.
 
 ## Other rules that a user would notice
 - Touching is a collision by default, since on a monochrome screen two marks that touch read as one.
@@ -57,6 +58,8 @@
 - If no mark can move alone, two are moved together, and failing that, all that collide are tried at
   their last variants, where those are on their letters. The search goes no further, so a collision
   is reported even if some other arrangement of three or more marks would have cleared it.
+- Those steps are repeated while they help. Once the whole line has been narrowed eight times, a
+  mark that no pair can free is also tried at its last variant with just the marks around it.
 - A mark that still collides is left in its default place, with its usual bitmap.
 - A stacked mark's default is measured from the default place of the mark under it, and doesn't
   follow that mark when it moves.

@@ -284,7 +284,7 @@ version that works one pixel at a time (tests/plain.tests):
 - That two marks are moved together when that would clear them, and that a run of marks is tried at
   its narrowest. The proofs only cover what one mark could do alone.
 - The one line that hands a pair to your closure.
-- How a layout's time grows (test/growth.stet and test/label_growth.stet).
+- How a layout's time grows (test/growth.stet, test/chain_growth.stet and test/label_growth.stet).
 
 For labels, these are tested by examples, and most against a plain version in tests/wrapping.tests:
 
@@ -314,6 +314,19 @@ largest size, with 867 choices each and no way out, take 50 ms.
 Wrapping the 17 parts into two rows takes 1 µs, and the 950,000 take 0.5 s in a narrow field or a
 wide one. A label's time grows in step with its number of words. It takes about three times the
 memory of a line with the same capacity.
+
+In a rare font, each collision can only be resolved once the one before it has been. The time grows
+in the same way, but is up to some tens of times as long: 6,400 such clusters take 0.5 s, and 2,560
+such marks on one letter take 0.6 s. **Two kinds of font can still be slower than that:**
+
+- One whose chain of collisions needs a long run of marks to be narrowed at once for each link, so
+  long that it spans more than about eight marks' reach each way. Each link then takes a pass over
+  the whole line, so the time can grow with the square of a line's length, or the cube of the marks
+  on one letter. No such font is known, but it isn't ruled out.
+- One whose pieces can reach sideways over many letters, by a far anchor, a far variant or a stack
+  that leans. Each part is compared with all that are in reach, and a label may lay a row out again
+  for each word that's in reach of its end. So the time only grows in step once a line is much
+  longer than that reach. Until then it can grow with the square of the length, or faster.
 
 Highlighting the 17 parts on a bar of 68 by 40 takes 0.4 µs. A million words on a bar that fills a
 screen of 65,535 by 65,535 take half a second, layout included (test/largest_bar.stet).

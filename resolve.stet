@@ -9,18 +9,13 @@ must only panic explicitly
 
 import ./choices { are_resolved, has_best_choice, keeps_to_letter, may_take }
 import ./collide { Collision, are_flagged, find_blocker, only_flags_differ, reports }
+import ./effort { Effort }
 import ./font { Font }
 import ./geometry { Rect, everywhere, nowhere }
 import ./pixels { clash }
 import ./slot {
   Slot, are_placed, can_search_left, can_search_right, is_clear, is_placed, same_part, same_parts,
 }
-
-// Each round goes over the whole line, and ordinary text needs one or two. A line that needs more
-// than this has a chain, in which each move makes room for the next, and could need a round for
-// each link. So later rounds follow a chain of pairs to its end, and once this many have narrowed a
-// run, a chain of runs too. The first rounds don't, as that's slower and may choose other places.
-const plain_rounds = 8
 
 // Resolves what it can of the flagged collisions, and returns one that's left. `due` and
 // `trial_due` are scratch space, with a flag for each part.
@@ -44,7 +39,7 @@ internal fn resolve(
   spec widened = slots
 
   // Each round leaves fewer marks colliding than the one before.
-  var rounds = 0, narrowings = 0
+  var effort = Effort {}
   loop {
     decreases slots.count(slot => is_waiting(slot))
 
@@ -61,13 +56,12 @@ internal fn resolve(
     }
 
     if left is none { return none }
-    (follows_pairs, follows_runs) = (rounds == plain_rounds, narrowings == plain_rounds)
-    if not move_together(font, edit slots, edit due, edit trial_due, follows_pairs, follows_runs) {
-      if narrow_together(font, edit slots, edit trial_due, 0, everywhere) is none { return left }
-      if narrowings < plain_rounds { narrowings += 1 }
+    has_moved = move_together(font, edit slots, edit due, edit trial_due, effort)
+    if not has_moved and narrow_together(font, edit slots, edit trial_due, 0, everywhere) is none {
+      return left
     }
 
-    if rounds < plain_rounds { rounds += 1 }
+    effort.count_round(has_narrowed: not has_moved)
     proof {
       following(widened, checked, slots)
       fewer_wait(start, checked)
@@ -172,20 +166,22 @@ fn wake(font: Font, slots: [Slot], edit due: [Bool], index: Int, area: Rect) -> 
   end
 }
 
-// Returns a rectangle around an area, and around everywhere that the marks which can reach it could
-// go. When the area is emptied, one of those may have a way out, and so make room for another.
-fn surroundings(font: Font, slots: [Slot], index: Int, area: Rect) -> Rect {
+// Widens an area, at each step, to take in everywhere that the marks which can reach it could go.
+fn surroundings(font: Font, slots: [Slot], index: Int, area: Rect, steps: Int) -> Rect {
   proved require 0 <= index < slots.size and is_workable(font, slots)
   claim never panics
   claim terminates
 
-  (first, end) = neighbors(slots, index, area)
-  var around = area
-  for slot in slots[first..end] {
-    if reach_of(font, slot) is some(reach) and reach.meets(area) { around = around.union(reach) }
+  var outer = area
+  for _ in 0..steps {
+    inner = outer
+    (first, end) = neighbors(slots, index, inner)
+    for slot in slots[first..end] {
+      if reach_of(font, slot) is some(reach) and reach.meets(inner) { outer = outer.union(reach) }
+    }
   }
 
-  around
+  outer
 }
 
 // Returns a range of parts around `index`, outside which none can come into an area's columns.
@@ -261,17 +257,14 @@ inline fn first_clear(font: Font, slots: [Slot], index: Int, end: Int) -> Slot? 
   none
 }
 
-// Two marks may each have to give a little. The room that they leave is offered to their neighbors
-// at once. With `follows_pairs` it's offered to their neighbors' neighbors too, which leaves no
-// pair for another round. With `follows_runs`, a mark that has no partner is narrowed along with
-// those around it. Returns whether any marks were moved.
+// Two marks may each have to give a little, and with more effort, so may a run of them. The room
+// that they leave is offered to their neighbors at once. Returns whether any marks were moved.
 fn move_together(
   font: Font,
   edit slots: [Slot],
   edit due: [Bool],
   edit trial_due: [Bool],
-  follows_pairs: Bool,
-  follows_runs: Bool,
+  effort: Effort,
 ) -> Bool {
   proved require due.size == slots.size and trial_due.size == slots.size
   proved require is_workable(font, slots) and only_waiting_collide(font, slots)
@@ -299,16 +292,19 @@ fn move_together(
     if not (has_moved and improve(font, edit slots, end)) {
       if not is_stuck(font, slots, end) { continue }
       var freed = move_with_partner(font, edit slots, end)
-      if freed is none and follows_runs and is_first_of_pile(font, slots, end) {
-        freed = narrow_together(font, edit slots, edit trial_due, end, slots[end].area)
+      if freed is none
+          and effort.run_steps() is some(steps)
+          and is_first_of_pile(font, slots, end) {
+        run = surroundings(font, slots, end, slots[end].area, steps)
+        freed = narrow_together(font, edit slots, edit trial_due, end, run)
       }
 
       vacated = freed else continue
       has_moved = true
     }
 
-    if follows_pairs { vacated = surroundings(font, slots, end, vacated) }
-    end = wake(font, slots, edit due, end, vacated)
+    affected = surroundings(font, slots, end, vacated, effort.wake_steps())
+    end = wake(font, slots, edit due, end, affected)
     proof fewer_wait(before, slots)
   }
 

@@ -1,7 +1,7 @@
 // Each of these takes minutes, and so runs out of time, if a move makes the resolver start over.
 
 import stackedmarks { Anchor, Bitmap, Field, Font, Label, Letter, Line, Mark, Nudge, PieceId }
-import ../test/chains { line_of_pairs, stack_of_pairs }
+import ../test/chains { all_chains, line_of_pairs, stack_of_pairs }
 import ./helpers { art, laid_out }
 
 test "a tall stack of marks that all collide is resolved in time" {
@@ -45,4 +45,15 @@ test "and so is a stack of such pairs" {
   var line = Line.new(font, parts.size)
   line.lay_out(parts)
   expect line.collision is none
+}
+
+test "each kind of chain is cleared, whatever the line held before" {
+  chain = all_chains()[each(0..5)]
+  (font, parts) = chain.repeated(30)
+  var fresh = Line.new(font, parts.size), reused = Line.new(font, 2 * parts.size)
+  reused.lay_out(chain.repeated(25, pile: 20).1)
+  fresh.lay_out(parts)
+  reused.lay_out(parts)
+  expect fresh.collision is none
+  for part in 0..parts.size { expect reused.placement(part) == fresh.placement(part) }
 }
