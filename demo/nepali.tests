@@ -11,3 +11,10 @@ fn laid_out(spelling: Str) -> Line {
 test "words with a reph beside a vowel are clear" {
   expect laid_out(each("ga na+e+reph", "stem+hook+tha+reph ka")).collision is none
 }
+
+test "each consonant is clear under each vowel, alone or with a reph or a dot" {
+  consonant = each("tha", "na", "ma", "ga", "ta", "va", "pa", "ssa", "ka", "ra", "ja", "ttha")
+  vowel = each("C", "C+stem", "C+e", "C+stem+e", "C+uu", "stem+hook+C")
+  sign = each("", "+reph", "+dot")
+  expect laid_out(vowel.replace("C", consonant) + sign).collision is none
+}
