@@ -34,7 +34,11 @@ fn letter(stem: i16, art: Str, top: i16 = 0) -> Letter {
   Letter {
     bitmap,
     advance: u16(bitmap.bounds.right),
-    anchors: [Anchor { name: "above", x: stem, y: -1 }, Anchor { name: "below", x: stem, y: 9 }],
+    anchors: [
+      Anchor { name: "above", x: stem, y: -1 },
+      Anchor { name: "reph", x: stem, y: -1 },
+      Anchor { name: "below", x: stem, y: 9 },
+    ],
   }
 }
 
@@ -257,7 +261,7 @@ fn marks() -> List<(Text, Mark)> {
 
   reph = Mark {
     bitmap: pinned(1, 3, ".## #.. #.. .#."),
-    attaches_to: "above",
+    attaches_to: "reph",
     nudge: Nudge { right: 1 },
   }
 
@@ -268,11 +272,12 @@ fn marks() -> List<(Text, Mark)> {
     is_detached: true,
   }
 
-  // A dot that follows this one stacks beside its tip.
+  // A dot that follows this one stacks beside its tip. The reph would touch it there, and most
+  // letters leave no room further right, so the reph has an anchor of its own, a row higher.
   e = Mark {
     bitmap: pinned(4, 3, "##... ..#.. ...#. ....#"),
     attaches_to: "above",
-    anchors: [Anchor { name: "above", x: 1, y: -1 }],
+    anchors: [Anchor { name: "above", x: 1, y: -1 }, Anchor { name: "reph", x: 1, y: -2 }],
   }
 
   [
