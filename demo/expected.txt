@@ -9,6 +9,7 @@
   part 5 was nudged by 1, 0
 तपाईंको पूरा नाम (your full name), centered in 64: 2 rows
 तपाईंको पूरा नाम (your full name), highlighted: a bar of 68 by 40
+गर्ने (to do): 18 by 15
 
                          ▄▀▀ ▄▄        ▀▀▄
                          ▀▄  ▀▀           ▀▄
@@ -91,4 +92,13 @@
   ████████████████▀▄▄▀████████████████████████████████████████████████
   █████████████████▄▄█▄▀██████████████████████████████████████████████
   ████████████████████████████████████████████████████████████████████
+
+                 ▄▀▀
+             ▀▀▄ ▀▄
+                ▀▄
+  ▀▀█▀▀▀█▀▀▀▀▀▀▀▀█▀
+    █   █        █
+   ██   █   ██▀▀▀█
+        █    ▀   █
+        ▀        ▀
 

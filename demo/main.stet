@@ -17,21 +17,14 @@ const margin = 2
 
 fn main() {
   typeface = nepali.load()
-  screen = Screen.new(96, 166)
+  screen = Screen.new(96, 184)
   var pixels = List.filled(screen.byte_count(), u8(0))
   var line = Line.new(typeface.font, 32)
 
   var top = margin
   for (title, spelling) in labels {
     line.lay_out(typeface.spell(spelling))
-    bounds = line.bounds else continue
-
-    // The bounds are exact, so this packs the labels with just the margin between their ink.
-    line.draw(screen, edit pixels, margin - bounds.left, top - bounds.top)
-    top += bounds.height() + margin
-
-    Console.print("{title}: {bounds.width()} by {bounds.height()}")
-    print_moves(line)
+    top = show_line(line, title, screen, edit pixels, top)
   }
 
   // The first label again, in a field that's too narrow for it.
@@ -50,9 +43,24 @@ fn main() {
   if label.bar(highlight) is some(bar) {
     label.draw_highlighted(screen, edit pixels, margin - bar.left, top - bar.top, highlight)
     Console.print("{labels[0].0}, highlighted: a bar of {bar.width()} by {bar.height()}")
+    top += bar.height() + margin
   }
 
+  // Last, a word with two marks above one letter.
+  line.lay_out(typeface.spell("ga na+e+reph"))
+  _ = show_line(line, "गर्ने (to do)", screen, edit pixels, top)
+
   print_screen(screen, pixels)
+}
+
+// Draws a line with the top of its ink at `top`, and returns where the next one can go. The bounds
+// are exact, so this packs the labels with just the margin between their ink.
+fn show_line(line: Line, title: Str, screen: Screen, edit pixels: [u8], top: Int) -> Int {
+  bounds = line.bounds else return top
+  line.draw(screen, edit pixels, margin - bounds.left, top - bounds.top)
+  Console.print("{title}: {bounds.width()} by {bounds.height()}")
+  print_moves(line)
+  top + bounds.height() + margin
 }
 
 fn print_moves(line: Line) {
