@@ -16,7 +16,8 @@ because Stet proves there that the package's indexes and sums are safe. Later in
 and take under a second, and a build doesn't repeat those proofs.
 
 The install mentions 10 unproved guards and 11 loops that may not terminate. The claims below cover
-both: the loops end, and the guards are `Rect`'s sums, which only overflow on a `Rect` of your own.
+both: the loops end, and the guards are `Rect`'s sums, which the package's own calls never overflow.
+**Your calls can overflow them and panic, even on a `Rect` that the package gave you.**
 `stet prove deps` proves all of the claims in your project, in about a minute.
 
 ```stet
@@ -183,7 +184,7 @@ That prints:
 
 | Call | What it does |
 |-|-|
-| `label.bar(highlight)` | Gives the bar's `Rect` in the field's positions, or none if the label has no rows. Use `bar.has(x, y)` to test a tap. It fails with a `HighlightError` if the rise isn't less than the pitch, or the bar's width or height wouldn't fit in an Int. |
+| `label.bar(highlight)` | Gives the bar's `Rect` in the field's positions, or none if the label has no rows. Use `bar.has(x, y)` to test a tap. It fails with a `HighlightError` if the rise isn't less than the pitch, or the bar's width or height wouldn't fit in an Int. A bar may end at the largest Int, so moving it can still overflow and panic. |
 | `label.draw_highlighted` | Takes the same position as `draw`, and replaces whatever was under the bar. It fails, and draws nothing, with `draw`'s `DrawError`, or else with a `HighlightError` if `bar` fails, the bar is partly off the screen, or any ink is outside the bar. |
 | `label.draw_highlighted_despite_collisions` | The same, but draws marks that collide in their default places. |
 
@@ -301,7 +302,8 @@ slow/install.sh follows each example in new projects, with nothing cached. It ta
 
 A caller's mistake panics: asking about a part or a row that the line or the label doesn't have, a
 number that's outside its type's range, a `Screen` that's wider than its stride, or arithmetic that
-overflows on a `Rect` of your own.
+overflows on a `Rect`. That may be your own or one from the package: in a field of the largest
+width, a bar with no margin ends at the largest Int, and `bar.moved(1, 0)` panics.
 
 ## Speed
 
