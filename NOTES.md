@@ -1,20 +1,12 @@
 # Notes
 
-## Open questions
-1. **What should a highlight do with ink that's above or below its bar?** The bar's height comes
-   from the pitch and the rise, and not from the ink. With a rise of 3, a vowel that's 4 above the
-   headline would have its top drawn as background on the background, and a dot could vanish. That
-   breaks rule 1, so today the draw is refused (`ink_outside_bar`), though the ticket lists no such
-   refusal. The bar could grow instead, but then the bars in a list would differ. Or that ink could
-   be drawn dark, but then a mark would change color at the bar's edge.
-
 ## Rules that must always hold
 1. Every mark that I give is drawn, whole. A line that doesn't fit is refused, and never clipped.
 2. A mark stays on its own letter, however it's moved.
 3. A mark whose default place is clear stays there.
 4. I'm told of every collision that's left, and of no others.
 5. The headline runs unbroken through a word. No mark lies in a letter's opening, or right across
-   it, without my being told.
+   it, without my being told. README.md gives the limits of that.
 6. A line's measured bounds are exactly the bounds of its ink.
 7. Laying out, measuring and drawing a line allocate no memory.
 8. Laying out and drawing a line always end, and never panic.
@@ -57,20 +49,22 @@
   its letter's advance, or further out if it starts there. The collision is reported instead.
 - If no mark can move alone, two are moved together, and failing that, all that collide are tried at
   their last variants, where those are on their letters. The search goes no further, so a collision
-  is reported even if some other arrangement of three or more marks would have cleared it.
+  is reported even if some other arrangement of three or more marks would have cleared it. So
+  allowing a longer nudge can leave a collision that a shorter one cleared.
 - Those steps are repeated while they help. Once the whole line has been narrowed eight times, a
   mark that no pair can free is also tried at its last variant with just the marks around it.
 - A mark that still collides is left in its default place, with its usual bitmap.
 - A stacked mark's default is measured from the default place of the mark under it, and doesn't
   follow that mark when it moves.
 - A nudge may take a mark across the headline, if the font allows it enough pixels.
-- A letter's overhanging headline may fill the next letter's opening, and that isn't a collision.
+- A letter's overhanging headline may fill the next letter's opening, or run over a digit, and that
+  isn't a collision.
 - A piece's id is just a number, so one from another font draws this font's piece with that number.
 - A mark or a variant with no ink is refused, since it would look like a dropped mark.
 - A line has room for at most 2^40 parts, which is more than memory can hold.
 - A layout that's refused leaves the line empty. A line with no ink has no bounds, and fits
   anywhere.
-- A plain draw adds ink, and never clears the background.
+- A plain draw adds ink, and never clears the background, or an earlier highlight's bar.
 
 ### Wrapped labels
 - A space is a cluster whose pieces have no ink and no headline. A word is a run of other clusters,
@@ -104,7 +98,8 @@
 - The label's ink shows as background and the rest of the bar as ink, whatever was there before. No
   other bit of the buffer changes.
 - So that rule 8 holds, a bar is refused if its width or its height wouldn't fit in an Int.
-- So that rule 1 holds, a draw is refused if any ink is outside the bar. Ink may touch the bar's
-  edge. Asking for the rectangle isn't refused for this, since it draws nothing.
+- A draw is refused if any ink is outside the bar, so that bars in a list look alike and no mark is
+  lost. Ink may touch the bar's edge. Asking for the rectangle isn't refused for this, since it
+  draws nothing.
 - A draw's refusals come in this order: a plain draw's, the rise, a bar that's too large for an Int,
   a bar that's partly off the screen, and ink outside the bar.

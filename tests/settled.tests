@@ -1,7 +1,8 @@
 // Behavior that could look like a fault, and that the owner has chosen to keep.
 
-import stackedmarks { Anchor, Bitmap, Font, Letter, Mark, Nudge, PieceId, Rect }
+import stackedmarks { Anchor, Bitmap, Font, Highlight, Letter, Mark, Nudge, PieceId, Rect, Screen }
 import ./helpers { art, laid_out, picture }
+import ./tiny { wrapped }
 
 fn add_bar(edit font: Font) -> PieceId {
   anchors: List<Anchor> = [
@@ -26,6 +27,14 @@ test "a letter's overhang may fill the next letter's opening" {
   open = font.add_letter(Letter { bitmap: Bitmap.blank(), advance: 3, headline: :open(0, 1) })
   line = laid_out(font, [[long], [open]])
   expect picture(line) == "######" and line.collision is none
+}
+
+test "or run over a digit" {
+  var font = Font.new()
+  long = font.add_letter(Letter { bitmap: art("######"), advance: 3 })
+  digit = font.add_letter(Letter { bitmap: art("#.# #.# ###"), advance: 3, headline: :absent })
+  line = laid_out(font, [[long], [digit]])
+  expect picture(line) == "######\n...#.#\n...###" and line.collision is none
 }
 
 test "a nudge may take a mark across the headline" {
@@ -54,4 +63,25 @@ test "three marks aren't searched together" {
   free =
     font.add_mark(Mark { ..dot(Nudge { left: 1, right: 1, up: 1, down: 1 }), attaches_to: "high" })
   expect laid_out(font, [[bar, free, free, free]]).collision is not none
+}
+
+test "so a longer nudge can leave a collision that a shorter one cleared" {
+  right = each<u8>(1, 2)
+  var font = Font.new()
+  anchors: List<Anchor> = [Anchor { name: "top", x: 5, y: -2 }]
+  pieces: List<PieceId> = [
+    font.add_letter(Letter { bitmap: Bitmap.blank(), advance: 11, anchors }),
+    font.add_mark(dot(Nudge { right: 2 })),
+    font.add_mark(dot(Nudge { left: 2, right })),
+    font.add_mark(Mark { ..dot(Nudge { right: 1 }), bitmap: art("#", 1) }),
+  ]
+  expect (laid_out(font, [pieces]).collision is none) == (right == 1)
+}
+
+test "a plain draw doesn't clear an earlier bar" {
+  (label, screen) = (wrapped("T", 8, pitch: 4), Screen.new(8, 4))
+  var pixels = [u8(0); 4]
+  label.draw_highlighted(screen, edit pixels, 0, 0, Highlight { rise: 0, margin: 0 })
+  label.draw(screen, edit pixels, 0, 0)
+  expect pixels == [0xff; 4]
 }
