@@ -295,8 +295,8 @@ For labels, these are tested by examples, and most against a plain version in te
 - That a row has the very same pixels as a new `Line` of its parts.
 - Which reason a refused highlight gives, and what that holds (tests/highlighting.tests).
 
-slow/install.sh follows each example in new projects, with nothing cached. It takes a few minutes, so
-`stet test` doesn't run it.
+slow/install.sh follows each example in new projects, with nothing cached, and slow/chains.sh times
+more fonts whose collisions form chains. They take minutes, so `stet test` doesn't run them.
 
 ## What's checked at run time
 

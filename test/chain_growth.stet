@@ -1,5 +1,6 @@
 // Checks how a layout's time grows in fonts whose collisions form long chains. Those are too rare
 // for growth.stet's random fonts to find, so these are made by varying some that are known.
+// An argument says how many variations of each to try.
 
 import random
 import stackedmarks { Field, Label, Line }
@@ -15,10 +16,16 @@ const stack_limit = 160
 type Arrangement = in_line | in_label | with_pile
 
 fn main() -> u8 {
+  variations = if Env.args().first() is some(count) {
+    count.to_int() else panic("the argument has to be a number")
+  } else {
+    4
+  }
+
   var too_slow = 0, rng = random.new(0)
   for number, known in all_chains() {
     var chain = known
-    for variation in 0..20 {
+    for variation in 0..variations {
       for arrangement in Arrangement.all {
         // A pause can spoil one measurement, but not five.
         if [0; 5].all(_ => grows_too_fast(chain, arrangement)) {

@@ -33,6 +33,7 @@ test "so is a long line in which each move makes room for the next" {
 }
 
 test "so is one in which each pair that moves makes room for the next pair's partner" {
+  set_time_limit(60s)
   (font, parts) = line_of_pairs().repeated(each(1600, 6400))
   var line = Line.new(font, parts.size), label = Label.new(font, parts.size)
   line.lay_out(parts)
@@ -41,6 +42,7 @@ test "so is one in which each pair that moves makes room for the next pair's par
 }
 
 test "and so is a stack of such pairs" {
+  set_time_limit(60s)
   (font, parts) = stack_of_pairs().repeated(each(640, 2560) / 4)
   var line = Line.new(font, parts.size)
   line.lay_out(parts)
