@@ -1,4 +1,4 @@
-import stackedmarks { Line }
+import stackedmarks { Line, Point }
 
 fn laid_out(spelling: Str) -> Line {
   typeface = load()
@@ -21,4 +21,14 @@ test "each consonant is clear under each vowel, alone or with a reph or a dot, b
   // The stems of these two are too far left for even the short hook.
   is_crowded = spelling is "stem+hook+ra+reph" | "stem+hook+ttha+reph"
   expect (laid_out(spelling).collision is not none) == is_crowded
+}
+
+test "a dot after the reph collides with it on ga, and both stay in their default places" {
+  line = laid_out("ga+reph+dot")
+  var pairs = List<(Int, Int)>()
+  line.each_collision(pair => pairs.push((pair.first, pair.second)))
+  expect pairs == [(1, 2)]
+  for part in [1, 2] {
+    expect line.placement(part).nudge == Point {} and line.placement(part).variant is none
+  }
 }

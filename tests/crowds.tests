@@ -1,6 +1,8 @@
 // Each of these takes minutes, and so runs out of time, if a move makes the resolver start over.
 
-import stackedmarks { Anchor, Bitmap, Field, Font, Label, Letter, Line, Mark, Nudge, PieceId }
+import stackedmarks {
+  Anchor, Bitmap, Field, Font, Label, Letter, Line, Mark, Nudge, PieceId, Point, Rect,
+}
 import ../test/chains { all_chains, line_of_pairs, stack_of_pairs }
 import ./helpers { art, laid_out }
 
@@ -58,4 +60,23 @@ test "each kind of chain is cleared, whatever the line held before" {
   reused.lay_out(parts)
   expect fresh.collision is none
   for part in 0..parts.size { expect reused.placement(part) == fresh.placement(part) }
+}
+
+test "a chain of pairs is followed to its end, and each link moves in the same way" {
+  (font, parts) = line_of_pairs().repeated(20)
+  var line = Line.new(font, parts.size)
+  line.lay_out(parts)
+  for cluster in 0..20 {
+    marks = List.filled_by(3, mark => line.placement(4 * cluster + 1 + mark))
+    (nudges, variants) = (marks.map(mark => mark.nudge), marks.map(mark => mark.variant))
+    if cluster < 19 {
+      expect nudges == [Point {}, Point { x: -2 }, Point { y: -1 }] and variants == [none, none, 0]
+    } else {
+      expect nudges == [Point { x: -1 }, Point { x: -1, y: -1 }, Point {}]
+      expect variants == [none, none, none]
+    }
+  }
+
+  expect line.collision is none
+  expect line.bounds == Rect { left: 0, top: -7, right: 104, bottom: 1 }
 }

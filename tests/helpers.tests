@@ -1,4 +1,4 @@
-import stackedmarks { Bitmap, Font, Label, Line, Part, PieceId, Point, Rect }
+import stackedmarks { Bitmap, Field, Font, Label, Line, Part, PieceId, Point, Rect }
 import ./plain { Pixel }
 
 pub fn art(rows: Str, x: i16 = 0, y: i16 = 0) -> Bitmap { Bitmap.from_art(rows, Point { x, y }) }
@@ -17,6 +17,13 @@ pub fn laid_out(font: Font, clusters: [List<PieceId>]) -> Line {
   var line = Line.new(Frozen.of(font), parts.size)
   line.lay_out(parts)
   line
+}
+
+pub fn label_of(font: Font, clusters: [List<PieceId>], field: Field) -> Label {
+  parts = parts_of(clusters)
+  var label = Label.new(Frozen.of(font), parts.size)
+  label.lay_out(parts, field)
+  label
 }
 
 // Returns the ink inside the line's bounds, as a row of # and . on each line.

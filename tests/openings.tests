@@ -4,7 +4,8 @@ import stackedmarks {
   Anchor, Bitmap, Clearance, Collision, Field, Font, Label, Letter, Mark, Nudge, PieceId, Point,
   Screen, Style,
 }
-import ./helpers { art, collisions, label_collisions, laid_out, parts_of, picture }
+import ./helpers { art, collisions, label_collisions, label_of, laid_out, parts_of, picture }
+import ./tiny { rows_of }
 
 // Adds a letter like भ, a dot, and a bar whose default place touches the dot.
 fn add_bha(edit font: Font, nudge: Nudge) -> List<PieceId> {
@@ -55,8 +56,7 @@ test "if it has nowhere else to go, it stays in its default place and is reporte
   expect [1, 2].all(part => line.placement(part).nudge == Point {})
   expect line.draw(screen, edit pixels, 0, 3) fails :collision(Collision { first: 1, second: 2 })
 
-  var label = Label.new(Frozen.of(font), 3)
-  label.lay_out(parts_of([pieces]), Field { width: 5, pitch: 6 })
+  label = label_of(font, [pieces], Field { width: 5, pitch: 6 })
   expect label_collisions(label) == [(1, 2)]
   expect [1, 2].all(part => label.placement(part).nudge == Point {})
   expect label.draw(screen, edit pixels, 0, 3) fails :collision(Collision { first: 1, second: 2 })
@@ -88,4 +88,49 @@ test "so does a mark of another cluster" {
   (long, short) = (add_fixed(edit font, "######"), add_fixed(edit font, "#####"))
   expect collisions(laid_out(font, [[before, long], [open]])) == [(1, 2)]
   expect collisions(laid_out(font, [[before, short], [open]])) == []
+}
+
+fn add_space(edit font: Font) -> PieceId {
+  font.add_letter(Letter { bitmap: Bitmap.blank(), advance: 2, headline: :absent })
+}
+
+test "two marks that bridge an opening together don't collide with its letter" {
+  clearance = each<Clearance>(0, 1)
+  var font = Font.new(Style { clearance })
+  pieces: List<PieceId> = [
+    add_open(edit font, 2, -1),
+    add_fixed(edit font, "##"),
+    font.add_mark(Mark { bitmap: art("#", -2), attaches_to: "top" }),
+  ]
+  expect collisions(laid_out(font, [pieces])) == if clearance == 0 { [] } else { [(1, 2)] }
+}
+
+test "a mark collides with an earlier cluster's letter if it lies right across its opening" {
+  var font = Font.new(Style { cluster_gap: 1 })
+  open = add_open(edit font)
+  anchors: List<Anchor> = [Anchor { name: "top", x: 0, y: -1 }]
+  after = font.add_letter(Letter { bitmap: Bitmap.blank(), advance: 3, anchors })
+  long = font.add_mark(Mark { bitmap: art("#######", 6), attaches_to: "top" })
+  short = font.add_mark(Mark { bitmap: art("######", 5), attaches_to: "top" })
+  expect collisions(laid_out(font, [[open], [after, long]])) == [(0, 2)]
+  expect collisions(laid_out(font, [[open], [after, short]])) == []
+}
+
+test "a mark across an opening is reported in a label's later row" {
+  var font = Font.new()
+  (open, space) = (add_open(edit font, 2, -1), add_space(edit font))
+  across = add_fixed(edit font, "###")
+  label = label_of(font, [[open], [space], [open, across]], Field { width: 7, pitch: 4 })
+  expect rows_of(label).map(row => row.y) == [0, 4]
+  expect label_collisions(label) == [(2, 3)]
+}
+
+test "a row may lie across the next row's opening, but only at a clearance of 0" {
+  clearance = each<Clearance>(0, 1)
+  var font = Font.new(Style { clearance })
+  plain = font.add_letter(Letter { bitmap: Bitmap.blank(), advance: 7 })
+  (space, open) = (add_space(edit font), add_open(edit font))
+  label = label_of(font, [[plain], [space], [open]], Field { width: 7, pitch: 1 })
+  expect rows_of(label).map(row => row.y) == if clearance == 0 { [0, 1] } else { [0, 2] }
+  expect label.collision is none and label_collisions(label) == []
 }
