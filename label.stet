@@ -6,6 +6,7 @@ must only panic explicitly
 
 import ./attach { LayoutError, Part, are_well_formed, max_parts }
 import ./collide { Collision, is_collision, last_collision }
+import ./draw { DrawError, stamp_parts }
 import ./field { Field, FieldError }
 import ./font { Font }
 import ./geometry { Rect, nowhere }
@@ -15,11 +16,10 @@ import ./label_promises {
   is_inked_by_any, is_stacked, reverses_rows, rows_keep_apart, stacked_rows_keep_apart,
   stays_in_field,
 }
-import ./line {
-  Capacity, DrawError, Line, Placement, names_choice, placement_of, report, stamp_parts,
-}
+import ./line { Capacity, Line, report }
 import ./pixels { Pixel }
 import ./place { place_rows }
+import ./placement { Placement, names_choice, placement_of }
 import ./promises { is_bounds_of_ink, is_inked }
 import ./row { RowSlot, are_in_order, are_lines, farthest_row, line_limit, only_spaces_are_left }
 import ./screen { Screen, reversing }

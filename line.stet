@@ -1,18 +1,19 @@
 // A line of clusters, which can be laid out again and again in the same memory.
 
-part proofs/line
-
 must only panic explicitly
 
 import ./attach {
   LayoutError, Part, are_at_home, are_attached, are_well_formed, homes_stay, max_parts,
   place_defaults,
 }
+import ./bounds { encloses_tightly, measure }
 import ./choices { are_resolved }
 import ./collide { Collision, are_flagged, flag_collisions, is_collision, last_collision, reports }
+import ./draw { DrawError, stamp_parts }
 import ./font { Font }
-import ./geometry { Point, Rect, nowhere }
+import ./geometry { Rect }
 import ./pixels { Pixel }
+import ./placement { Placement, names_choice, placement_of }
 import ./promises {
   adds_ink, clear_defaults_are_kept, headlines_join, is_bounds_of_ink, is_headline_unbroken,
   is_inked, marks_keep_out, marks_stay_over_letters, openings_stay_open, resolved_marks_stay,
@@ -20,7 +21,7 @@ import ./promises {
 }
 import ./resolve { resolve }
 import ./screen { Screen }
-import ./slot { Slot, are_placed, can_search_left, is_clear, is_placed }
+import ./slot { Slot, are_placed, can_search_left, is_clear }
 
 // The font is frozen, so a line is always drawn with the pieces that it was laid out with.
 pub type Line {
@@ -55,36 +56,6 @@ pub type Line {
   claim encloses_tightly(@bounds, @font.value, @slots[..@size])
 
 pub type Capacity = Size where it <= max_parts
-
-// Where one part of a line or a label went.
-pub data Placement {
-  // The index of the letter that a mark is on. A letter has its own index.
-  letter: Int,
-
-  // Which of a mark's variants is drawn, or none for its usual bitmap, and how far it was nudged.
-  variant: Int? = none,
-  nudge: Point = Point {},
-
-  // The bounds of the part's ink, or none if it has none.
-  bounds: Rect?,
-
-  collides: Bool,
-}
-
-// `too_few_bytes` has the number that the screen needs, and `does_not_fit` has the ink's bounds.
-pub type DrawError = too_few_bytes(Int) | does_not_fit(Rect) | collision(Collision)
-
-DrawError is Shown {
-  fn text(self) -> Text {
-    match self {
-      :too_few_bytes(needed) => "the screen needs {needed} bytes"
-      :does_not_fit(bounds) => {
-        "a line of {bounds.width()} by {bounds.height()} pixels would be clipped there"
-      }
-      :collision(pair) => "parts {pair.first} and {pair.second} collide"
-    }
-  }
-}
 
 // Makes an empty line with room for `capacity` parts. Nothing after this allocates.
 pub fn Line.new(take font: Frozen<Font>, capacity: Capacity) -> Line {
@@ -188,40 +159,6 @@ pub fn Line.placement(self, part: Int) -> Placement {
   placement_of(@font.value, @slots[..@size], part)
 }
 
-internal inline fn placement_of(font: Font, slots: [Slot], part: Int) -> Placement {
-  proved require 0 <= part < slots.size and is_placed(font, slots[part])
-  claim never panics
-  claim result.letter == slots[part].letter and result.collides == slots[part].collides
-  claim is_bounds_of_ink(result.bounds, font, slots[part..=part])
-  claim encloses_tightly(result.bounds, font, slots[part..=part])
-  claim names_choice(result, font, slots[part])
-
-  slot = slots[part]
-  bounds = measure(font, slots[part..=part])
-  var placement = Placement { letter: slot.letter, bounds, collides: slot.collides }
-  if slot.is_mark {
-    choice = font.choices(slot.piece)[slot.choice]
-    placement.nudge = Point { x: i16(choice.x), y: i16(choice.y) }
-    first_variant = font.pieces[slot.piece].first_shape + 1
-    if slot.shape >= first_variant { placement.variant = slot.shape - first_variant }
-  }
-
-  placement
-}
-
-// Whether a placement has the nudge and the variant that a part was given.
-internal spec fn names_choice(placement: Placement, font: Font, slot: Slot) -> Bool {
-  piece = font.pieces.get(slot.piece) else return false
-  form = slot.shape - piece.first_shape
-  placement.nudge.x == slot.x - slot.home_x
-    and placement.nudge.y == slot.y - slot.home_y
-    and if placement.variant is some(variant) {
-      slot.is_mark and variant >= 0 and form == variant + 1
-    } else {
-      not slot.is_mark or form == 0
-    }
-}
-
 // Calls `visit` once for each pair of parts that collide.
 pub fn Line.each_collision<E>(self, visit: fn(Collision) fails E) fails E {
   spec slots = @slots[..@size]
@@ -306,35 +243,6 @@ pub fn Line.draw_despite_collisions(self, screen: Screen, edit pixels: [u8], x: 
   stamp_parts(@font.value, @slots[..@size], screen, edit pixels, x, y)
 }
 
-internal inline fn stamp_parts(
-  font: Font,
-  slots: [Slot],
-  screen: Screen,
-  edit pixels: [u8],
-  x: Int,
-  y: Int,
-) {
-  proved require pixels.size >= screen.stride * screen.height
-  proved require -(3 << 61) <= x <= 3 << 61 and -(3 << 61) <= y <= 3 << 61
-  proved require every slot in slots {
-    is_placed(font, slot) and has_room(font, slot, screen, x, y)
-  }
-
-  claim never panics
-  claim terminates
-  claim pixels.size == old pixels.size and adds_ink(font, slots, screen, old pixels, pixels, x, y)
-
-  for index, slot in slots {
-    spec before = pixels
-    screen.stamp(edit pixels, font.shapes[slot.shape].ink, x + slot.x, y + slot.y)
-    proof one_more_stamp(font, slots, index, screen, old pixels, before, pixels, x, y)
-  }
-}
-
-internal spec fn has_room(font: Font, slot: Slot, screen: Screen, x: Int, y: Int) -> Bool {
-  not has_any_ink(font, slot) or screen.has_room(own_bounds(font, slot), x + slot.x, y + slot.y)
-}
-
 // Whether the line's ink has been added to a buffer, and no other bit of it has changed.
 pub spec fn Line.is_drawn(self, screen: Screen, before: [u8], after: [u8], x: Int, y: Int) -> Bool {
   adds_ink(@font.value, @slots[..@size], screen, before, after, x, y)
@@ -369,52 +277,4 @@ pub fn Line.has_ink(self, x: Int, y: Int) -> Bool {
     ink = @font.shapes[slot.shape].ink
     ink.bounds.moved(slot.x, slot.y).has(x, y) and ink.has_ink(x - slot.x, y - slot.y)
   })
-}
-
-fn measure(font: Font, slots: [Slot]) -> Rect? {
-  proved require every slot in slots { is_placed(font, slot) }
-  claim never panics
-  claim encloses_tightly(result, font, slots)
-  claim is_bounds_of_ink(result, font, slots) by { tight_bounds_fit_the_ink(result, font, slots) }
-
-  var bounds = nowhere
-  for slot in slots {
-    bounds = bounds.union(font.shapes[slot.shape].ink.bounds.moved(slot.x, slot.y))
-  }
-
-  if bounds.is_empty() { none } else { bounds }
-}
-
-// Whether `bounds` has each part's bitmap inside it, and one of them against each of its edges.
-internal spec fn encloses_tightly(bounds: Rect?, font: Font, slots: [Slot]) -> Bool {
-  outer = bounds else return every slot in slots { not has_any_ink(font, slot) }
-  (every slot in slots {
-    if has_any_ink(font, slot) {
-      outer.left <= slot.x + own_bounds(font, slot).left
-        and outer.top <= slot.y + own_bounds(font, slot).top
-        and outer.right >= slot.x + own_bounds(font, slot).right
-        and outer.bottom >= slot.y + own_bounds(font, slot).bottom
-    }
-  })
-    and (any slot in slots {
-      has_any_ink(font, slot) and outer.left == slot.x + own_bounds(font, slot).left
-    })
-    and (any slot in slots {
-      has_any_ink(font, slot) and outer.top == slot.y + own_bounds(font, slot).top
-    })
-    and (any slot in slots {
-      has_any_ink(font, slot) and outer.right == slot.x + own_bounds(font, slot).right
-    })
-    and (any slot in slots {
-      has_any_ink(font, slot) and outer.bottom == slot.y + own_bounds(font, slot).bottom
-    })
-}
-
-spec fn own_bounds(font: Font, slot: Slot) -> Rect {
-  font.shapes.get(slot.shape)?.ink.bounds else nowhere
-}
-
-spec fn has_any_ink(font: Font, slot: Slot) -> Bool {
-  bounds = own_bounds(font, slot)
-  bounds.left < bounds.right and bounds.top < bounds.bottom
 }

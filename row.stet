@@ -1,11 +1,11 @@
 // What's known about each row of a label.
 
 import ./attach { Part, are_at_home, are_attached }
+import ./bounds { encloses_tightly }
 import ./choices { are_resolved }
 import ./collide { Collision, are_flagged, reports }
 import ./font { Font }
 import ./geometry { Rect }
-import ./line { encloses_tightly }
 import ./promises {
   clear_defaults_are_kept, is_bounds_of_ink, is_headline_unbroken, marks_stay_over_letters,
   openings_stay_open,

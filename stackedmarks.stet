@@ -6,12 +6,14 @@ pub module
 import ./attach
 import ./bitmap
 import ./collide
+import ./draw
 import ./field
 import ./font
 import ./geometry
 import ./highlight
 import ./label
 import ./line
+import ./placement
 import ./screen
 
 pub type Mask = bitmap.Mask
@@ -39,7 +41,7 @@ pub type PieceId = font.PieceId
 pub type Part = attach.Part
 pub type Line = line.Line
 pub type Capacity = line.Capacity
-pub type Placement = line.Placement
+pub type Placement = placement.Placement
 pub type Collision = collide.Collision
 pub type LayoutError = attach.LayoutError
 
@@ -54,4 +56,4 @@ pub type HighlightError = highlight.HighlightError
 
 pub type Screen = screen.Screen
 pub type Ink = screen.Ink
-pub type DrawError = line.DrawError
+pub type DrawError = draw.DrawError

@@ -1,6 +1,6 @@
-// Lemmas that carry facts about each part over to the ink of the whole line.
+// Lemmas that carry the bounds of each part over to the ink of them all.
 
-part of line
+part of bounds
 
 proof fn tight_bounds_fit_the_ink(bounds: Rect?, font: Font, slots: [Slot]) {
   require encloses_tightly(bounds, font, slots)
@@ -36,29 +36,4 @@ proof fn edges_have_ink(font: Font, slots: [Slot], index: Int) {
       if ink.is_inked(x, y) { is_inked(font, slots, slot.x + x, slot.y + y) }
     }
   }
-}
-
-proof fn one_more_stamp(
-  font: Font,
-  slots: [Slot],
-  index: Int,
-  screen: Screen,
-  start: [u8],
-  before: [u8],
-  after: [u8],
-  x: Int,
-  y: Int,
-) {
-  require 0 <= index < slots.size, after.size == before.size
-  require adds_ink(font, slots[..index], screen, start, before, x, y)
-  require every at in 0..after.size {
-    every bit in 0..8 {
-      screen.shows_ink(after[at], bit)
-        == (screen.shows_ink(before[at], bit)
-          or slots[index].spot()
-            .has_ink(font, screen.column_of(at, bit) - x, screen.row_of(at) - y))
-    }
-  }
-
-  claim adds_ink(font, slots[..index + 1], screen, start, after, x, y)
 }
