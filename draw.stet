@@ -10,7 +10,7 @@ import ./font { Font }
 import ./geometry { Rect }
 import ./promises { adds_ink }
 import ./screen { Screen }
-import ./slot { Slot, is_placed }
+import ./slot { Slot, is_placed, line_limit }
 
 // `too_few_bytes` has the number that the screen needs, and `does_not_fit` has the ink's bounds.
 pub type DrawError = too_few_bytes(Int) | does_not_fit(Rect) | collision(Collision)
@@ -27,6 +27,15 @@ DrawError is Shown {
   }
 }
 
+// Fails unless the buffer holds the whole screen, and the screen has room for the ink.
+internal inline fn check_room(screen: Screen, byte_count: Int, bounds: Rect?, x: Int, y: Int)
+    fails DrawError {
+  if byte_count < screen.byte_count() { fail :too_few_bytes(screen.byte_count()) }
+  ink = bounds else return
+  if not screen.fits(ink, x, y) { fail :does_not_fit(ink) }
+}
+
+// Adds the ink of some parts, with their pen's start at x and the top of their headline at y.
 internal inline fn stamp_parts(
   font: Font,
   slots: [Slot],
@@ -36,7 +45,7 @@ internal inline fn stamp_parts(
   y: Int,
 ) {
   proved require pixels.size >= screen.stride * screen.height
-  proved require -(3 << 61) <= x <= 3 << 61 and -(3 << 61) <= y <= 3 << 61
+  proved require is_safe_start(x, y)
   proved require every slot in slots {
     is_placed(font, slot) and has_room(font, slot, screen, x, y)
   }
@@ -52,6 +61,25 @@ internal inline fn stamp_parts(
   }
 }
 
-internal spec fn has_room(font: Font, slot: Slot, screen: Screen, x: Int, y: Int) -> Bool {
+// Whether the buffer is too small for the screen, or any of the ink's bounds would be off it.
+internal spec fn lacks_room(
+  screen: Screen,
+  byte_count: Int,
+  bounds: Rect?,
+  x: Int,
+  y: Int,
+) -> Bool {
+  byte_count < screen.stride * screen.height
+    or (bounds is some(ink) and not screen.has_room(ink, x, y))
+}
+
+// Whether any position in a line can be added to x and y without overflow. Having room on the
+// screen doesn't show that for a space, which has no ink and may be anywhere.
+internal spec fn is_safe_start(x: Int, y: Int) -> Bool {
+  limit = Int.max_value() - line_limit
+  -limit <= x <= limit and -limit <= y <= limit
+}
+
+spec fn has_room(font: Font, slot: Slot, screen: Screen, x: Int, y: Int) -> Bool {
   not has_any_ink(font, slot) or screen.has_room(own_bounds(font, slot), x + slot.x, y + slot.y)
 }

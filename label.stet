@@ -6,7 +6,7 @@ must only panic explicitly
 
 import ./attach { LayoutError, Part, are_well_formed, max_parts }
 import ./collide { Collision, is_collision, last_collision }
-import ./draw { DrawError, stamp_parts }
+import ./draw { DrawError, check_room, is_safe_start, lacks_room, stamp_parts }
 import ./field { Field, FieldError }
 import ./font { Font }
 import ./geometry { Rect, nowhere }
@@ -21,9 +21,9 @@ import ./pixels { Pixel }
 import ./place { place_rows }
 import ./placement { Placement, names_choice, placement_of }
 import ./promises { is_bounds_of_ink, is_inked }
-import ./row { RowSlot, are_in_order, are_lines, farthest_row, line_limit, only_spaces_are_left }
+import ./row { RowSlot, are_in_order, are_lines, only_spaces_are_left }
 import ./screen { Screen, reversing }
-import ./slot { Slot, is_clear }
+import ./slot { Slot, is_clear, line_limit }
 import ./wrap { break_rows }
 
 pub type Label {
@@ -329,16 +329,10 @@ pub fn Label.draw_despite_collisions(self, screen: Screen, edit pixels: [u8], x:
     @is_drawn(screen, old pixels, pixels, x, y) and @is_on_screen(screen, x, y)
   }
 
-  @check_room(screen, pixels.size, x, y)
+  check_room(screen, pixels.size, @bounds, x, y)
   if @bounds is none { return }
 
   stamp_rows(@font.value, @slots[..@size], @rows[..@row_count], screen, edit pixels, x, y)
-}
-
-inline fn Label.check_room(self, screen: Screen, byte_count: Int, x: Int, y: Int) fails DrawError {
-  if byte_count < screen.byte_count() { fail :too_few_bytes(screen.byte_count()) }
-  bounds = @bounds else return
-  if not screen.fits(bounds, x, y) { fail :does_not_fit(bounds) }
 }
 
 // Returns the rectangle of the field that a highlight fills, or none if the label has no rows.
@@ -402,7 +396,7 @@ pub fn Label.draw_highlighted_despite_collisions(
       and @is_whole_on_bar(screen, x, y, highlight)
   }
 
-  @check_room(screen, pixels.size, x, y)
+  check_room(screen, pixels.size, @bounds, x, y)
   bar = @bar(highlight) else return
   if not screen.fits(bar, x, y) { fail HighlightError.bar_does_not_fit(bar) }
 
@@ -433,7 +427,7 @@ inline fn stamp_rows(
   y: Int,
 ) {
   proved require pixels.size >= screen.stride * screen.height
-  proved require -field_limit <= x <= 3 * line_limit and -field_limit <= y <= 3 * line_limit
+  proved require every row in rows { is_safe_start(x + row.x, y + row.y) }
   proved require are_lines(font, slots, rows) and are_in_range(rows)
   proved require every row in rows {
     if row.ink is some(ink) { screen.has_room(ink, x + row.x, y + row.y) }
@@ -473,8 +467,7 @@ pub spec fn Label.is_on_screen(self, screen: Screen, x: Int, y: Int) -> Bool {
 
 // Whether the buffer is too small for the screen, or any of the label's bounds would be off it.
 pub spec fn Label.is_refused(self, screen: Screen, byte_count: Int, x: Int, y: Int) -> Bool {
-  byte_count < screen.stride * screen.height
-    or (@bounds is some(bounds) and not screen.has_room(bounds, x, y))
+  lacks_room(screen, byte_count, @bounds, x, y)
 }
 
 // Where the bar has to be, if the label has one.

@@ -9,7 +9,7 @@ import ./attach {
 import ./bounds { encloses_tightly, measure }
 import ./choices { are_resolved }
 import ./collide { Collision, are_flagged, flag_collisions, is_collision, last_collision, reports }
-import ./draw { DrawError, stamp_parts }
+import ./draw { DrawError, check_room, lacks_room, stamp_parts }
 import ./font { Font }
 import ./geometry { Rect }
 import ./pixels { Pixel }
@@ -236,9 +236,8 @@ pub fn Line.draw_despite_collisions(self, screen: Screen, edit pixels: [u8], x: 
     @is_drawn(screen, old pixels, pixels, x, y) and @is_on_screen(screen, x, y)
   }
 
-  if pixels.size < screen.byte_count() { fail :too_few_bytes(screen.byte_count()) }
-  bounds = @bounds else return
-  if not screen.fits(bounds, x, y) { fail :does_not_fit(bounds) }
+  check_room(screen, pixels.size, @bounds, x, y)
+  if @bounds is none { return }
 
   stamp_parts(@font.value, @slots[..@size], screen, edit pixels, x, y)
 }
@@ -259,12 +258,7 @@ pub spec fn Line.is_on_screen(self, screen: Screen, x: Int, y: Int) -> Bool {
 
 // Whether the buffer is too small for the screen, or any of the line's bounds would be off it.
 pub spec fn Line.is_refused(self, screen: Screen, byte_count: Int, x: Int, y: Int) -> Bool {
-  byte_count < screen.stride * screen.height
-    or (@bounds is some(bounds)
-      and not (0 <= x + bounds.left
-        and x + bounds.right <= screen.width
-        and 0 <= y + bounds.top
-        and y + bounds.bottom <= screen.height))
+  lacks_room(screen, byte_count, @bounds, x, y)
 }
 
 // Whether the line has ink at a position. This looks at every part, so it's for spot checks.

@@ -10,7 +10,7 @@ import ./promises {
   clear_defaults_are_kept, is_bounds_of_ink, is_headline_unbroken, marks_stay_over_letters,
   openings_stay_open,
 }
-import ./slot { Slot, are_placed, can_search_left }
+import ./slot { Slot, are_placed, can_search_left, line_limit }
 import ./words { ends_word, is_in_space }
 
 // A row's slots are just those of a line of its own parts, so their positions and indexes are
@@ -45,9 +45,6 @@ internal const farthest_row = 1 << 62
 
 // Turns bounds that are measured from the row's start into the field's.
 internal fn RowSlot.in_field(self, bounds: Rect?) -> Rect? { (try bounds).moved(@x, @y) }
-
-// Nothing in a line is further than this from its start.
-internal const line_limit = 1 << 59
 
 internal spec fn RowSlot.own(self, slots: [Slot]) -> [Slot] {
   if 0 <= @first <= @end <= slots.size { slots[@first..@end] } else { [] }

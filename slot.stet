@@ -36,6 +36,9 @@ internal data Slot {
   collides: Bool = false,
 }
 
+// Nothing in a line is further than this from its start.
+internal const line_limit = 1 << 59
+
 internal spec fn Slot.spot(self) -> Spot {
   Spot { shape: @shape, x: @x, y: @y, cluster: @cluster, is_mark: @is_mark }
 }

@@ -12,8 +12,8 @@ import ./bitmap { Bitmap }
 import ./font { Font }
 import ./geometry { nowhere }
 import ./pixels { Pixel, crowds, is_too_high }
-import ./row { RowSlot, farthest_row, line_limit }
-import ./slot { Slot, can_search_left, is_placed }
+import ./row { RowSlot, farthest_row }
+import ./slot { Slot, can_search_left, is_placed, line_limit }
 
 // Fills in what a search needs to know about a row's parts.
 internal fn survey(edit row: RowSlot, slots: [Slot]) {

@@ -7,8 +7,8 @@ import ./field { FieldError }
 import ./font { Font }
 import ./geometry { Rect, nowhere }
 import ./line { Line }
-import ./row { RowSlot, are_in_order, are_laid_out, line_limit, only_spaces_are_left }
-import ./slot { Slot, is_placed }
+import ./row { RowSlot, are_in_order, are_laid_out, only_spaces_are_left }
+import ./slot { Slot, is_placed, line_limit }
 import ./words { Word, ends_word, is_between_clusters, is_in_space, next_word }
 
 // Fills in each row's parts and their slots, and returns how many rows there are. `line` is scratch

@@ -2,9 +2,6 @@
 
 part of label
 
-// No ink is further right or down than this.
-const field_limit = farthest_row + 2 * line_limit
-
 // Whether nothing overflows when a row's positions and indexes are turned into the label's.
 spec fn are_in_range(rows: [RowSlot]) -> Bool {
   every row in rows {
