@@ -5,7 +5,7 @@ part proofs/label
 must only panic explicitly
 
 import ./attach { LayoutError, Part, are_well_formed, max_parts }
-import ./collide { Collision, is_collision, last_collision }
+import ./collide { Collision, is_collision }
 import ./draw { DrawError, check_room, is_safe_start, lacks_room, stamp_parts }
 import ./field { Field, FieldError }
 import ./font { Font }
@@ -16,11 +16,12 @@ import ./label_promises {
   is_inked_by_any, is_stacked, reverses_rows, rows_keep_apart, stacked_rows_keep_apart,
   stays_in_field,
 }
-import ./line { Capacity, Line, report }
+import ./line { Capacity, Line }
 import ./pixels { Pixel }
 import ./place { place_rows }
 import ./placement { Placement, names_choice, placement_of }
 import ./promises { is_bounds_of_ink, is_inked }
+import ./report { are_reported, report, report_collisions }
 import ./row { RowSlot, are_in_order, are_lines, only_spaces_are_left }
 import ./screen { Screen, reversing }
 import ./slot { Slot, is_clear, line_limit }
@@ -248,44 +249,16 @@ pub fn Label.each_collision<E>(self, visit: fn(Collision) fails E) fails E {
   claim before report(first, second, _) { not report(first, second) called } except [visit]
   claim if succeeds { @are_reported(@size) } except [visit]
 
-  for second in 0..@size {
-    invariant @are_reported(second)
-    invariant every report(_, later, _) returned _ { later < second }
+  for number, row in @rows[..@row_count] {
+    invariant every done in @rows[..number] {
+      are_reported(@font.value, done.own(@slots[..@size]), done.first, done.end - done.first)
+    }
+
+    invariant every report(_, later, _) returned _ { number > 0 and later < @rows[number - 1].end }
     invariant report never failed
 
-    var end = second
-    while @last_collision(second, end) is some(first) {
-      decreases end
-      invariant 0 <= end <= second and @are_reported(second)
-      invariant every earlier in end..second {
-        if @is_collision(earlier, second) { report(earlier, second) called }
-      }
-
-      invariant every report(earlier, later, _) returned _ {
-        later < second or (later == second and earlier >= end)
-      }
-
-      invariant report never failed
-
-      report(first, second, visit)
-      end = first
-    }
+    report_collisions(@font.value, @slots_of(row), row.first, visit)
   }
-}
-
-// Returns the last part before `end` that collides with the given one.
-fn Label.last_collision(self, part: Int, end: Int) -> Int? {
-  proved require 0 <= end <= part < @size
-  claim never panics
-  claim terminates
-  claim if result is some(found) { 0 <= found < end and @is_collision(found, part) }
-  claim every other in (result else -1) + 1..end { not @is_collision(other, part) }
-
-  row = @rows[try @row_of(part)]
-  slots = @slots_of(row)
-  slot = slots[part - row.first]
-  if not slot.collides or end <= row.first { return none }
-  row.first + (try last_collision(@font.value, slots, slot, end - row.first))
 }
 
 spec fn Label.is_collision(self, first: Int, second: Int) -> Bool {
@@ -529,7 +502,11 @@ pub spec fn Label.is_whole_on_bar(
   }
 }
 
-inline fn Label.slots_of(self, row: RowSlot) -> [Slot] { @slots[..@size][row.first..row.end] }
+inline fn Label.slots_of(self, row: RowSlot) -> [Slot] {
+  proved require 0 <= row.first <= row.end <= @size
+
+  @slots[..@size][row.first..row.end]
+}
 
 fn first_collision(rows: [RowSlot]) -> Collision? {
   proved require are_in_range(rows)

@@ -8,7 +8,7 @@ import ./attach {
 }
 import ./bounds { encloses_tightly, measure }
 import ./choices { are_resolved }
-import ./collide { Collision, are_flagged, flag_collisions, is_collision, last_collision, reports }
+import ./collide { Collision, are_flagged, flag_collisions, is_collision, reports }
 import ./draw { DrawError, check_room, lacks_room, stamp_parts }
 import ./font { Font }
 import ./geometry { Rect }
@@ -19,6 +19,7 @@ import ./promises {
   is_inked, marks_keep_out, marks_stay_over_letters, openings_stay_open, resolved_marks_stay,
   resolving_keeps_defaults,
 }
+import ./report { are_reported, report, report_collisions }
 import ./resolve { resolve }
 import ./screen { Screen }
 import ./slot { Slot, are_placed, can_search_left, is_clear }
@@ -166,46 +167,9 @@ pub fn Line.each_collision<E>(self, visit: fn(Collision) fails E) fails E {
     visit,
   ]
   claim before report(first, second, _) { not report(first, second) called } except [visit]
-  claim if succeeds { are_reported(@font.value, slots, slots.size) } except [visit]
+  claim if succeeds { are_reported(@font.value, slots, 0, slots.size) } except [visit]
 
-  for second, slot in @slots[..@size] {
-    invariant are_reported(@font.value, slots, second)
-    invariant every report(_, later, _) returned _ { later < second }
-    invariant report never failed
-
-    if not slot.collides { continue }
-    var end = second
-    while last_collision(@font.value, @slots[..@size], slot, end) is some(first) {
-      decreases end
-      invariant 0 <= end <= second and are_reported(@font.value, slots, second)
-      invariant every earlier in end..second {
-        if is_collision(@font.value, slots, earlier, second) { report(earlier, second) called }
-      }
-
-      invariant every report(earlier, later, _) returned _ {
-        later < second or (later == second and earlier >= end)
-      }
-
-      invariant report never failed
-
-      report(first, second, visit)
-      end = first
-    }
-  }
-}
-
-// A claim can't name the calls of `visit`, so they all go through here.
-internal inline fn report<E>(first: Int, second: Int, visit: fn(Collision) fails E) fails E {
-  visit(Collision { first, second })
-}
-
-// Whether each collision among the parts before `end` has been reported.
-spec fn are_reported(font: Font, slots: [Slot], end: Int) -> Bool {
-  every second in 0..end {
-    every first in 0..second {
-      if is_collision(font, slots, first, second) { report(first, second) called }
-    }
-  }
+  report_collisions(@font.value, @slots[..@size], 0, visit)
 }
 
 // Adds the line's ink to a screen, with the pen's start at x and the top of the headline at y. It
