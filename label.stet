@@ -1,6 +1,6 @@
 // A label that's wrapped into a field, and can be laid out again and again in the same memory.
 
-part proofs/label
+part label/highlight, proofs/label
 
 must only panic explicitly
 
@@ -10,11 +10,9 @@ import ./draw { DrawError, check_room, is_safe_start, lacks_room, stamp_parts }
 import ./field { Field, FieldError }
 import ./font { Font }
 import ./geometry { Rect, nowhere }
-import ./highlight { Highlight, HighlightError }
 import ./label_promises {
-  Edges, adds_rows, aligned_rows_stay_in, edges_of, is_aligned, is_bounds_of_rows, is_inked_by,
-  is_inked_by_any, is_stacked, reverses_rows, rows_keep_apart, stacked_rows_keep_apart,
-  stays_in_field,
+  adds_rows, aligned_rows_stay_in, is_aligned, is_bounds_of_rows, is_inked_by, is_inked_by_any,
+  is_stacked, rows_keep_apart, stacked_rows_keep_apart, stays_in_field,
 }
 import ./line { Capacity, Line }
 import ./pixels { Pixel }
@@ -308,87 +306,6 @@ pub fn Label.draw_despite_collisions(self, screen: Screen, edit pixels: [u8], x:
   stamp_rows(@font.value, @slots[..@size], @rows[..@row_count], screen, edit pixels, x, y)
 }
 
-// Returns the rectangle of the field that a highlight fills, or none if the label has no rows.
-pub fn Label.bar(self, highlight: Highlight) -> Rect? fails HighlightError {
-  claim never allocates
-  claim never panics
-  claim terminates
-  claim fails
-    == (@bar_edges(highlight) is some(edges)
-      and (highlight.rise >= @field.pitch or edges.is_too_large()))
-  claim if succeeds {
-    if result is some(bar) { @bar_edges(highlight) == edges_of(bar) } else { @row_count == 0 }
-  }
-
-  last = try @rows[..@row_count].last()
-  highlight.bar(@field, last.y)
-}
-
-// Draws the label as background on a bar of ink, whatever was there before. It's placed as for
-// `draw`, and draws all of the bar and the label, or fails and draws nothing.
-pub fn Label.draw_highlighted(
-  self,
-  screen: Screen,
-  edit pixels: [u8],
-  x: Int,
-  y: Int,
-  highlight: Highlight,
-) fails DrawError | HighlightError {
-  claim never allocates
-  claim never panics
-  claim terminates
-  claim (fails DrawError) == (@collision is not none or @is_refused(screen, old pixels.size, x, y))
-  claim fails == ((fails DrawError) or @is_highlight_refused(screen, x, y, highlight))
-  claim if fails { pixels == old pixels }
-  claim if succeeds {
-    @is_highlighted(screen, old pixels, pixels, x, y, highlight)
-      and @is_whole_on_bar(screen, x, y, highlight)
-  }
-
-  if @collision is some(pair) { fail DrawError.collision(pair) }
-  @draw_highlighted_despite_collisions(screen, edit pixels, x, y, highlight)
-}
-
-// The same, but a part that collides is drawn whole in its default place.
-pub fn Label.draw_highlighted_despite_collisions(
-  self,
-  screen: Screen,
-  edit pixels: [u8],
-  x: Int,
-  y: Int,
-  highlight: Highlight,
-) fails DrawError | HighlightError {
-  claim never allocates
-  claim never panics
-  claim terminates
-  claim (fails DrawError) == @is_refused(screen, old pixels.size, x, y)
-  claim fails == ((fails DrawError) or @is_highlight_refused(screen, x, y, highlight))
-  claim if fails { pixels == old pixels }
-  claim if succeeds {
-    @is_highlighted(screen, old pixels, pixels, x, y, highlight)
-      and @is_whole_on_bar(screen, x, y, highlight)
-  }
-
-  check_room(screen, pixels.size, @bounds, x, y)
-  bar = @bar(highlight) else return
-  if not screen.fits(bar, x, y) { fail HighlightError.bar_does_not_fit(bar) }
-
-  // Outside the bar, a mark would be background on the background, and so be lost.
-  if @bounds is some(ink) and bar.union(ink) != bar { fail HighlightError.ink_outside_bar(ink) }
-
-  screen.fill(edit pixels, bar.moved(x, y))
-  proof reversing(screen, screen.reversed())
-  stamp_rows(
-    @font.value,
-    @slots[..@size],
-    @rows[..@row_count],
-    screen.reversed(),
-    edit pixels,
-    x,
-    y,
-  )
-}
-
 // This is inline so that a plain draw is no slower in a program that also highlights.
 inline fn stamp_rows(
   font: Font,
@@ -441,65 +358,6 @@ pub spec fn Label.is_on_screen(self, screen: Screen, x: Int, y: Int) -> Bool {
 // Whether the buffer is too small for the screen, or any of the label's bounds would be off it.
 pub spec fn Label.is_refused(self, screen: Screen, byte_count: Int, x: Int, y: Int) -> Bool {
   lacks_room(screen, byte_count, @bounds, x, y)
-}
-
-// Where the bar has to be, if the label has one.
-spec fn Label.bar_edges(self, highlight: Highlight) -> Edges? {
-  last = try @rows[..@row_count].last()
-  (rise, margin) = (Int(highlight.rise), Int(highlight.margin))
-  Edges {
-    left: -margin,
-    top: -rise,
-    right: @field.width + margin,
-    bottom: last.y + @field.pitch - rise,
-  }
-}
-
-// Whether the label has a bar, and its rise is too large, it's partly off the screen, or it doesn't
-// cover the label's bounds.
-pub spec fn Label.is_highlight_refused(
-  self,
-  screen: Screen,
-  x: Int,
-  y: Int,
-  highlight: Highlight,
-) -> Bool {
-  bar = @bar_edges(highlight) else return false
-  whole_screen = Edges { left: -x, top: -y, right: screen.width - x, bottom: screen.height - y }
-  highlight.rise >= @field.pitch
-    or not whole_screen.encloses(bar)
-    or (@bounds is some(ink) and not bar.encloses(edges_of(ink)))
-}
-
-// Whether the bar shows ink just where the label has none, and no other bit of a buffer has
-// changed.
-pub spec fn Label.is_highlighted(
-  self,
-  screen: Screen,
-  before: [u8],
-  after: [u8],
-  x: Int,
-  y: Int,
-  highlight: Highlight,
-) -> Bool {
-  bar = @bar_edges(highlight) else return after == before
-  reverses_rows(@font.value, @slots[..@size], @rows[..@row_count], bar, screen, before, after, x, y)
-}
-
-// Whether all of the label's ink is on its bar, where it can be seen, and all of that is on the
-// screen.
-pub spec fn Label.is_whole_on_bar(
-  self,
-  screen: Screen,
-  x: Int,
-  y: Int,
-  highlight: Highlight,
-) -> Bool {
-  every p: Pixel {
-    is_on_bar = @bar_edges(highlight) is some(bar) and bar.has(p.x, p.y)
-    (is_on_bar or not is_inked_by_any(@font.value, @slots[..@size], @rows[..@row_count], p.x, p.y))
-      and (not is_on_bar or (0 <= x + p.x < screen.width and 0 <= y + p.y < screen.height))
-  }
 }
 
 inline fn Label.slots_of(self, row: RowSlot) -> [Slot] {

@@ -138,49 +138,3 @@ internal spec fn adds_rows(
     }
   }
 }
-
-// A rectangle whose edges needn't fit in an Int.
-internal spec data Edges { left: Int, top: Int, right: Int, bottom: Int }
-
-internal spec fn edges_of(area: Rect) -> Edges {
-  Edges { left: area.left, top: area.top, right: area.right, bottom: area.bottom }
-}
-
-internal spec fn Edges.has(self, x: Int, y: Int) -> Bool {
-  @left <= x < @right and @top <= y < @bottom
-}
-
-internal spec fn Edges.encloses(self, inner: Edges) -> Bool {
-  @left <= inner.left and inner.right <= @right and @top <= inner.top and inner.bottom <= @bottom
-}
-
-internal spec fn Edges.is_too_large(self) -> Bool {
-  @right - @left > Int.max_value() or @bottom - @top > Int.max_value()
-}
-
-// Whether each pixel of the bar shows ink just if no row has ink there, and the others are as they
-// were.
-internal spec fn reverses_rows(
-  font: Font,
-  slots: [Slot],
-  rows: [RowSlot],
-  bar: Edges,
-  screen: Screen,
-  before: [u8],
-  after: [u8],
-  x: Int,
-  y: Int,
-) -> Bool {
-  opaque
-  after.size == before.size and every at in 0..after.size {
-    every bit in 0..8 {
-      p = Pixel { x: screen.column_of(at, bit) - x, y: screen.row_of(at) - y }
-      screen.shows_ink(after[at], bit)
-        == if bar.has(p.x, p.y) {
-          not is_inked_by_any(font, slots, rows, p.x, p.y)
-        } else {
-          screen.shows_ink(before[at], bit)
-        }
-    }
-  }
-}

@@ -10,7 +10,6 @@ import ./draw
 import ./field
 import ./font
 import ./geometry
-import ./highlight
 import ./label
 import ./line
 import ./placement
@@ -51,8 +50,8 @@ pub type Field = field.Field
 pub type Length = field.Length
 pub type Alignment = field.Alignment
 pub type FieldError = field.FieldError
-pub type Highlight = highlight.Highlight
-pub type HighlightError = highlight.HighlightError
+pub type Highlight = label.Highlight
+pub type HighlightError = label.HighlightError
 
 pub type Screen = screen.Screen
 pub type Ink = screen.Ink
