@@ -1,6 +1,7 @@
 // A label that's wrapped into a field, and can be laid out again and again in the same memory.
+// This file lays it out and says where its parts went. The rest of its methods are in label/.
 
-part label/highlight, proofs/label
+part label/collisions, label/drawing, label/highlight, proofs/label
 
 must only panic explicitly
 
@@ -241,169 +242,10 @@ spec fn is_moved(before: Rect?, after: Rect?, x: Int, y: Int) -> Bool {
     and to.bottom == from.bottom + y
 }
 
-// Calls `visit` once for each pair of parts that collide.
-pub fn Label.each_collision<E>(self, visit: fn(Collision) fails E) fails E {
-  claim before report(first, second, _) { @is_collision(first, second) } except [visit]
-  claim before report(first, second, _) { not report(first, second) called } except [visit]
-  claim if succeeds { @are_reported(@size) } except [visit]
-
-  for number, row in @rows[..@row_count] {
-    invariant every done in @rows[..number] {
-      are_reported(@font.value, done.own(@slots[..@size]), done.first, done.end - done.first)
-    }
-
-    invariant every report(_, later, _) returned _ { number > 0 and later < @rows[number - 1].end }
-    invariant report never failed
-
-    report_collisions(@font.value, @slots_of(row), row.first, visit)
-  }
-}
-
-spec fn Label.is_collision(self, first: Int, second: Int) -> Bool {
-  collide_in_a_row(@font.value, @slots[..@size], @rows[..@row_count], first, second)
-}
-
-// Whether each collision among the parts before `end` has been reported.
-spec fn Label.are_reported(self, end: Int) -> Bool {
-  every second in 0..end {
-    every first in 0..second {
-      if @is_collision(first, second) { report(first, second) called }
-    }
-  }
-}
-
-// Adds the label's ink to a screen, with the field's left edge at x and the top of the first
-// headline at y. It draws all of the rows, or fails and draws none.
-pub fn Label.draw(self, screen: Screen, edit pixels: [u8], x: Int, y: Int) fails DrawError {
-  claim never allocates
-  claim never panics
-  claim terminates
-  claim fails == (@collision is not none or @is_refused(screen, old pixels.size, x, y))
-  claim if fails { pixels == old pixels }
-  claim if succeeds {
-    @is_drawn(screen, old pixels, pixels, x, y) and @is_on_screen(screen, x, y)
-  }
-
-  if @collision is some(pair) { fail :collision(pair) }
-  @draw_despite_collisions(screen, edit pixels, x, y)
-}
-
-// The same, but a part that collides is drawn whole in its default place, over whatever is there.
-pub fn Label.draw_despite_collisions(self, screen: Screen, edit pixels: [u8], x: Int, y: Int)
-    fails DrawError {
-  claim never allocates
-  claim never panics
-  claim terminates
-  claim fails == @is_refused(screen, old pixels.size, x, y)
-  claim if fails { pixels == old pixels }
-  claim if succeeds {
-    @is_drawn(screen, old pixels, pixels, x, y) and @is_on_screen(screen, x, y)
-  }
-
-  check_room(screen, pixels.size, @bounds, x, y)
-  if @bounds is none { return }
-
-  stamp_rows(@font.value, @slots[..@size], @rows[..@row_count], screen, edit pixels, x, y)
-}
-
-// This is inline so that a plain draw is no slower in a program that also highlights.
-inline fn stamp_rows(
-  font: Font,
-  slots: [Slot],
-  rows: [RowSlot],
-  screen: Screen,
-  edit pixels: [u8],
-  x: Int,
-  y: Int,
-) {
-  proved require pixels.size >= screen.stride * screen.height
-  proved require every row in rows { is_safe_start(x + row.x, y + row.y) }
-  proved require are_lines(font, slots, rows) and are_in_range(rows)
-  proved require every row in rows {
-    if row.ink is some(ink) { screen.has_room(ink, x + row.x, y + row.y) }
-  }
-
-  claim never panics
-  claim terminates
-  claim adds_rows(font, slots, rows, screen, old pixels, pixels, x, y)
-
-  for number, row in rows {
-    invariant adds_rows(font, slots, rows[..number], screen, old pixels, pixels, x, y)
-
-    stamp_parts(font, slots[row.first..row.end], screen, edit pixels, x + row.x, y + row.y)
-  }
-}
-
-// Whether the label's ink has been added to a buffer, and no other bit of it has changed.
-pub spec fn Label.is_drawn(
-  self,
-  screen: Screen,
-  before: [u8],
-  after: [u8],
-  x: Int,
-  y: Int,
-) -> Bool {
-  adds_rows(@font.value, @slots[..@size], @rows[..@row_count], screen, before, after, x, y)
-}
-
-// Whether none of the label's ink is off the screen.
-pub spec fn Label.is_on_screen(self, screen: Screen, x: Int, y: Int) -> Bool {
-  every p: Pixel {
-    if is_inked_by_any(@font.value, @slots[..@size], @rows[..@row_count], p.x, p.y) {
-      0 <= x + p.x < screen.width and 0 <= y + p.y < screen.height
-    }
-  }
-}
-
-// Whether the buffer is too small for the screen, or any of the label's bounds would be off it.
-pub spec fn Label.is_refused(self, screen: Screen, byte_count: Int, x: Int, y: Int) -> Bool {
-  lacks_room(screen, byte_count, @bounds, x, y)
-}
-
 inline fn Label.slots_of(self, row: RowSlot) -> [Slot] {
   proved require 0 <= row.first <= row.end <= @size
 
   @slots[..@size][row.first..row.end]
-}
-
-fn first_collision(rows: [RowSlot]) -> Collision? {
-  proved require are_in_range(rows)
-  claim never panics
-  claim is_from_a_row(result, rows)
-
-  for row in rows {
-    if row.collision is some(pair) {
-      return Collision { first: row.first + pair.first, second: row.first + pair.second }
-    }
-  }
-
-  none
-}
-
-// Whether `found` is two parts that collide, or none if no two do.
-spec fn reports_rows(font: Font, slots: [Slot], rows: [RowSlot], found: Collision?) -> Bool {
-  opaque
-  if found is some(pair) {
-    return collide_in_a_row(font, slots, rows, pair.first, pair.second)
-  }
-
-  every second in 0..slots.size {
-    every first in 0..second { not collide_in_a_row(font, slots, rows, first, second) }
-  }
-}
-
-// Rows keep apart, so there are no other collisions.
-spec fn collide_in_a_row(
-  font: Font,
-  slots: [Slot],
-  rows: [RowSlot],
-  first: Int,
-  second: Int,
-) -> Bool {
-  opaque
-  any row in rows {
-    is_collision(font, row.own(slots), first - row.first, second - row.first)
-  }
 }
 
 fn measure_rows(rows: [RowSlot]) -> Rect? {
