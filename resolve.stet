@@ -12,6 +12,7 @@ import ./collide { Collision, are_flagged, find_blocker, only_flags_differ, repo
 import ./effort { Effort }
 import ./font { Font }
 import ./geometry { Rect, everywhere, nowhere }
+import ./on_letter { stays_on_letter }
 import ./pixels { clash }
 import ./slot {
   Slot, are_placed, can_search_left, can_search_right, is_clear, is_placed, same_part, same_parts,
@@ -470,10 +471,8 @@ inline fn with_choice(font: Font, slots: [Slot], index: Int, number: Int) -> Slo
   claim if result is some(moved) { has_choice(font, slots[index], moved, number) }
 
   slot = slots[index]
-  letter = slots[slot.letter]
   (usual, moved) = (placed(font, slot, 0), placed(font, slot, number))
-  (first, last) = (letter.x, letter.x + font.advance(letter.piece) - 1)
-  if stays_on_letter(font, usual, moved, first, last) { moved } else { none }
+  if stays_on_letter(font, usual, moved, slots[slot.letter]) { moved } else { none }
 }
 
 inline fn placed(font: Font, slot: Slot, number: Int) -> Slot {
@@ -486,27 +485,6 @@ inline fn placed(font: Font, slot: Slot, number: Int) -> Slot {
   (x, y) = (slot.x - current.x + choice.x, slot.y - current.y + choice.y)
   area = font.shapes[choice.shape].area.moved(x, y)
   Slot { ..slot, choice: number, shape: choice.shape, x, y, area, collides: false }
-}
-
-// A mark would seem to belong to a neighbor if its origin, the middle of its ink, or all of its ink
-// were moved out of its letter's columns, from `first` to `last`. If the font put one of those
-// outside them, it can only come closer.
-inline fn stays_on_letter(font: Font, usual: Slot, moved: Slot, first: Int, last: Int) -> Bool {
-  (was_left, was_right) = ink_columns(font, usual)
-  (left, right) = ink_columns(font, moved)
-
-  // These are doubled, since a middle may be between two columns. It may be on the letter's edge.
-  (was_middle, middle) = (was_left + was_right, left + right)
-  min(usual.x, first) <= moved.x <= max(usual.x, last)
-    and min(was_middle, 2 * first - 1) <= middle <= max(was_middle, 2 * last + 1)
-    and left <= max(was_left, last)
-    and right >= min(was_right, first)
-}
-
-// Returns the first and last columns in which a part has ink.
-inline fn ink_columns(font: Font, slot: Slot) -> (Int, Int) {
-  bounds = font.shapes[slot.shape].ink.bounds
-  (slot.x + bounds.left, slot.x + bounds.right - 1)
 }
 
 // Clears the flags of parts whose collisions have gone, and returns the first that's left.
