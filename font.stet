@@ -179,7 +179,7 @@ pub fn Font.add_mark(edit self, mark: Mark) -> PieceId fails FontError {
 
   shapes = mark_shapes(mark, @style)
   choices = choices_in_order(@shapes.size, shapes.size, mark.nudge)
-  reach = reach_of(choices, @shapes.size, shapes)
+  reach = reach_of_choices(choices, @shapes.size, shapes)
   anchor = @anchor_number(mark.attaches_to)
   role = MarkRole { anchor, choices, last_variant: mark.variants.size, reach }
   @add_piece(shapes, mark.anchors, :mark(role))
@@ -289,8 +289,8 @@ fn add_nudges(edit choices: List<Choice>, shape: Int, nudge: Nudge) {
   }
 }
 
-// Returns a rectangle around everywhere that a mark's choices can put it.
-fn reach_of(choices: [Choice], first_shape: Size, shapes: [Shape]) -> Rect {
+// Returns a rectangle around everywhere that a mark's choices can put it, measured from its anchor.
+fn reach_of_choices(choices: [Choice], first_shape: Size, shapes: [Shape]) -> Rect {
   proved require every choice in choices { first_shape <= choice.shape < first_shape + shapes.size }
 
   proved require every shape in shapes {

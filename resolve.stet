@@ -178,7 +178,9 @@ fn surroundings(font: Font, slots: [Slot], index: Int, area: Rect, steps: Int) -
     inner = outer
     (first, end) = neighbors(slots, index, inner)
     for slot in slots[first..end] {
-      if reach_of(font, slot) is some(reach) and reach.meets(inner) { outer = outer.union(reach) }
+      if reach_in_line(font, slot) is some(reach) and reach.meets(inner) {
+        outer = outer.union(reach)
+      }
     }
   }
 
@@ -206,11 +208,11 @@ fn can_reach(font: Font, slot: Slot, area: Rect) -> Bool {
   claim never panics
   claim result == is_in_reach(font, slot, area)
 
-  reach_of(font, slot) is some(reach) and reach.meets(area)
+  reach_in_line(font, slot) is some(reach) and reach.meets(area)
 }
 
-// Returns a rectangle around all of a mark's choices, or none for a letter.
-inline fn reach_of(font: Font, slot: Slot) -> Rect? {
+// Returns a rectangle of the line around all of a mark's choices, or none for a letter.
+inline fn reach_in_line(font: Font, slot: Slot) -> Rect? {
   :mark(role) = font.pieces[slot.piece].role else return none
   choice = role.choices[slot.choice]
   role.reach.moved(slot.x - choice.x, slot.y - choice.y)

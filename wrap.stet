@@ -75,15 +75,15 @@ fn fill_row(
       and are_same_before(old slots, slots, word.first)
   }
 
-  var reach = nowhere
-  try_row(edit line, parts, word.first, end_of_try(font, parts, slots, word, width, edit reach))
+  var extent = nowhere
+  try_row(edit line, parts, word.first, end_of_try(font, parts, slots, word, width, edit extent))
   if ink_width(line) > width { fail FieldError.word_too_wide(word.first, ink_width(line)) }
 
   var row = keep(line, word.first, edit slots)
   while next_word(font, parts, row.end) is some(next) {
     decreases parts.size - row.end
 
-    try_row(edit line, parts, word.first, end_of_try(font, parts, slots, next, width, edit reach))
+    try_row(edit line, parts, word.first, end_of_try(font, parts, slots, next, width, edit extent))
     if ink_width(line) > width { break }
     row = keep(line, word.first, edit slots)
   }
@@ -105,7 +105,7 @@ fn try_row(edit line: Line, parts: [Part], first: Int, end: Int) fails LayoutErr
 
 // A try for each word would take the square of a row's length. So a try adds one word, and then
 // each that can't affect whether the row fits: the row would fit wherever its marks went, or the
-// word has no ink and no mark can reach it. `reach` has everywhere that the row's ink could be,
+// word has no ink and no mark can reach it. `extent` has everywhere that the row's ink could be,
 // measured as in one long line, which the slots that aren't in a row yet still hold.
 fn end_of_try(
   font: Font,
@@ -113,26 +113,26 @@ fn end_of_try(
   slots: [Slot],
   word: Word,
   width: Int,
-  edit reach: Rect,
+  edit extent: Rect,
 ) -> Int {
   proved require slots.size == parts.size
     and are_usable(font, slots)
-    and reach.is_within(line_limit)
+    and extent.is_within(line_limit)
   proved require 0 <= word.first < word.end and ends_word(font, parts, word.end)
   claim never panics
   claim terminates
-  claim word.end <= result and ends_word(font, parts, result) and reach.is_within(line_limit)
+  claim word.end <= result and ends_word(font, parts, result) and extent.is_within(line_limit)
 
-  reach = reach.union(reach_of(font, slots[word.first..word.end]))
+  extent = extent.union(possible_ink(font, slots[word.first..word.end]))
   var end = word.end
   while next_word(font, parts, end) is some(next) {
     decreases parts.size - end
-    invariant word.end <= end and ends_word(font, parts, end) and reach.is_within(line_limit)
+    invariant word.end <= end and ends_word(font, parts, end) and extent.is_within(line_limit)
 
-    own = reach_of(font, slots[next.first..next.end])
-    changes_nothing = own.is_empty() and slots[next.first].x >= reach.right
-    if reach.union(own).width() > width and not changes_nothing { break }
-    reach = reach.union(own)
+    own = possible_ink(font, slots[next.first..next.end])
+    changes_nothing = own.is_empty() and slots[next.first].x >= extent.right
+    if extent.union(own).width() > width and not changes_nothing { break }
+    extent = extent.union(own)
     end = next.end
   }
 
@@ -140,22 +140,22 @@ fn end_of_try(
 }
 
 // Returns a rectangle around all of the ink that parts in their default places could come to have.
-fn reach_of(font: Font, slots: [Slot]) -> Rect {
+fn possible_ink(font: Font, slots: [Slot]) -> Rect {
   proved require every slot in slots { is_placed(font, slot) }
   claim never panics
   claim result.is_within(line_limit)
 
-  var reach = nowhere
+  var extent = nowhere
   for slot in slots {
     own = match font.pieces[slot.piece].role {
       :letter(_) => font.shapes[slot.shape].ink.bounds
       :mark(role) => role.reach
     }
 
-    reach = reach.union(own.moved(slot.x, slot.y))
+    extent = extent.union(own.moved(slot.x, slot.y))
   }
 
-  reach
+  extent
 }
 
 fn ink_width(line: Line) -> Int {
