@@ -42,13 +42,6 @@ pub fn Rect.union(self, other: Rect) -> Rect {
 
 internal const nowhere = Rect { left: 0, top: 0, right: 0, bottom: 0 }
 
-internal const everywhere = Rect {
-  left: Int.min_value(),
-  top: Int.min_value(),
-  right: Int.max_value(),
-  bottom: Int.max_value(),
-}
-
 internal spec fn Rect.encloses(self, inner: Rect) -> Bool {
   @left <= inner.left and inner.right <= @right and @top <= inner.top and inner.bottom <= @bottom
 }

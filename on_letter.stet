@@ -4,12 +4,15 @@
 must only panic explicitly
 
 import ./font { Font }
-import ./slot { Slot }
+import ./slot { Slot, is_placed }
 
 // A mark would seem to belong to a neighbor if its origin, the middle of its ink, or all of its ink
 // were moved out of its letter's columns. If the font put one of those outside them, it can only
 // come closer.
 internal inline fn stays_on_letter(font: Font, usual: Slot, moved: Slot, letter: Slot) -> Bool {
+  proved require is_placed(font, usual) and is_placed(font, moved) and is_placed(font, letter)
+  claim never panics
+
   (first, last) = (letter.x, letter.x + font.advance(letter.piece) - 1)
   (was_left, was_right) = ink_columns(font, usual)
   (left, right) = ink_columns(font, moved)

@@ -3,7 +3,7 @@
 // A mark is only ever left in a new place that's clear of every other part as it stands. So a part
 // that's clear stays clear, and a mark that still collides is in its default place.
 
-part proofs/resolve
+part resolve/narrowing, proofs/resolve
 
 must only panic explicitly
 
@@ -11,7 +11,7 @@ import ./choices { are_resolved, has_best_choice, keeps_to_letter, may_take }
 import ./collide { Collision, are_flagged, find_blocker, only_flags_differ, reports }
 import ./effort { Effort }
 import ./font { Font }
-import ./geometry { Rect, everywhere, nowhere }
+import ./geometry { Rect, nowhere }
 import ./on_letter { stays_on_letter }
 import ./pixels { clash }
 import ./slot {
@@ -58,9 +58,7 @@ internal fn resolve(
 
     if left is none { return none }
     has_moved = move_together(font, edit slots, edit due, edit trial_due, effort)
-    if not has_moved and narrow_together(font, edit slots, edit trial_due, 0, everywhere) is none {
-      return left
-    }
+    if not has_moved and narrow_line(font, edit slots, edit trial_due) is none { return left }
 
     effort.count_round(has_narrowed: not has_moved)
     proof {
@@ -292,17 +290,9 @@ fn move_together(
     due[end] = false
     spec before = slots
     var vacated = slots[end].area
-    if not (has_moved and improve(font, edit slots, end)) {
-      if not is_stuck(font, slots, end) { continue }
-      var freed = move_with_partner(font, edit slots, end)
-      if freed is none
-          and effort.run_steps() is some(steps)
-          and is_first_of_pile(font, slots, end) {
-        run = surroundings(font, slots, end, slots[end].area, steps)
-        freed = narrow_together(font, edit slots, edit trial_due, end, run)
-      }
-
-      vacated = freed else continue
+    has_moved_alone = has_moved and improve(font, edit slots, end)
+    if not has_moved_alone {
+      vacated = free_if_stuck(font, edit slots, edit trial_due, end, effort) else continue
       has_moved = true
     }
 
@@ -312,6 +302,30 @@ fn move_together(
   }
 
   has_moved
+}
+
+// Tries a stuck mark with a partner, and then with the run around it if the effort allows. Returns
+// a rectangle around the places that marks have left, or none if nothing moved.
+fn free_if_stuck(
+  font: Font,
+  edit slots: [Slot],
+  edit trials: [Bool],
+  index: Int,
+  effort: Effort,
+) -> Rect? {
+  proved require 0 <= index < slots.size and trials.size == slots.size
+  proved require is_workable(font, slots) and only_waiting_collide(font, slots)
+  claim never panics
+  claim terminates
+  claim is_workable(font, slots) and only_waiting_collide(font, slots) and follows(old slots, slots)
+  claim if result is not none { frees_one(old slots, slots) } else { slots == old slots }
+
+  if not is_stuck(font, slots, index) { return none }
+  if move_with_partner(font, edit slots, index) is some(vacated) { return vacated }
+
+  steps = try effort.run_steps()
+  if not is_first_of_pile(font, slots, index) { return none }
+  narrow_run(font, edit slots, edit trials, index, steps)
 }
 
 // Looks for a choice that only one mark is in the way of, and that leaves that mark a way out. That
@@ -367,101 +381,6 @@ fn is_stuck(font: Font, slots: [Slot], index: Int) -> Bool {
 
   slot = slots[index]
   slot.is_mark and slot.collides and find_blocker(font, slots, slot, index) is not none
-}
-
-// Whether no earlier mark is stuck in the same area. Narrowing around each mark of a pile would do
-// the same thing each time, and take the cube of their number.
-fn is_first_of_pile(font: Font, slots: [Slot], index: Int) -> Bool {
-  proved require 0 <= index < slots.size and is_workable(font, slots)
-  claim never panics
-  claim terminates
-
-  area = slots[index].area
-  for other in neighbors(slots, index, area).0..index {
-    if slots[other].area == area and is_stuck(font, slots, other) { return false }
-  }
-
-  true
-}
-
-// A run of wide marks may only fit if all of them are narrow. This gives its last variant to every
-// stuck mark that can reach an area around the one at `index`, and then puts back those that still
-// collide. Returns a rectangle around the places that the others have left, if there are any.
-fn narrow_together(
-  font: Font,
-  edit slots: [Slot],
-  edit due: [Bool],
-  index: Int,
-  area: Rect,
-) -> Rect? {
-  proved require 0 <= index < slots.size and due.size == slots.size
-  proved require is_workable(font, slots) and only_waiting_collide(font, slots)
-  claim never panics
-  claim terminates
-  claim is_workable(font, slots) and only_waiting_collide(font, slots) and follows(old slots, slots)
-  claim if result is not none { frees_one(old slots, slots) } else { slots == old slots }
-
-  (first, end) = neighbors(slots, index, area)
-  for other in first..end {
-    due[other] = can_reach(font, slots[other], area) and is_stuck(font, slots, other)
-  }
-
-  for other in first..end {
-    invariant is_workable(font, slots) and only_flagged_moved(old slots, slots)
-    invariant only_due_are_on_trial(slots, due, first, end)
-
-    if due[other] and font.pieces[slots[other].piece].role is :mark(role) {
-      narrow = with_choice(font, slots, other, role.last_variant) else continue
-      spec before = slots
-      slots[other] = Slot { ..narrow, collides: true }
-      proof moving(font, before, slots, other)
-    }
-  }
-
-  put_back(font, edit slots, edit due, first, end)
-  spec tried = slots
-  var vacated: Rect? = none
-  for other in first..end {
-    invariant is_workable(font, slots) and are_trials_over(tried, slots, other)
-    invariant (vacated is not none) == any done in 0..other { is_on_trial(tried[done]) }
-
-    if slots[other].collides and slots[other].choice != 0 {
-      slots[other].collides = false
-      vacated = placed(font, slots[other], 0).area.union(vacated else nowhere)
-    }
-  }
-
-  proof narrowing(font, old slots, tried, slots)
-  vacated
-}
-
-// Returns each narrowed mark that collides to its default, from last to first, until none does.
-fn put_back(font: Font, edit slots: [Slot], edit due: [Bool], first: Int, run_end: Int) {
-  proved require due.size == slots.size and 0 <= first <= run_end <= slots.size
-  proved require is_workable(font, slots) and only_due_are_on_trial(slots, due, first, run_end)
-  claim never panics
-  claim terminates
-  claim is_workable(font, slots) and only_flagged_moved(old slots, slots)
-  claim trials_are_clear(font, slots) and no_trial_is_new(old slots, slots)
-
-  var end = run_end
-  while end > first {
-    decreases (slots.count(slot => is_on_trial(slot)), end)
-    invariant due.size == slots.size and only_due_trials_collide(font, slots, due, end)
-    invariant is_workable(font, slots) and only_flagged_moved(old slots, slots)
-    invariant no_trial_is_new(old slots, slots)
-
-    end -= 1
-    if not due[end] { continue }
-    due[end] = false
-    if slots[end].choice == 0 or not is_stuck(font, slots, end) { continue }
-
-    spec (before, was_due, index) = (slots, due, end)
-    slots[end] = Slot { ..placed(font, slots[end], 0), collides: true }
-    proof moving(font, before, slots, end)
-    end = wake(font, slots, edit due, end, slots[end].area)
-    proof staying_clear(font, before, slots, was_due, due, index, end)
-  }
 }
 
 // Returns a mark as it would be with one of its choices, or none if that takes it off its letter.
