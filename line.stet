@@ -20,7 +20,7 @@ import ./promises {
   resolving_keeps_defaults,
 }
 import ./report { are_reported, report, report_collisions }
-import ./resolve { resolve }
+import ./resolve { Worklists, resolve }
 import ./screen { Screen }
 import ./slot { Slot, are_placed, can_search_left, is_clear }
 
@@ -29,9 +29,8 @@ pub type Line {
   internal readonly font: Frozen<Font>,
   internal readonly slots: List<Slot>,
 
-  // Scratch space for the resolver, which can't allocate.
-  due: List<Bool>,
-  trial_due: List<Bool>,
+  // Scratch space for the resolver.
+  worklists: Worklists,
 
   // How many parts the line has. They're in the first slots.
   pub readonly size: Size = 0,
@@ -42,7 +41,7 @@ pub type Line {
 
   // One of the collisions that are left, or none if the line is clear.
   pub readonly collision: Collision? = none,
-} where size <= slots.size <= max_parts and due.size == slots.size and trial_due.size == slots.size
+} where size <= slots.size <= max_parts and worklists.capacity() == slots.size
   claim are_placed(@font.value, @slots[..@size]) and can_search_left(@slots[..@size])
   // `collision` and the parts' flags tell of just the collisions that the ink has.
   claim reports(@font.value, @slots[..@size], @collision)
@@ -62,12 +61,7 @@ pub type Capacity = Size where it <= max_parts
 pub fn Line.new(take font: Frozen<Font>, capacity: Capacity) -> Line {
   claim result.size == 0 and result.slots.size == capacity and identical(result.font, font)
 
-  Line {
-    font,
-    slots: List.filled(capacity, Slot {}),
-    due: List.filled(capacity, false),
-    trial_due: List.filled(capacity, false),
-  }
+  Line { font, slots: List.filled(capacity, Slot {}), worklists: Worklists.new(capacity) }
 }
 
 // Replaces the line's contents. If the parts are refused, the line is left empty.
@@ -88,29 +82,19 @@ pub fn Line.lay_out(edit self, parts: [Part]) fails LayoutError {
   @collision = none
   if parts.size > @slots.size { fail :no_room(parts.size) }
 
-  @collision = arrange(
-    @font.value,
-    parts,
-    edit @slots[..parts.size],
-    edit @due[..parts.size],
-    edit @trial_due[..parts.size],
-  )
+  @collision = arrange(@font.value, parts, edit @slots[..parts.size], edit @worklists)
   @size = parts.size
   @bounds = measure(@font.value, @slots[..parts.size])
 }
 
 // Gives every part its place, and returns a collision that's left.
-fn arrange(
-  font: Font,
-  parts: [Part],
-  edit slots: [Slot],
-  edit due: [Bool],
-  edit trial_due: [Bool],
-) -> Collision? fails LayoutError {
+fn arrange(font: Font, parts: [Part], edit slots: [Slot], edit worklists: Worklists) -> Collision?
+    fails LayoutError {
   proved require slots.size == parts.size <= max_parts
-  proved require due.size == slots.size and trial_due.size == slots.size
+  proved require slots.size <= worklists.capacity()
   claim never panics
   claim terminates
+  claim worklists.capacity() == old worklists.capacity()
   claim succeeds == are_well_formed(font, parts)
   claim if succeeds {
     are_attached(font, parts, slots) and are_at_home(font, parts, slots)
@@ -133,9 +117,7 @@ fn arrange(
   var collision: Collision? = none
   has_collisions = flag_collisions(font, edit slots)
   spec flagged = slots
-  if has_collisions {
-    collision = resolve(font, edit slots, edit due, edit trial_due)
-  }
+  if has_collisions { collision = resolve(font, edit slots, edit worklists) }
 
   proof {
     homes_stay(font, parts, defaults, slots)

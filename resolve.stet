@@ -18,19 +18,31 @@ import ./slot {
   Slot, are_placed, can_search_left, can_search_right, is_clear, is_placed, same_part, same_parts,
 }
 
-// Resolves what it can of the flagged collisions, and returns one that's left. `due` and
-// `trial_due` are scratch space, with a flag for each part.
-internal fn resolve(
-  font: Font,
-  edit slots: [Slot],
-  edit due: [Bool],
-  edit trial_due: [Bool],
-) -> Collision? {
-  proved require due.size == slots.size and trial_due.size == slots.size
+// The parts that the resolver has yet to look at, as a flag for each. It can't allocate, so a line
+// keeps these for it. They mean nothing between layouts.
+internal data Worklists {
+  // The marks that may be able to move, in a sweep along the line.
+  due: List<Bool>,
+
+  // The marks that are being narrowed together, and may have to be put back. That can happen in the
+  // middle of a sweep, so it needs a list of its own.
+  trials: List<Bool>,
+} where trials.size == due.size
+
+internal fn Worklists.new(capacity: Size) -> Worklists {
+  Worklists { due: List.filled(capacity, false), trials: List.filled(capacity, false) }
+}
+
+internal fn Worklists.capacity(self) -> Int { @due.size }
+
+// Resolves what it can of the flagged collisions, and returns one that's left.
+internal fn resolve(font: Font, edit slots: [Slot], edit lists: Worklists) -> Collision? {
+  proved require slots.size <= lists.capacity()
   proved require are_placed(font, slots) and are_flagged(font, slots)
   proved require every slot in slots { slot.choice == 0 }
   claim never panics
   claim terminates
+  claim lists.capacity() == old lists.capacity()
   claim same_parts(old slots, slots) and are_placed(font, slots) and can_search_left(slots)
   claim are_flagged(font, slots) and reports(font, slots, result)
   claim are_resolved(font, slots)
@@ -38,6 +50,7 @@ internal fn resolve(
 
   widen_reach(font, edit slots)
   spec widened = slots
+  count = slots.size
 
   // Each round leaves fewer marks colliding than the one before.
   var effort = Effort {}
@@ -48,7 +61,7 @@ internal fn resolve(
     invariant only_waiting_collide(font, slots)
 
     spec start = slots
-    settle(font, edit slots, edit due)
+    settle(font, edit slots, edit lists.due[..count])
     left = recheck_flags(font, edit slots)
     spec checked = slots
     proof {
@@ -57,8 +70,10 @@ internal fn resolve(
     }
 
     if left is none { return none }
-    has_moved = move_together(font, edit slots, edit due, edit trial_due, effort)
-    if not has_moved and narrow_line(font, edit slots, edit trial_due) is none { return left }
+    has_moved = move_together(font, edit slots, edit lists, effort)
+    if not has_moved and narrow_line(font, edit slots, edit lists.trials[..count]) is none {
+      return left
+    }
 
     effort.count_round(has_narrowed: not has_moved)
     proof {
@@ -148,18 +163,18 @@ fn settle(font: Font, edit slots: [Slot], edit due: [Bool]) {
   }
 }
 
-// After the part at `index` has emptied or filled an area, the marks that can reach it are due for
-// another look. Returns an index that's past them all. Looking at the others again too would make a
+// After the part at `index` has emptied or filled an area, the marks that can reach it go on a
+// worklist. Returns an index that's past them all. Looking at the others again too would make a
 // crowded line or a tall stack very slow.
-fn wake(font: Font, slots: [Slot], edit due: [Bool], index: Int, area: Rect) -> Int {
-  proved require 0 <= index < slots.size and due.size == slots.size and is_workable(font, slots)
+fn wake(font: Font, slots: [Slot], edit list: [Bool], index: Int, area: Rect) -> Int {
+  proved require 0 <= index < slots.size and list.size == slots.size and is_workable(font, slots)
   claim never panics
   claim terminates
-  claim index < result <= slots.size and are_woken(font, slots, old due, due, area, result)
+  claim index < result <= slots.size and are_woken(font, slots, old list, list, area, result)
 
   (first, end) = neighbors(slots, index, area)
   for other in first..end {
-    if can_reach(font, slots[other], area) { due[other] = true }
+    if can_reach(font, slots[other], area) { list[other] = true }
   }
 
   end
@@ -260,25 +275,22 @@ inline fn first_clear(font: Font, slots: [Slot], index: Int, end: Int) -> Slot? 
 
 // Two marks may each have to give a little, and with more effort, so may a run of them. The room
 // that they leave is offered to their neighbors at once. Returns whether any marks were moved.
-fn move_together(
-  font: Font,
-  edit slots: [Slot],
-  edit due: [Bool],
-  edit trial_due: [Bool],
-  effort: Effort,
-) -> Bool {
-  proved require due.size == slots.size and trial_due.size == slots.size
+fn move_together(font: Font, edit slots: [Slot], edit lists: Worklists, effort: Effort) -> Bool {
+  proved require slots.size <= lists.capacity()
   proved require is_workable(font, slots) and only_waiting_collide(font, slots)
   claim never panics
   claim terminates
   claim is_workable(font, slots) and only_waiting_collide(font, slots) and follows(old slots, slots)
   claim if result { frees_one(old slots, slots) } else { slots == old slots }
+  claim lists.capacity() == old lists.capacity()
 
+  edit due = lists.due[..slots.size]
+  edit trials = lists.trials[..slots.size]
   due.fill(true)
   var end = slots.size, has_moved = false
   while end > 0 {
     decreases (slots.count(slot => is_waiting(slot)), moves_left(font, slots), end)
-    invariant 0 <= end <= slots.size and due.size == slots.size and trial_due.size == slots.size
+    invariant 0 <= end <= slots.size and due.size == slots.size and trials.size == slots.size
     invariant is_workable(font, slots) and only_waiting_collide(font, slots)
     invariant follows(old slots, slots)
 
@@ -292,7 +304,7 @@ fn move_together(
     var vacated = slots[end].area
     has_moved_alone = has_moved and improve(font, edit slots, end)
     if not has_moved_alone {
-      vacated = free_if_stuck(font, edit slots, edit trial_due, end, effort) else continue
+      vacated = free_if_stuck(font, edit slots, edit trials, end, effort) else continue
       has_moved = true
     }
 
