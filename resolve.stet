@@ -291,8 +291,9 @@ inline fn with_choice(font: Font, slots: [Slot], index: Int, number: Int) -> Slo
   claim if result is some(moved) { has_choice(font, slots[index], moved, number) }
 
   slot = slots[index]
+  letter = slots[slot.letter]
   (usual, moved) = (placed(font, slot, 0), placed(font, slot, number))
-  if stays_on_letter(font, usual, moved, slots[slot.letter]) { moved } else { none }
+  if stays_on_letter(font, usual, moved, letter) { moved } else { none }
 }
 
 inline fn placed(font: Font, slot: Slot, number: Int) -> Slot {
