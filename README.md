@@ -275,7 +275,7 @@ may fail, panic or allocate.
 ## What's only tested
 
 These are tested by examples, and most also on thousands of random lines and fonts against a plain
-version that works one pixel at a time (tests/plain.tests):
+version that works one pixel at a time (test/random/plain.tests):
 
 - That a bitmap has the pixels of the drawing or the bytes that it was read from.
 - Which bitmaps and pieces are refused, and what each failure holds and says.
@@ -287,13 +287,13 @@ version that works one pixel at a time (tests/plain.tests):
 - The one line that hands a pair to your closure.
 - How a layout's time grows (test/growth.stet, test/chain_growth.stet and test/label_growth.stet).
 
-For labels, these are tested by examples, and most against a plain version in tests/wrapping.tests:
+For labels, these are tested by examples, and most against a plain version in test/random/wrapping.tests:
 
 - Where a row ends. The proofs say that it fits, and not that it took every word that it should.
 - When a label fails with a `FieldError`, and which part any failure names.
 - That a piece is blank just if it has no ink and no headline.
 - That a row has the very same pixels as a new `Line` of its parts.
-- Which reason a refused highlight gives, and what that holds (tests/highlighting.tests).
+- Which reason a refused highlight gives, and what that holds (test/examples/highlighting.tests).
 
 slow/install.sh follows each example in new projects, with nothing cached, and slow/chains.sh times
 more fonts whose collisions form chains. They take minutes, so `stet test` doesn't run them.

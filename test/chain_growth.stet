@@ -4,7 +4,7 @@
 
 import random
 import stackedmarks { Field, Label, Line }
-import ./chains { Chain, all_chains }
+import ./support/chains { Chain, all_chains }
 
 // Eight times as many marks should take 8 times as long in a line and 64 in a stack, and one power
 // more would be 64 or 512. The limits are between those, to allow for a noisy machine.

@@ -1,7 +1,7 @@
 import stackedmarks {
   Anchor, Bitmap, Clearance, Collision, Font, Letter, Mark, PieceId, Screen, Style,
 }
-import ./helpers { art, collisions, laid_out }
+import ../support/helpers { art, collisions, laid_out }
 
 fn stem() -> Letter {
   Letter {

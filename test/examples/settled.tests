@@ -1,8 +1,8 @@
 // Behavior that could look like a fault, and that the owner has chosen to keep.
 
 import stackedmarks { Anchor, Bitmap, Font, Highlight, Letter, Mark, Nudge, PieceId, Rect, Screen }
-import ./helpers { art, laid_out, picture }
-import ./tiny { wrapped }
+import ../support/helpers { art, laid_out, picture }
+import ../support/tiny { wrapped }
 
 fn add_bar(edit font: Font) -> PieceId {
   anchors: List<Anchor> = [

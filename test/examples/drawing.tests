@@ -1,5 +1,5 @@
 import stackedmarks { Bitmap, Font, Ink, Letter, Line, Screen }
-import ./helpers { art, laid_out }
+import ../support/helpers { art, laid_out }
 
 // Its bounds are 3 by 3, and start a row above the headline.
 fn flag() -> Line {

@@ -1,6 +1,6 @@
 import stackedmarks { Field, Font, Label, Letter, Part }
-import ./helpers { art }
-import ./tiny { rows_of, tiny_face, wrapped }
+import ../support/helpers { art }
+import ../support/tiny { rows_of, tiny_face, wrapped }
 
 // Returns each row's first and last parts.
 fn breaks(spelling: Str, width: Int) -> List<(Int, Int)> {

@@ -1,7 +1,7 @@
 // Where a highlight's bar is.
 
 import stackedmarks { Field, Highlight, Label, Rect }
-import ./tiny { rows_of, tiny_face, wrapped }
+import ../support/tiny { rows_of, tiny_face, wrapped }
 
 test "a bar spans the field and the margins, and leaves the label's bounds alone" {
   label = wrapped("T", 7, alignment: :center)

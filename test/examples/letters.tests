@@ -1,5 +1,5 @@
 import stackedmarks { Bitmap, Font, Letter, Line, Rect, Style }
-import ./helpers { art, laid_out, parts_of, picture }
+import ../support/helpers { art, laid_out, parts_of, picture }
 
 fn stem() -> Letter { Letter { bitmap: art("... .#. .#."), advance: 3 } }
 

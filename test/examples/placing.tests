@@ -1,5 +1,5 @@
 import stackedmarks { Label, Rect }
-import ./tiny { rows_of, wrapped }
+import ../support/tiny { rows_of, wrapped }
 
 fn headlines(label: Label) -> List<Int> { rows_of(label).map(row => row.y) }
 

@@ -1,5 +1,4 @@
-import stackedmarks { Bitmap, Field, Font, Label, Line, Part, PieceId, Point, Rect }
-import ./plain { Pixel }
+import stackedmarks { Bitmap, Field, Font, Label, Line, Part, PieceId, Point }
 
 pub fn art(rows: Str, x: i16 = 0, y: i16 = 0) -> Bitmap { Bitmap.from_art(rows, Point { x, y }) }
 
@@ -52,14 +51,4 @@ pub fn label_collisions(label: Label) -> List<(Int, Int)> {
   var pairs = List<(Int, Int)>()
   label.each_collision(pair => pairs.push((pair.first, pair.second)))
   pairs.sorted()
-}
-
-pub fn bounds_of(ink: [Pixel]) -> Rect? {
-  (xs, ys) = (ink.map(pixel => pixel.x), ink.map(pixel => pixel.y))
-  Rect {
-    left: try xs.min(),
-    top: try ys.min(),
-    right: (try xs.max()) + 1,
-    bottom: (try ys.max()) + 1,
-  }
 }

@@ -4,7 +4,7 @@ import random { Rng }
 import stackedmarks {
   Anchor, Bitmap, Font, Headline, Letter, Line, Mark, Nudge, Part, PieceId, Style,
 }
-import ./helpers { art, parts_of }
+import ../support/helpers { art, parts_of }
 import ./plain { Pixel, PlainLetter, PlainMark, Sample, Stack }
 
 pub fn random_sample(seed: Int) -> Sample {

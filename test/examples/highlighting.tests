@@ -1,7 +1,7 @@
 // Drawing a label on its bar.
 
 import stackedmarks { Collision, Field, Highlight, Ink, Label, Rect, Screen }
-import ./tiny { tiny_face, wrapped }
+import ../support/tiny { tiny_face, wrapped }
 
 const usual = Highlight { rise: 2, margin: 1 }
 

@@ -6,10 +6,11 @@ import stackedmarks {
   Alignment, Bitmap, Field, FieldError, Font, Highlight, Label, Letter, Line, Part, PieceId,
   Placement, Rect, Row, Screen,
 }
-import ./helpers { bounds_of, collisions, label_collisions, parts_of }
+import ../support/helpers { collisions, label_collisions, parts_of }
+import ./ink { bounds_of }
 import ./plain { Pixel, Sample }
 import ./samples { bridging_sample, extreme_sample, random_sample, real_parts, sliding_sample }
-import ./tiny { rows_of }
+import ../support/tiny { rows_of }
 
 // What the plain version knows about a piece. A mark has no advance.
 data PlainPiece { id: PieceId, advance: Int = 0, opening: List<Int> = [], is_blank: Bool = false }

@@ -1,5 +1,5 @@
 import stackedmarks { Anchor, Bitmap, Font, Letter, Line, Mark, Nudge, Point, Style }
-import ./helpers { art, collisions, laid_out, picture }
+import ../support/helpers { art, collisions, laid_out, picture }
 
 fn stem() -> Letter {
   Letter { bitmap: art("..... ..#.."), advance: 5, anchors: [Anchor { name: "top", x: 2, y: -2 }] }

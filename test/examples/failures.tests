@@ -1,7 +1,7 @@
 // The failures that real calls give, and how they reach the caller.
 
 import stackedmarks { Anchor, Bitmap, Field, Font, Label, Letter, Mark, PieceId, Screen }
-import ./helpers { art, collisions, label_collisions, label_of, laid_out, parts_of }
+import ../support/helpers { art, collisions, label_collisions, label_of, laid_out, parts_of }
 
 const field = Field { width: 5, pitch: 6 }
 

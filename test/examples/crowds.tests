@@ -3,8 +3,8 @@
 import stackedmarks {
   Anchor, Bitmap, Field, Font, Label, Letter, Line, Mark, Nudge, PieceId, Point, Rect,
 }
-import ../test/chains { all_chains, line_of_pairs, stack_of_pairs }
-import ./helpers { art, laid_out }
+import ../support/chains { all_chains, line_of_pairs, stack_of_pairs }
+import ../support/helpers { art, laid_out }
 
 test "a tall stack of marks that all collide is resolved in time" {
   var font = Font.new()

@@ -1,8 +1,8 @@
 // What a caller gets back from a label.
 
 import stackedmarks { Collision, Placement, Rect, Screen }
-import ./helpers { label_collisions }
-import ./tiny { wrapped }
+import ../support/helpers { label_collisions }
+import ../support/tiny { wrapped }
 
 test "a placement has the field's positions, and the label's numbers for parts" {
   expect wrapped("T+wide _ T+wide", 13).placement(4).variant == 0

@@ -1,7 +1,8 @@
 // Checks the rules in NOTES.md on random lines, against the plain version.
 
 import stackedmarks { Ink, Line, Screen }
-import ./helpers { bounds_of, collisions }
+import ../support/helpers { collisions }
+import ./ink { bounds_of }
 import ./plain { Pixel, PlainPart, Sample }
 import ./samples { bridging_sample, extreme_sample, random_sample, real_line, sliding_sample }
 

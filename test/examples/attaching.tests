@@ -1,5 +1,5 @@
 import stackedmarks { Anchor, Bitmap, Font, Letter, Mark, Rect, Style }
-import ./helpers { art, laid_out, picture }
+import ../support/helpers { art, laid_out, picture }
 
 fn stem() -> Letter {
   Letter {

@@ -4,8 +4,10 @@ import stackedmarks {
   Anchor, Bitmap, Clearance, Collision, Field, Font, Label, Letter, Mark, Nudge, PieceId, Point,
   Screen, Style,
 }
-import ./helpers { art, collisions, label_collisions, label_of, laid_out, parts_of, picture }
-import ./tiny { rows_of }
+import ../support/helpers {
+  art, collisions, label_collisions, label_of, laid_out, parts_of, picture,
+}
+import ../support/tiny { rows_of }
 
 // Adds a letter like भ, a dot, and a bar whose default place touches the dot.
 fn add_bha(edit font: Font, nudge: Nudge) -> List<PieceId> {
