@@ -5,10 +5,9 @@
 import random
 import stackedmarks { Field, Label, Line }
 import ./support/chains { Chain, all_chains }
+import ./support/growth_check { grows_too_fast }
 
-// Eight times as many marks should take 8 times as long in a line and 64 in a stack, and one power
-// more would be 64 or 512. The limits are between those, to allow for a noisy machine.
-const scale = 8
+// The time should grow in step with a line, and with the square of a stack.
 const line_limit = 24
 const stack_limit = 160
 
@@ -27,8 +26,8 @@ fn main() -> u8 {
     var chain = known
     for variation in 0..variations {
       for arrangement in Arrangement.all {
-        // A pause can spoil one measurement, but not five.
-        if [0; 5].all(_ => grows_too_fast(chain, arrangement)) {
+        limit = if chain.is_stack or arrangement == :with_pile { stack_limit } else { line_limit }
+        if grows_too_fast(25, limit, times => time_layout(chain, arrangement, times)) {
           Console.print("variation {variation} of chain {number} is too slow {arrangement.name}")
           too_slow += 1
         }
@@ -39,13 +38,6 @@ fn main() -> u8 {
   }
 
   if too_slow == 0 { 0 } else { 1 }
-}
-
-fn grows_too_fast(chain: Chain, arrangement: Arrangement) -> Bool {
-  small = time_layout(chain, arrangement, 25)
-  large = time_layout(chain, arrangement, 25 * scale)
-  is_stacked = chain.is_stack or arrangement == :with_pile
-  large > 5ms and large > small * if is_stacked { stack_limit } else { line_limit }
 }
 
 fn time_layout(chain: Chain, arrangement: Arrangement, times: Int) -> Duration {

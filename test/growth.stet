@@ -3,10 +3,7 @@
 
 import random { Rng }
 import stackedmarks { Anchor, Bitmap, Font, Letter, Line, Mark, Nudge, Part, PieceId, Point, Style }
-
-// Eight times as many marks should take 8 or 64 times as long, and one power more would be 64 or
-// 512. The limits are between those, to allow for a noisy machine.
-const scale = 8
+import ./support/growth_check { grows_too_fast }
 
 table Arrangement    | limit: Int {
   one_on_each_letter | 32
@@ -14,15 +11,14 @@ table Arrangement    | limit: Int {
   stacked_in_runs    | 160
 }
 
-data Sample { font: Frozen<Font>, letter: PieceId, marks: List<PieceId> }
+data RandomFace { font: Frozen<Font>, letter: PieceId, marks: List<PieceId> }
 
 fn main() -> u8 {
   var too_slow = 0
   for seed in 0..600 {
-    sample = random_sample(seed)
+    face = random_face(seed)
     for arrangement in Arrangement.all {
-      // A pause can spoil one measurement, but not five.
-      if [0; 5].all(_ => grows_too_fast(sample, arrangement)) {
+      if grows_too_fast(50, arrangement.limit, count => time_layout(face, arrangement, count)) {
         Console.print("font {seed} is too slow with marks {arrangement.name}")
         too_slow += 1
       }
@@ -32,29 +28,23 @@ fn main() -> u8 {
   if too_slow == 0 { 0 } else { 1 }
 }
 
-fn grows_too_fast(sample: Sample, arrangement: Arrangement) -> Bool {
-  small = time_layout(sample, arrangement, 50)
-  large = time_layout(sample, arrangement, 50 * scale)
-  large > 5ms and large > small * arrangement.limit
-}
-
-fn time_layout(sample: Sample, arrangement: Arrangement, count: Int) -> Duration {
+fn time_layout(face: RandomFace, arrangement: Arrangement, count: Int) -> Duration {
   var parts = List<Part>()
   for at in 0..count {
     cluster = if arrangement == :one_on_each_letter { at } else { 0 }
-    if cluster == at { parts.push(Part { piece: sample.letter, cluster }) }
-    kinds = sample.marks.size
+    if cluster == at { parts.push(Part { piece: face.letter, cluster }) }
+    kinds = face.marks.size
     kind = if arrangement == :stacked_in_runs { at * kinds / count } else { at % kinds }
-    parts.push(Part { piece: sample.marks[kind], cluster })
+    parts.push(Part { piece: face.marks[kind], cluster })
   }
 
-  var line = Line.new(sample.font, parts.size)
+  var line = Line.new(face.font, parts.size)
   start = Clock.monotonic()
   line.lay_out(parts)
   Clock.monotonic() - start
 }
 
-fn random_sample(seed: Int) -> Sample {
+fn random_face(seed: Int) -> RandomFace {
   var rng = random.new(seed)
   var font = Font.new(Style { clearance: u8(rng.below(2)) })
   letter = font.add_letter(Letter {
@@ -64,7 +54,7 @@ fn random_sample(seed: Int) -> Sample {
   })
 
   marks = List.filled_by(1 + rng.below(2), _ => font.add_mark(random_mark(edit rng)))
-  Sample { font: Frozen.of(font), letter, marks }
+  RandomFace { font: Frozen.of(font), letter, marks }
 }
 
 fn random_mark(edit rng: Rng) -> Mark {

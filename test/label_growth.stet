@@ -1,31 +1,27 @@
 // Checks that a label's time grows in step with its number of words.
 
-import stackedmarks { Anchor, Bitmap, Field, Font, Label, Letter, Mark, Part, PieceId, Point }
+import stackedmarks { Bitmap, Field, Label, Letter, Mark }
+import ./support/growth_check { grows_too_fast }
+import ./support/tiny { Tiny, tiny_face }
 
-// Eight times as many words should take 8 times as long, and the square would be 64. The limit is
-// between those, to allow for a noisy machine.
-const scale = 8
 const limit = 24
 
-// A label is its `start` and then many of its `word`, with a character for each piece.
-table Pattern    | start: Str | word: Str | width: Int {
-  short_rows     | ""         | "Tw_"     | 30
-  one_row        | ""         | "Tw_"     | 1_000_000
-  long_rows      | ""         | "Tw_"     | 40_000
-  beside_a_tail  | "TTt_"     | "T_"      | 10
-  spaces         | "T"        | "_"       | 10
-  blank_words    | ""         | "g_"      | 10
-  after_full_row | "Tw_Tw_"   | "g_"      | 13
+// A label is its `start` and then many of its `word`, spelled in the tiny font.
+table Pattern    | start: Str           | word: Str       | width: Int {
+  short_rows     | ""                   | "T+wide _ "     | 30
+  one_row        | ""                   | "T+wide _ "     | 1_000_000
+  long_rows      | ""                   | "T+wide _ "     | 40_000
+  beside_a_tail  | "T T+long_tail _ "   | "T _ "          | 10
+  spaces         | "T "                 | "_ "            | 10
+  blank_words    | ""                   | "thin_ghost _ " | 10
+  after_full_row | "T+wide _ T+wide _ " | "thin_ghost _ " | 13
 }
 
-data Sample { font: Frozen<Font>, pieces: Map<u8, PieceId> }
-
 fn main() -> u8 {
-  sample = load_sample()
+  face = extended_face()
   var too_slow = 0
   for pattern in Pattern.all {
-    // A pause can spoil one measurement, but not five.
-    if [0; 5].all(_ => grows_too_fast(sample, pattern)) {
+    if grows_too_fast(2000, limit, count => time_layout(face, pattern, count)) {
       Console.print("the label {pattern.name} is too slow")
       too_slow += 1
     }
@@ -34,45 +30,21 @@ fn main() -> u8 {
   if too_slow == 0 { 0 } else { 1 }
 }
 
-fn grows_too_fast(sample: Sample, pattern: Pattern) -> Bool {
-  small = time_layout(sample, pattern, 2000)
-  large = time_layout(sample, pattern, 2000 * scale)
-  large > 5ms and large > small * limit
-}
-
-fn time_layout(sample: Sample, pattern: Pattern, count: Int) -> Duration {
-  var parts = List<Part>(), cluster = 0
-  for name in (pattern.start + pattern.word.repeat(count)).bytes {
-    if name is not 'w' | 't' { cluster += 1 }
-    parts.push(Part { piece: sample.pieces[name], cluster })
-  }
-
-  var label = Label.new(sample.font, parts.size)
+fn time_layout(face: Tiny, pattern: Pattern, count: Int) -> Duration {
+  parts = face.spell(pattern.start + pattern.word.repeat(count))
+  var label = Label.new(face.font, parts.size)
   start = Clock.monotonic()
   label.lay_out(parts, Field { width: pattern.width, pitch: 1 })
   Clock.monotonic() - start
 }
 
-fn load_sample() -> Sample {
-  var font = Font.new(), pieces = Map<u8, PieceId>()
-  pieces['T'] = font.add_letter(Letter {
-    bitmap: Bitmap.from_art("##### ..#.. ..#.."),
-    advance: 5,
-    anchors: [Anchor { name: "above", x: 2, y: -1 }, Anchor { name: "below", x: 2, y: 3 }],
-  })
-
-  // The second has no ink, but is a word, since it has a headline.
-  pieces['_'] = font.add_letter(Letter { bitmap: Bitmap.blank(), advance: 2, headline: :absent })
-  pieces['g'] =
-    font.add_letter(Letter { bitmap: Bitmap.blank(), advance: 2, headline: :open(0, 2) })
-
-  pieces['t'] =
+// The tiny font, with a tail that hangs beside every row, and a narrow word that has no ink.
+fn extended_face() -> Tiny {
+  face = tiny_face()
+  var font = copy face.font.value, pieces = copy face.pieces
+  pieces["long_tail"] =
     font.add_mark(Mark { bitmap: Bitmap.from_art("# ".repeat(70_000)), attaches_to: "below" })
-  pieces['w'] = font.add_mark(Mark {
-    bitmap: Bitmap.from_art("#######", Point { x: 3 }),
-    attaches_to: "above",
-    variants: [Bitmap.from_art("###", Point { x: 1 })],
-  })
-
-  Sample { font: Frozen.of(font), pieces }
+  pieces["thin_ghost"] =
+    font.add_letter(Letter { bitmap: Bitmap.blank(), advance: 2, headline: :open(0, 2) })
+  Tiny { font: Frozen.of(font), pieces }
 }

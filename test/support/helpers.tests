@@ -1,15 +1,4 @@
-import stackedmarks { Bitmap, Field, Font, Label, Line, Part, PieceId, Point }
-
-pub fn art(rows: Str, x: i16 = 0, y: i16 = 0) -> Bitmap { Bitmap.from_art(rows, Point { x, y }) }
-
-pub fn parts_of(clusters: [List<PieceId>]) -> List<Part> {
-  var parts = List<Part>()
-  for cluster, pieces in clusters {
-    for piece in pieces { parts.push(Part { piece, cluster }) }
-  }
-
-  parts
-}
+import stackedmarks { Field, Font, Label, Line }
 
 pub fn laid_out(font: Font, clusters: [List<PieceId>]) -> Line {
   parts = parts_of(clusters)
