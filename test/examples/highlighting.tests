@@ -1,6 +1,7 @@
 // Drawing a label on its bar.
 
 import stackedmarks { Collision, Field, Highlight, Ink, Label, Rect, Screen }
+import ../support/helpers { bits_of, shown }
 import ../support/tiny { tiny_face, wrapped }
 
 const usual = Highlight { rise: 2, margin: 1 }
@@ -15,18 +16,6 @@ const reversed_t = """
   """
 
 fn centered_t() -> Label { wrapped("T", 7, alignment: :center) }
-
-// Returns every bit of a buffer, even in the padding, with # for those that show ink.
-fn bits_of(screen: Screen, pixels: [u8]) -> List<Text> {
-  pixels.chunks(screen.stride).map(bytes => {
-    bits = bytes.map(byte => (if screen.ink == :ones { byte } else { ~byte }).to_radix(2, 8))
-    bits.join("").replace("0", ".").replace("1", "#")
-  })
-}
-
-fn shown(screen: Screen, pixels: [u8]) -> Text {
-  bits_of(screen, pixels).map(row => row[..screen.width]).join("\n")
-}
 
 // Draws a label on a blank screen that's just the size of its bar.
 fn highlighted(label: Label, highlight: Highlight) -> Text {

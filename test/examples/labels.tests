@@ -1,7 +1,7 @@
 // What a caller gets back from a label.
 
 import stackedmarks { Collision, Placement, Rect, Screen }
-import ../support/helpers { label_collisions }
+import ../support/helpers { bits_of, label_collisions }
 import ../support/tiny { wrapped }
 
 test "a placement has the field's positions, and the label's numbers for parts" {
@@ -28,10 +28,10 @@ test "collisions are numbered through the whole label, and cause no break" {
 
 test "a label is drawn in one call, and the spaces that are in no row take no room" {
   label = wrapped(each("T T _ T T _ T T", "_ T T _ T T _ _ T T _"), 22)
+  screen = Screen.new(22, 9)
   var pixels = [u8(0); 27]
-  label.draw(Screen.new(22, 9), edit pixels, 0, 0)
-  rows = pixels.chunks(3).map(bytes => bytes.map(byte => byte.to_radix(2, 8)).join(""))
-  expect rows.join("\n").replace("0", ".").replace("1", "#") == """
+  label.draw(screen, edit pixels, 0, 0)
+  expect bits_of(screen, pixels).join("\n") == """
     ##########..##########..
     ..#....#......#....#....
     ..#....#......#....#....

@@ -2,12 +2,12 @@
 // one.
 
 import stackedmarks { Line, Screen }
-import ../support/helpers { collisions, picture }
-import ./samples { random_sample, real_parts }
+import ../support/helpers { collisions, parts_of, picture }
+import ./samples { random_sample, real_clusters }
 
 test "a line that has been used before is just like a new one" (seed: Int, cuts: [(u8, u8); 6]) {
-  (font, parts) = real_parts(random_sample(seed))
-  frozen = Frozen.of(font)
+  (font, clusters) = real_clusters(random_sample(seed))
+  (frozen, parts) = (Frozen.of(font), parts_of(clusters))
   var used = Line.new(frozen, parts.size)
   used.lay_out(parts)
   for (start, size) in cuts {

@@ -1,10 +1,10 @@
 // Checks the rules in NOTES.md on random lines, against the plain version.
 
 import stackedmarks { Ink, Line, Screen }
-import ../support/helpers { collisions }
-import ./ink { bounds_of }
+import ../support/helpers { collisions, laid_out }
+import ./ink { bounds_of, moved, paint }
 import ./plain { Pixel, PlainPart, Sample }
-import ./samples { bridging_sample, extreme_sample, random_sample, real_line, sliding_sample }
+import ./samples { bridging_sample, extreme_sample, random_sample, real_clusters, sliding_sample }
 
 // Returns the option that each part took. It has to be one that the plain version allows.
 fn chosen_options(line: Line, parts: [PlainPart]) -> List<Int> {
@@ -39,13 +39,7 @@ fn expect_ink(line: Line, parts: [PlainPart], chosen: [Int]) {
       var drawn = List.filled(screen.byte_count(), background)
       var expected = copy drawn
       line.draw_despite_collisions(screen, edit drawn, -bounds.left, -bounds.top)
-      for pixel in ink {
-        (x, y) = (pixel.x - bounds.left, pixel.y - bounds.top)
-        edit byte = expected[y * screen.stride + x / 8]
-        bit = u8(128) >> (x % 8)
-        byte = if kind == :ones { byte | bit } else { byte & ~bit }
-      }
-
+      paint(screen, edit expected, moved(ink, -bounds.left, -bounds.top))
       expect drawn == expected
     }
   }
@@ -116,7 +110,8 @@ fn expect_no_pair_could_move(line: Line, sample: Sample, parts: [PlainPart], cho
 
 fn check(sample: Sample) -> Line {
   parts = sample.parts()
-  line = real_line(sample)
+  (font, clusters) = real_clusters(sample)
+  line = laid_out(font, clusters)
   chosen = chosen_options(line, parts)
   expect_ink(line, parts, chosen)
   expect_reports(line, sample, parts, chosen)

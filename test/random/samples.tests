@@ -1,10 +1,8 @@
 // Makes crowded lines in random fonts, and gives them to the package.
 
 import random { Rng }
-import stackedmarks {
-  Anchor, Bitmap, Font, Headline, Letter, Line, Mark, Nudge, Part, PieceId, Style,
-}
-import ../support/helpers { art, parts_of }
+import stackedmarks { Anchor, Bitmap, Font, Headline, Letter, Mark, Nudge, PieceId, Style }
+import ../support/helpers { art }
 import ./plain { Pixel, PlainLetter, PlainMark, Sample, Stack }
 
 pub fn random_sample(seed: Int) -> Sample {
@@ -132,7 +130,8 @@ fn random_mark(edit rng: Rng) -> PlainMark {
   }
 }
 
-pub fn real_parts(sample: Sample) -> (Font, List<Part>) {
+// Returns a font with a piece for each of a sample's parts, and the sample's clusters in it.
+pub fn real_clusters(sample: Sample) -> (Font, List<List<PieceId>>) {
   var font = Font.new(Style {
     headline_thickness: u8(sample.thickness),
     cluster_gap: u8(sample.gap),
@@ -147,14 +146,7 @@ pub fn real_parts(sample: Sample) -> (Font, List<Part>) {
     for mark in stack.marks { cluster.push(font.add_mark(real_mark(mark))) }
   }
 
-  (font, parts_of(clusters))
-}
-
-pub fn real_line(sample: Sample) -> Line {
-  (font, parts) = real_parts(sample)
-  var line = Line.new(Frozen.of(font), parts.size)
-  line.lay_out(parts)
-  line
+  (font, clusters)
 }
 
 fn real_letter(letter: PlainLetter) -> Letter {

@@ -7,9 +7,9 @@ import stackedmarks {
   Placement, Rect, Row, Screen,
 }
 import ../support/helpers { collisions, label_collisions, parts_of }
-import ./ink { bounds_of }
+import ./ink { bounds_of, moved, paint }
 import ./plain { Pixel, Sample }
-import ./samples { bridging_sample, extreme_sample, random_sample, real_parts, sliding_sample }
+import ./samples { bridging_sample, extreme_sample, random_sample, real_clusters, sliding_sample }
 import ../support/tiny { rows_of }
 
 // What the plain version knows about a piece. A mark has no advance.
@@ -93,10 +93,6 @@ fn PlainLabel.openings(self, row: Run) -> List<Pixel> {
   pixels
 }
 
-fn moved(pixels: [Pixel], x: Int, y: Int) -> List<Pixel> {
-  pixels.map(pixel => Pixel { x: pixel.x + x, y: pixel.y + y })
-}
-
 fn PlainLabel.rows(self, field: Field) -> List<PlainRow> {
   var rows = List<PlainRow>(), above = List<Pixel>()
   clearance = @sample.clearance
@@ -149,13 +145,13 @@ fn clusters_of(sample: Sample, parts: [Part]) -> List<List<PlainPiece>> {
 
 // Mixes a sample's clusters with spaces, and with a letter that's all opening and has no ink.
 fn random_label(sample: Sample, edit rng: Rng) -> PlainLabel {
-  (sample_font, parts) = real_parts(sample)
+  (sample_font, sample_clusters) = real_clusters(sample)
   var font = sample_font
   advance = 1 + rng.below(3)
   blank = Letter { bitmap: Bitmap.blank(), advance: u16(advance), headline: :absent }
   space = PlainPiece { id: font.add_letter(blank), advance, is_blank: true }
   open = font.add_letter(Letter { ..blank, advance: 2, headline: :open(0, 2) })
-  var kinds = clusters_of(sample, parts)
+  var kinds = clusters_of(sample, parts_of(sample_clusters))
   kinds.push([PlainPiece { id: open, advance: 2, opening: [0, 1] }])
 
   var clusters = List<List<PlainPiece>>()
@@ -204,10 +200,7 @@ fn expect_picture(label: Label, ink: [Pixel]) {
   var drawn = List.filled(screen.byte_count(), u8(0))
   var expected = copy drawn
   label.draw_despite_collisions(screen, edit drawn, -bounds.left, -bounds.top)
-  for pixel in moved(ink, -bounds.left, -bounds.top) {
-    expected[pixel.y * screen.stride + pixel.x / 8] |= u8(128) >> (pixel.x % 8)
-  }
-
+  paint(screen, edit expected, moved(ink, -bounds.left, -bounds.top))
   expect drawn == expected
 }
 
@@ -279,8 +272,8 @@ fn expect_highlight(
     tally.uncovered += 1
   } else {
     label.draw_highlighted_despite_collisions(screen, edit drawn, x, y, highlight)
-    for pixel in moved(filled, x, y) { set_bit(screen, edit expected, pixel, screen.ink == :ones) }
-    for pixel in moved(ink, x, y) { set_bit(screen, edit expected, pixel, screen.ink == :zeros) }
+    paint(screen, edit expected, moved(filled, x, y))
+    paint(screen, edit expected, moved(ink, x, y), as_ink: false)
     tally.highlighted += 1
   }
 
@@ -298,11 +291,6 @@ fn pixels_of(area: Rect) -> List<Pixel> {
 
 fn is_off(screen: Screen, pixel: Pixel) -> Bool {
   not (0 <= pixel.x < screen.width and 0 <= pixel.y < screen.height)
-}
-
-fn set_bit(screen: Screen, edit pixels: [u8], pixel: Pixel, is_one: Bool) {
-  (at, bit) = (pixel.y * screen.stride + pixel.x / 8, u8(128) >> (pixel.x % 8))
-  pixels[at] = if is_one { pixels[at] | bit } else { pixels[at] & ~bit }
 }
 
 data Tally {

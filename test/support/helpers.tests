@@ -1,4 +1,4 @@
-import stackedmarks { Field, Font, Label, Line }
+import stackedmarks { Field, Font, Label, Line, Screen }
 
 pub fn laid_out(font: Font, clusters: [List<PieceId>]) -> Line {
   parts = parts_of(clusters)
@@ -28,6 +28,19 @@ pub fn picture(line: Line) -> Text {
   }
 
   rows.join("\n")
+}
+
+// Returns every bit of a buffer, even in the padding, with # for those that show ink.
+pub fn bits_of(screen: Screen, pixels: [u8]) -> List<Text> {
+  pixels.chunks(screen.stride).map(bytes => {
+    bits = bytes.map(byte => (if screen.ink == :ones { byte } else { ~byte }).to_radix(2, 8))
+    bits.join("").replace("0", ".").replace("1", "#")
+  })
+}
+
+// Returns just the screen's pixels, as a picture.
+pub fn shown(screen: Screen, pixels: [u8]) -> Text {
+  bits_of(screen, pixels).map(row => row[..screen.width]).join("\n")
 }
 
 pub fn collisions(line: Line) -> List<(Int, Int)> {
