@@ -287,7 +287,7 @@ version that works one pixel at a time (test/random/plain.tests):
 - The one line that hands a pair to your closure.
 - How a layout's time grows (test/growth.stet, test/chain_growth.stet and test/label_growth.stet).
 
-For labels, these are tested by examples, and most against a plain version in test/random/wrapping.tests:
+For labels, these are tested by examples, and most against a plain version in test/random/plain_labels.tests:
 
 - Where a row ends. The proofs say that it fits, and not that it took every word that it should.
 - When a label fails with a `FieldError`, and which part any failure names.

@@ -1,7 +1,9 @@
 // The failures that real calls give, and how they reach the caller.
 
 import stackedmarks { Anchor, Bitmap, Field, Font, Label, Letter, Mark, PieceId, Screen }
-import ../support/helpers { art, collisions, label_collisions, label_of, laid_out, parts_of }
+import ../support/helpers {
+  art, collisions, label_collisions, label_of, laid_out, message_of, parts_of,
+}
 
 const field = Field { width: 5, pitch: 6 }
 
@@ -21,11 +23,6 @@ fn add_pile(edit font: Font) -> List<PieceId> {
 fn stop_at_second(edit calls: Int) {
   calls += 1
   if calls == 2 { fail Stopped { call: calls } }
-}
-
-fn message_of<E: Shown>(call: fn() fails E) -> Text? {
-  call() catch failure { return "{failure}" }
-  none
 }
 
 test "a closure's failure stops a line's each_collision, and comes back to the caller" {

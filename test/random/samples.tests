@@ -5,6 +5,10 @@ import stackedmarks { Anchor, Bitmap, Font, Headline, Letter, Mark, Nudge, Piece
 import ../support/helpers { art }
 import ./plain { Pixel, PlainLetter, PlainMark, Sample, Stack }
 
+pub fn samples_of_each_kind(seed: Int) -> List<Sample> {
+  [random_sample(seed), sliding_sample(seed), extreme_sample(seed), bridging_sample(seed)]
+}
+
 pub fn random_sample(seed: Int) -> Sample {
   var rng = random.new(seed)
   stacks = List.filled_by(rng.below(7), _ => {

@@ -54,3 +54,9 @@ pub fn label_collisions(label: Label) -> List<(Int, Int)> {
   label.each_collision(pair => pairs.push((pair.first, pair.second)))
   pairs.sorted()
 }
+
+// Returns the text of a call's failure, or none if it succeeds.
+pub fn message_of<E: Shown>(call: fn() fails E) -> Text? {
+  call() catch failure { return "{failure}" }
+  none
+}
