@@ -1,13 +1,6 @@
 import stackedmarks { Anchor, Bitmap, Font, Letter, Mark, Rect, Style }
 import ../support/helpers { art, laid_out, picture }
-
-fn stem() -> Letter {
-  Letter {
-    bitmap: art("..... ..#.. ..#.."),
-    advance: 5,
-    anchors: [Anchor { name: "above", x: 2, y: -1 }, Anchor { name: "below", x: 2, y: 3 }],
-  }
-}
+import ../support/stems { two_anchor_letter }
 
 fn dot() -> Mark { Mark { bitmap: art("#"), attaches_to: "above" } }
 
@@ -15,7 +8,8 @@ fn cup() -> Mark { Mark { bitmap: art("###", 1, 0), attaches_to: "below" } }
 
 test "a mark goes on the last letter before it, and is inside the line's bounds" {
   var font = Font.new(Style { cluster_gap: 1 })
-  (a, dot_id, cup_id) = (font.add_letter(stem()), font.add_mark(dot()), font.add_mark(cup()))
+  (a, dot_id, cup_id) =
+    (font.add_letter(two_anchor_letter()), font.add_mark(dot()), font.add_mark(cup()))
   line = laid_out(font, [[a, cup_id, a, dot_id], [a, dot_id, cup_id]])
   expect picture(line) == """
     .......#.....#..
@@ -30,14 +24,15 @@ test "a mark goes on the last letter before it, and is inside the line's bounds"
 
 test "marks stack on a mark that offers their anchor, but only on the same letter" {
   var font = Font.new()
-  (a, dot_id, cup_id) = (font.add_letter(stem()), font.add_mark(dot()), font.add_mark(cup()))
-  bar = font.add_mark(Mark {
+  (a, dot_id, cup_id) =
+    (font.add_letter(two_anchor_letter()), font.add_mark(dot()), font.add_mark(cup()))
+  dash = font.add_mark(Mark {
     bitmap: art("###", 1, 0),
     attaches_to: "above",
     anchors: [Anchor { name: "above", x: 0, y: -2 }],
   })
 
-  expect picture(laid_out(font, [[a, bar, cup_id, bar, dot_id, a, dot_id]])) == """
+  expect picture(laid_out(font, [[a, dash, cup_id, dash, dot_id, a, dot_id]])) == """
     ..#.......
     ..........
     .###......
@@ -52,8 +47,8 @@ test "marks stack on a mark that offers their anchor, but only on the same lette
 
 test "a mark never falls back on another cluster's letter, or an earlier one in its own" {
   var font = Font.new()
-  (a, dot_id) = (font.add_letter(stem()), font.add_mark(dot()))
-  bare = font.add_letter(Letter { ..stem(), anchors: [] })
+  (a, dot_id) = (font.add_letter(two_anchor_letter()), font.add_mark(dot()))
+  bare = font.add_letter(Letter { ..two_anchor_letter(), anchors: [] })
   expect laid_out(font, [[dot_id]]) fails :no_letter(0)
   expect laid_out(font, [[a], [dot_id]]) fails :no_letter(1)
   expect laid_out(font, [[a, bare, dot_id]]) fails :no_anchor(2)
@@ -62,7 +57,9 @@ test "a mark never falls back on another cluster's letter, or an earlier one in 
 test "a mark that couldn't be seen, or an anchor that's ambiguous, is refused" {
   var font = Font.new()
   expect font.add_mark(Mark { ..dot(), bitmap: Bitmap.blank() }) fails :blank_mark
-  twice = stem().anchors + [Anchor { name: "above", x: 0, y: 0 }]
-  expect font.add_letter(Letter { ..stem(), anchors: twice }) fails :repeated_anchor("above")
+  twice = two_anchor_letter().anchors + [Anchor { name: "above", x: 0, y: 0 }]
+  expect font.add_letter(Letter { ..two_anchor_letter(), anchors: twice }) fails :repeated_anchor(
+    "above"
+  )
   expect font.add_mark(Mark { ..dot(), anchors: twice }) fails :repeated_anchor("above")
 }

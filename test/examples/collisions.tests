@@ -2,14 +2,7 @@ import stackedmarks {
   Anchor, Bitmap, Clearance, Collision, Font, Letter, Mark, PieceId, Screen, Style,
 }
 import ../support/helpers { art, collisions, laid_out }
-
-fn stem() -> Letter {
-  Letter {
-    bitmap: art("... .#. .#. .#."),
-    advance: 3,
-    anchors: [Anchor { name: "top", x: 1, y: 0 }],
-  }
-}
+import ../support/stems { tall_letter }
 
 // Adds a single pixel that can't move, at x and y from the top of its letter's stem.
 fn add_dot(edit font: Font, x: i16, y: i16) -> PieceId {
@@ -20,7 +13,7 @@ test "marks collide when they're nearer than the clearance, even on a diagonal" 
   clearance = each<Clearance>(0, 1, 2, 3, 4)
   distance = i16(each(0..=5))
   var font = Font.new(Style { clearance })
-  a = font.add_letter(stem())
+  a = font.add_letter(tall_letter())
   (lower, upper) = (add_dot(edit font, 0, -1), add_dot(edit font, distance, -1 - distance))
   line = laid_out(font, [[a, lower, upper]])
   expect (line.collision is not none) == (distance <= clearance)
@@ -28,7 +21,7 @@ test "marks collide when they're nearer than the clearance, even on a diagonal" 
 
 test "marks whose bounds overlap don't collide if their ink is apart" {
   var font = Font.new()
-  a = font.add_letter(stem())
+  a = font.add_letter(tall_letter())
   bowl = font.add_mark(Mark { bitmap: art("#...# #...# #####", 2, 3), attaches_to: "top" })
   dot = add_dot(edit font, 0, -3)
   expect laid_out(font, [[a, bowl, dot]]).collision is none
@@ -36,7 +29,7 @@ test "marks whose bounds overlap don't collide if their ink is apart" {
 
 test "a mark may touch the headline and its own cluster, but not another cluster's letter" {
   var font = Font.new()
-  a = font.add_letter(stem())
+  a = font.add_letter(tall_letter())
   on_headline = add_dot(edit font, 3, -1)
   beside_next_stem = add_dot(edit font, 2, 2)
   expect collisions(laid_out(font, [[a, on_headline], [a]])) == []
@@ -46,7 +39,7 @@ test "a mark may touch the headline and its own cluster, but not another cluster
 
 test "a detached mark may touch the headline, but not the body of its own letter" {
   var font = Font.new()
-  a = font.add_letter(stem())
+  a = font.add_letter(tall_letter())
   on_headline =
     font.add_mark(Mark { bitmap: art("#", 0, 1), attaches_to: "top", is_detached: true })
   beside_stem =
@@ -56,7 +49,7 @@ test "a detached mark may touch the headline, but not the body of its own letter
 
 test "a mark can't hide in its own letter, or in the headline between clusters" {
   var font = Font.new(Style { cluster_gap: 1 })
-  a = font.add_letter(stem())
+  a = font.add_letter(tall_letter())
   (in_stem, in_gap) = (add_dot(edit font, 0, 2), add_dot(edit font, 2, 0))
   expect collisions(laid_out(font, [[a, in_stem]])) == [(0, 1)]
   expect collisions(laid_out(font, [[a, in_gap], [a]])) == [(1, 2)]
@@ -64,7 +57,7 @@ test "a mark can't hide in its own letter, or in the headline between clusters" 
 
 test "nor in a letter's opening, even where the letter has no ink around it" {
   var font = Font.new()
-  a = font.add_letter(stem())
+  a = font.add_letter(tall_letter())
   open = font.add_letter(Letter { bitmap: art("..# ..#"), advance: 3, headline: :open(0, 2) })
   in_opening = add_dot(edit font, 2, 0)
   expect collisions(laid_out(font, [[a, in_opening], [open]])) == [(1, 2)]
@@ -72,7 +65,7 @@ test "nor in a letter's opening, even where the letter has no ink around it" {
 
 test "letters may run together in a cluster or along the headline, and nowhere else" {
   var font = Font.new()
-  a = font.add_letter(stem())
+  a = font.add_letter(tall_letter())
   half = font.add_letter(Letter { bitmap: art("... ... ####"), advance: 2 })
   long_headline = font.add_letter(Letter { bitmap: art("##### #"), advance: 2 })
   expect collisions(laid_out(font, [[half, a], [long_headline], [a]])) == []
@@ -81,7 +74,7 @@ test "letters may run together in a cluster or along the headline, and nowhere e
 
 test "a mark can't touch the top of a danda, which has no headline" {
   var font = Font.new()
-  a = font.add_letter(stem())
+  a = font.add_letter(tall_letter())
   danda = font.add_letter(Letter { bitmap: art("# # # #"), advance: 1, headline: :absent })
   above_danda = add_dot(edit font, 2, -1)
   expect collisions(laid_out(font, [[a, above_danda], [danda]])) == [(1, 2)]
@@ -89,7 +82,8 @@ test "a mark can't touch the top of a danda, which has no headline" {
 
 test "a detached mark can't touch the loop that its letter has in place of the headline" {
   var font = Font.new()
-  looped = font.add_letter(Letter { ..stem(), bitmap: art(".#. ... .#."), headline: :open(0, 2) })
+  looped =
+    font.add_letter(Letter { ..tall_letter(), bitmap: art(".#. ... .#."), headline: :open(0, 2) })
   dot = font.add_mark(Mark { bitmap: art("#", 0, 1), attaches_to: "top", is_detached: true })
   expect collisions(laid_out(font, [[looped, dot]])) == [(0, 1)]
 }
@@ -102,7 +96,7 @@ test "two digits can't overlap in their top row" {
 
 test "a collision is found across many parts, in either direction" {
   var font = Font.new()
-  a = font.add_letter(stem())
+  a = font.add_letter(tall_letter())
   (dot, ahead, behind) =
     (add_dot(edit font, 0, -2), add_dot(edit font, 60, -2), add_dot(edit font, -60, -2))
   between = List.filled(19, a)
@@ -112,7 +106,7 @@ test "a collision is found across many parts, in either direction" {
 
 test "every pair is reported, and the line is only drawn if the caller accepts that" {
   var font = Font.new()
-  a = font.add_letter(stem())
+  a = font.add_letter(tall_letter())
   dot = add_dot(edit font, 0, -1)
   line = laid_out(font, [[a, dot, dot, dot]])
   expect collisions(line) == [(1, 2), (1, 3), (2, 3)]

@@ -1,11 +1,10 @@
 import stackedmarks { Bitmap, Font, Letter, Line, Rect, Style }
 import ../support/helpers { art, laid_out, parts_of, picture }
-
-fn stem() -> Letter { Letter { bitmap: art("... .#. .#."), advance: 3 } }
+import ../support/stems { narrow_letter }
 
 test "the headline is drawn across letters and the gaps between clusters" {
   var font = Font.new(Style { cluster_gap: 2 })
-  a = font.add_letter(stem())
+  a = font.add_letter(narrow_letter())
   expect picture(laid_out(font, [[a, a], [a]])) == """
     ###########
     .#..#....#.
@@ -15,7 +14,7 @@ test "the headline is drawn across letters and the gaps between clusters" {
 
 test "a thick headline is joined in all of its rows" {
   var font = Font.new(Style { headline_thickness: 2, cluster_gap: 1 })
-  a = font.add_letter(stem())
+  a = font.add_letter(narrow_letter())
   expect picture(laid_out(font, [[a], [a]])) == """
     #######
     #######
@@ -33,7 +32,7 @@ test "the headline is as thick as the font says, up to the limit" {
 
 test "the headline stops at a space, and starts again with the next word" {
   var font = Font.new(Style { cluster_gap: 1 })
-  a = font.add_letter(stem())
+  a = font.add_letter(narrow_letter())
   space = font.add_letter(Letter { bitmap: Bitmap.blank(), advance: 1, headline: :absent })
   expect picture(laid_out(font, [[a], [space], [a]])) == """
     ###...###
@@ -44,7 +43,7 @@ test "the headline stops at a space, and starts again with the next word" {
 
 test "a letter's own opening in the headline is kept" {
   var font = Font.new(Style { cluster_gap: 1 })
-  a = font.add_letter(stem())
+  a = font.add_letter(narrow_letter())
   open =
     font.add_letter(Letter { bitmap: art(".#... .#.#. .###."), advance: 5, headline: :open(1, 3) })
   expect picture(laid_out(font, [[a], [open], [a]])) == """
@@ -66,27 +65,27 @@ test "bounds have ink that overhangs, and leave out spaces" {
 
 test "a letter has to fit in a row mask, with its headline and the gap" {
   var font = Font.new(Style { cluster_gap: 2 })
-  expect font.add_letter(Letter { ..stem(), advance: 54 }) succeeds
-  expect font.add_letter(Letter { ..stem(), advance: 55 }) fails :letter_too_wide(57)
-  expect font.add_letter(Letter { ..stem(), advance: 9000, headline: :absent }) succeeds
+  expect font.add_letter(Letter { ..narrow_letter(), advance: 54 }) succeeds
+  expect font.add_letter(Letter { ..narrow_letter(), advance: 55 }) fails :letter_too_wide(57)
+  expect font.add_letter(Letter { ..narrow_letter(), advance: 9000, headline: :absent }) succeeds
 }
 
 test "an opening has to be inside its letter" {
   var font = Font.new()
   expect font.add_letter(Letter {
-    ..stem(),
+    ..narrow_letter(),
     headline: each(:open(1, 4), :open(2, 2), :open(2, 1)),
   }) fails :bad_opening
 }
 
 test "a line that's refused leaves nothing of the one before" {
   var font = Font.new()
-  a = font.add_letter(stem())
+  a = font.add_letter(narrow_letter())
   var line = Line.new(Frozen.of(font), 2)
   line.lay_out(parts_of([[a], [a]]))
   expect line.lay_out(parts_of([[a], [a], [a]])) fails :no_room(3)
   expect line.size == 0 and line.bounds is none and not line.has_ink(0, 0)
 
-  later = font.add_letter(stem())
+  later = font.add_letter(narrow_letter())
   expect line.lay_out(parts_of([[a], [later]])) fails :unknown_piece(1)
 }

@@ -9,7 +9,7 @@ import ../support/helpers {
 }
 import ../support/tiny { rows_of }
 
-// Adds a letter like भ, a dot, and a bar whose default place touches the dot.
+// Adds a letter like भ, a dot, and a dash whose default place touches the dot.
 fn add_bha(edit font: Font, nudge: Nudge) -> List<PieceId> {
   anchors: List<Anchor> = [Anchor { name: "top", x: 2, y: -2 }]
   bitmap = art("..... .#.#. .###.")

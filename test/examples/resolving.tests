@@ -1,16 +1,13 @@
 import stackedmarks { Anchor, Bitmap, Font, Letter, Line, Mark, Nudge, Point, Style }
 import ../support/helpers { art, collisions, laid_out, picture }
-
-fn stem() -> Letter {
-  Letter { bitmap: art("..... ..#.."), advance: 5, anchors: [Anchor { name: "top", x: 2, y: -2 }] }
-}
+import ../support/stems { short_letter }
 
 fn dot(nudge: Nudge, x: i16 = 0) -> Mark {
   Mark { bitmap: art("#", -x, 0), attaches_to: "top", nudge }
 }
 
 // Two of these touch when they're on neighboring letters.
-fn bar() -> Mark { Mark { bitmap: art("#####", 2, 0), attaches_to: "top" } }
+fn dash() -> Mark { Mark { bitmap: art("#####", 2, 0), attaches_to: "top" } }
 
 fn nudges(line: Line) -> List<(Int, Int)> {
   List.filled_by(line.size, part => {
@@ -21,9 +18,9 @@ fn nudges(line: Line) -> List<(Int, Int)> {
 
 test "the later of two marks takes a narrower variant, ahead of any nudge" {
   var font = Font.new()
-  a = font.add_letter(stem())
+  a = font.add_letter(short_letter())
   variants: List<Bitmap> = [art("####", 2, 0), art("###", 1, 0), art("#")]
-  wide = font.add_mark(Mark { ..bar(), variants, nudge: Nudge { right: 2, up: 2 } })
+  wide = font.add_mark(Mark { ..dash(), variants, nudge: Nudge { right: 2, up: 2 } })
   line = laid_out(font, [[a, wide], [a, wide]])
   expect picture(line) == """
     #####.###.
@@ -37,7 +34,7 @@ test "the later of two marks takes a narrower variant, ahead of any nudge" {
 
 test "a mark takes the shortest nudge, sideways if it can, and the bounds follow it" {
   var font = Font.new()
-  a = font.add_letter(stem())
+  a = font.add_letter(short_letter())
   free = font.add_mark(dot(Nudge { left: 3, right: 3, up: 3 }))
   expect picture(laid_out(font, [[a, free, free, free, free]])) == """
     ..#..
@@ -76,14 +73,14 @@ test "a mark is nudged as far as its limit in each direction, and no further" {
 
 test "an earlier mark gives way to a later one that can't move" {
   var font = Font.new()
-  a = font.add_letter(stem())
+  a = font.add_letter(short_letter())
   (free, fixed) = (font.add_mark(dot(Nudge { up: 2 })), font.add_mark(dot(Nudge {})))
   expect nudges(laid_out(font, [[a, free, fixed]])) == [(0, 0), (0, -2), (0, 0)]
 }
 
 test "a nudge never takes the default place of a later mark" {
   var font = Font.new()
-  a = font.add_letter(stem())
+  a = font.add_letter(short_letter())
   fixed = font.add_mark(dot(Nudge {}))
   free = font.add_mark(dot(Nudge { left: 2, right: 2 }))
   on_left = font.add_mark(dot(Nudge { up: 2 }, -2))
@@ -92,7 +89,7 @@ test "a nudge never takes the default place of a later mark" {
 
 test "a mark goes back to its default once what was in the way has moved" {
   var font = Font.new()
-  a = font.add_letter(stem())
+  a = font.add_letter(short_letter())
   fixed = font.add_mark(dot(Nudge {}, -1))
   middle = font.add_mark(dot(Nudge { up: 2 }))
   last = font.add_mark(dot(Nudge { right: 1 }, 1))
@@ -101,8 +98,8 @@ test "a mark goes back to its default once what was in the way has moved" {
 
 test "a collision is reported sooner than move a mark over the next letter" {
   var font = Font.new()
-  a = font.add_letter(stem())
-  (wide, free) = (font.add_mark(bar()), font.add_mark(dot(Nudge { left: 8, right: 8 })))
+  a = font.add_letter(short_letter())
+  (wide, free) = (font.add_mark(dash()), font.add_mark(dot(Nudge { left: 8, right: 8 })))
   line = laid_out(font, [[a], [a, wide, free], [a]])
   expect collisions(line) == [(2, 3)]
   expect line.placement(3).nudge == Point {}
@@ -110,7 +107,7 @@ test "a collision is reported sooner than move a mark over the next letter" {
 
 test "that goes for a mark's ink, even while its origin is still on the letter" {
   var font = Font.new()
-  a = font.add_letter(Letter { ..stem(), anchors: [Anchor { name: "top", x: 2, y: -1 }] })
+  a = font.add_letter(Letter { ..short_letter(), anchors: [Anchor { name: "top", x: 2, y: -1 }] })
   offset = font.add_mark(each(dot(Nudge { right: 2 }, 2), dot(Nudge { left: 2 }, -2)))
   line = laid_out(font, [[a], [a, offset, offset], [a]])
   expect collisions(line) == [(2, 3)]
@@ -119,7 +116,7 @@ test "that goes for a mark's ink, even while its origin is still on the letter" 
 
 test "a wide mark may overhang its letter, but its middle can't be moved off it" {
   var font = Font.new()
-  a = font.add_letter(stem())
+  a = font.add_letter(short_letter())
   wide = font.add_mark(Mark { ..dot(Nudge { right: 8 }), bitmap: art("###") })
   (on_left, on_anchor) = (font.add_mark(dot(Nudge {}, -1)), font.add_mark(dot(Nudge {})))
   expect nudges(laid_out(font, [[a, on_left, wide], [a]]))[2] == (1, 0)
@@ -128,7 +125,7 @@ test "a wide mark may overhang its letter, but its middle can't be moved off it"
 
 test "a variant whose ink is over the next letter isn't taken, alone or in a run" {
   var font = Font.new()
-  a = font.add_letter(stem())
+  a = font.add_letter(short_letter())
   fixed = font.add_mark(dot(Nudge {}))
 
   // The middle of the longer one is further off its letter than the variant is.
@@ -140,7 +137,7 @@ test "a variant whose ink is over the next letter isn't taken, alone or in a run
 
 test "a mark that its font puts beyond its letter may come closer, but go no further" {
   var font = Font.new()
-  a = font.add_letter(stem())
+  a = font.add_letter(short_letter())
   fixed = font.add_mark(dot(Nudge {}, 6))
   (inward, outward) =
     (font.add_mark(dot(Nudge { left: 2 }, 6)), font.add_mark(dot(Nudge { right: 2 }, 6)))
@@ -150,7 +147,7 @@ test "a mark that its font puts beyond its letter may come closer, but go no fur
 
 test "a mark is nudged out of its letter, unless a clear mark is stacked in the way" {
   var font = Font.new()
-  tall = font.add_letter(Letter { ..stem(), bitmap: art("..#.. ..#..", 0, 2) })
+  tall = font.add_letter(Letter { ..short_letter(), bitmap: art("..#.. ..#..", 0, 2) })
   anchors: List<Anchor> = [Anchor { name: "top", x: 0, y: -2 }]
   stacking = font.add_mark(Mark { ..dot(Nudge { up: 1 }), anchors })
   expect nudges(laid_out(font, [[tall, stacking]])) == [(0, 0), (0, -1)]
@@ -160,12 +157,12 @@ test "a mark is nudged out of its letter, unless a clear mark is stacked in the 
 test "a mark isn't nudged into the opening that tells bha from ma" {
   var font = Font.new()
   bha = font.add_letter(Letter {
-    ..stem(),
+    ..short_letter(),
     bitmap: art("..... .#.#. .###."),
     headline: :open(2, 3),
   })
 
-  wide = font.add_mark(Mark { ..bar(), bitmap: art("##### #####", 2, 1) })
+  wide = font.add_mark(Mark { ..dash(), bitmap: art("##### #####", 2, 1) })
   free = font.add_mark(dot(Nudge { up: 3, down: 2 }))
   expect picture(laid_out(font, [[bha, wide, free]])) == """
     ..#..
@@ -181,7 +178,7 @@ test "a mark isn't nudged into the opening that tells bha from ma" {
 
 test "two marks move apart when neither can go far enough alone" {
   var font = Font.new()
-  a = font.add_letter(stem())
+  a = font.add_letter(short_letter())
   shy = font.add_mark(dot(Nudge { left: 1, right: 1 }))
   line = laid_out(font, [[a, shy, shy]])
   expect nudges(line) == [(0, 0), (1, 0), (-1, 0)] and line.collision is none
@@ -189,7 +186,7 @@ test "two marks move apart when neither can go far enough alone" {
 
 test "two marks that both have to move are both placed, whichever comes first" {
   var font = Font.new()
-  tall = font.add_letter(Letter { ..stem(), bitmap: art("..#.. ..#..", 0, 2) })
+  tall = font.add_letter(Letter { ..short_letter(), bitmap: art("..#.. ..#..", 0, 2) })
   one_way = font.add_mark(Mark { ..dot(Nudge { left: 2 }), is_detached: true })
   either_way = font.add_mark(Mark { ..dot(Nudge { left: 2, right: 2 }), is_detached: true })
   expect nudges(laid_out(font, [[tall, either_way, one_way]])) == [(0, 0), (2, 0), (-2, 0)]
@@ -198,8 +195,9 @@ test "two marks that both have to move are both placed, whichever comes first" {
 
 test "a run of wide marks is narrowed when no one or two of them would be enough" {
   var font = Font.new()
-  a = font.add_letter(stem())
-  wide = font.add_mark(Mark { ..bar(), bitmap: art("#######", 3, 0), variants: [art("###", 1, 0)] })
+  a = font.add_letter(short_letter())
+  wide =
+    font.add_mark(Mark { ..dash(), bitmap: art("#######", 3, 0), variants: [art("###", 1, 0)] })
   expect picture(laid_out(font, [[a, wide], [a, wide], [a, wide], [a, wide]])) == """
     .###..###..###..###.
     ....................
@@ -208,7 +206,7 @@ test "a run of wide marks is narrowed when no one or two of them would be enough
     """
 
   // If the run ends in a mark that can't make room, narrowing is no use, and is undone.
-  fixed = font.add_mark(Mark { ..bar(), bitmap: art("#######", 3, 0) })
+  fixed = font.add_mark(Mark { ..dash(), bitmap: art("#######", 3, 0) })
   line = laid_out(font, [[a, fixed], [a, wide], [a, wide], [a, wide]])
   expect collisions(line) == [(1, 3), (3, 5), (5, 7)]
   expect [3, 5, 7].all(part => line.placement(part).variant is none)
@@ -216,5 +214,5 @@ test "a run of wide marks is narrowed when no one or two of them would be enough
 
 test "a variant with no ink is refused, since choosing it would drop the mark" {
   var font = Font.new()
-  expect font.add_mark(Mark { ..bar(), variants: [Bitmap.blank()] }) fails :blank_mark
+  expect font.add_mark(Mark { ..dash(), variants: [Bitmap.blank()] }) fails :blank_mark
 }

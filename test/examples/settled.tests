@@ -4,7 +4,7 @@ import stackedmarks { Anchor, Bitmap, Font, Highlight, Letter, Mark, Nudge, Piec
 import ../support/helpers { art, laid_out, picture }
 import ../support/tiny { wrapped }
 
-fn add_bar(edit font: Font) -> PieceId {
+fn add_plain_letter(edit font: Font) -> PieceId {
   anchors: List<Anchor> = [
     Anchor { name: "top", x: 2, y: -2 },
     Anchor { name: "high", x: 2, y: -5 },
@@ -16,7 +16,7 @@ fn dot(nudge: Nudge = Nudge {}) -> Mark { Mark { bitmap: art("#"), attaches_to: 
 
 test "an id from another font draws this font's piece with that number" {
   var font = Font.new(), other = Font.new()
-  _ = add_bar(edit font)
+  _ = add_plain_letter(edit font)
   foreign = other.add_letter(Letter { bitmap: art("#"), advance: 1 })
   expect picture(laid_out(font, [[foreign]])) == "#####"
 }
@@ -40,7 +40,7 @@ test "or run over a digit" {
 test "a nudge may take a mark across the headline" {
   var font = Font.new()
   pieces: List<PieceId> = [
-    add_bar(edit font),
+    add_plain_letter(edit font),
     font.add_mark(dot()),
     font.add_mark(dot(Nudge { down: 3 })),
   ]
@@ -49,20 +49,20 @@ test "a nudge may take a mark across the headline" {
 
 test "a stacked mark doesn't follow the mark under it" {
   var font = Font.new()
-  (bar, fixed) = (add_bar(edit font), font.add_mark(dot()))
+  (letter, fixed) = (add_plain_letter(edit font), font.add_mark(dot()))
   anchors: List<Anchor> = [Anchor { name: "top", x: 0, y: -2 }]
   lower = font.add_mark(Mark { ..dot(Nudge { right: 2 }), anchors })
-  line = laid_out(font, [[bar, fixed, lower, fixed]])
+  line = laid_out(font, [[letter, fixed, lower, fixed]])
   expect line.placement(2).nudge.x == 2
   expect line.placement(3).bounds == Rect { left: 2, top: -4, right: 3, bottom: -3 }
 }
 
 test "three marks aren't searched together" {
   var font = Font.new()
-  bar = add_bar(edit font)
+  letter = add_plain_letter(edit font)
   free =
     font.add_mark(Mark { ..dot(Nudge { left: 1, right: 1, up: 1, down: 1 }), attaches_to: "high" })
-  expect laid_out(font, [[bar, free, free, free]]).collision is not none
+  expect laid_out(font, [[letter, free, free, free]]).collision is not none
 }
 
 test "so a longer nudge can leave a collision that a shorter one cleared" {

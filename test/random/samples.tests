@@ -55,7 +55,7 @@ pub fn bridging_sample(seed: Int) -> Sample {
     below = random_pixel(edit rng, 0, advance - 1, thickness, thickness + 1)
     marks = List.filled_by(rng.below(3), _ => PlainMark {
       ..random_mark(edit rng),
-      forms: List.filled_by(pick(edit rng, 1, 2), _ => random_bar(edit rng)),
+      forms: List.filled_by(pick(edit rng, 1, 2), _ => random_dash(edit rng)),
     })
 
     letter = PlainLetter { ink: [], advance, hangs: true, opening, anchors: [above, below] }
@@ -66,7 +66,7 @@ pub fn bridging_sample(seed: Int) -> Sample {
 }
 
 // A row of ink through the origin, which may have holes.
-fn random_bar(edit rng: Rng) -> List<Pixel> {
+fn random_dash(edit rng: Rng) -> List<Pixel> {
   left = -rng.below(5)
   List
     .filled_by(pick(edit rng, 1, 5) - left, at => Pixel { x: left + at, y: 0 })
