@@ -1,4 +1,6 @@
-import stackedmarks { Anchor, Bitmap, Font, Letter, Mark, Rect, Style }
+// Where a mark's default place is.
+
+import stackedmarks { Anchor, Font, Letter, Mark, Rect, Style }
 import ../support/helpers { art, laid_out, picture }
 import ../support/stems { two_anchor_letter }
 
@@ -52,14 +54,4 @@ test "a mark never falls back on another cluster's letter, or an earlier one in 
   expect laid_out(font, [[dot_id]]) fails :no_letter(0)
   expect laid_out(font, [[a], [dot_id]]) fails :no_letter(1)
   expect laid_out(font, [[a, bare, dot_id]]) fails :no_anchor(2)
-}
-
-test "a mark that couldn't be seen, or an anchor that's ambiguous, is refused" {
-  var font = Font.new()
-  expect font.add_mark(Mark { ..dot(), bitmap: Bitmap.blank() }) fails :blank_mark
-  twice = two_anchor_letter().anchors + [Anchor { name: "above", x: 0, y: 0 }]
-  expect font.add_letter(Letter { ..two_anchor_letter(), anchors: twice }) fails :repeated_anchor(
-    "above"
-  )
-  expect font.add_mark(Mark { ..dot(), anchors: twice }) fails :repeated_anchor("above")
 }

@@ -1,3 +1,5 @@
+// Where a label's rows end.
+
 import stackedmarks { Field, Font, Label, Letter, Part }
 import ../support/helpers { art }
 import ../support/tiny { rows_of, tiny_face, wrapped }

@@ -1,7 +1,7 @@
-import stackedmarks {
-  Anchor, Bitmap, Clearance, Collision, Font, Letter, Mark, PieceId, Screen, Style,
-}
-import ../support/helpers { art, collisions, laid_out }
+// What counts as a collision. Those with an opening are in openings.tests.
+
+import stackedmarks { Clearance, Collision, Font, Letter, Mark, PieceId, Screen, Style }
+import ../support/helpers { art, collisions, laid_out, picture }
 import ../support/stems { tall_letter }
 
 // Adds a single pixel that can't move, at x and y from the top of its letter's stem.
@@ -55,14 +55,6 @@ test "a mark can't hide in its own letter, or in the headline between clusters" 
   expect collisions(laid_out(font, [[a, in_gap], [a]])) == [(1, 2)]
 }
 
-test "nor in a letter's opening, even where the letter has no ink around it" {
-  var font = Font.new()
-  a = font.add_letter(tall_letter())
-  open = font.add_letter(Letter { bitmap: art("..# ..#"), advance: 3, headline: :open(0, 2) })
-  in_opening = add_dot(edit font, 2, 0)
-  expect collisions(laid_out(font, [[a, in_opening], [open]])) == [(1, 2)]
-}
-
 test "letters may run together in a cluster or along the headline, and nowhere else" {
   var font = Font.new()
   a = font.add_letter(tall_letter())
@@ -72,20 +64,20 @@ test "letters may run together in a cluster or along the headline, and nowhere e
   expect collisions(laid_out(font, [[half], [a]])) == [(0, 1)]
 }
 
+test "or run over a digit" {
+  var font = Font.new()
+  long = font.add_letter(Letter { bitmap: art("######"), advance: 3 })
+  digit = font.add_letter(Letter { bitmap: art("#.# #.# ###"), advance: 3, headline: :absent })
+  line = laid_out(font, [[long], [digit]])
+  expect picture(line) == "######\n...#.#\n...###" and line.collision is none
+}
+
 test "a mark can't touch the top of a danda, which has no headline" {
   var font = Font.new()
   a = font.add_letter(tall_letter())
   danda = font.add_letter(Letter { bitmap: art("# # # #"), advance: 1, headline: :absent })
   above_danda = add_dot(edit font, 2, -1)
   expect collisions(laid_out(font, [[a, above_danda], [danda]])) == [(1, 2)]
-}
-
-test "a detached mark can't touch the loop that its letter has in place of the headline" {
-  var font = Font.new()
-  looped =
-    font.add_letter(Letter { ..tall_letter(), bitmap: art(".#. ... .#."), headline: :open(0, 2) })
-  dot = font.add_mark(Mark { bitmap: art("#", 0, 1), attaches_to: "top", is_detached: true })
-  expect collisions(laid_out(font, [[looped, dot]])) == [(0, 1)]
 }
 
 test "two digits can't overlap in their top row" {

@@ -1,3 +1,5 @@
+// Drawing a line on a screen.
+
 import stackedmarks { Bitmap, Font, Ink, Letter, Line, Screen }
 import ../support/helpers { art, laid_out }
 

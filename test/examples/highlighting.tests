@@ -167,3 +167,11 @@ test "a bar of any width is filled at every shift, down to the screen's last byt
     expect bits_of(screen, pixels) == [row, row]
   }
 }
+
+test "a plain draw doesn't clear an earlier bar" {
+  (label, screen) = (wrapped("T", 8, pitch: 4), Screen.new(8, 4))
+  var pixels = [u8(0); 4]
+  label.draw_highlighted(screen, edit pixels, 0, 0, Highlight { rise: 0, margin: 0 })
+  label.draw(screen, edit pixels, 0, 0)
+  expect pixels == [0xff; 4]
+}

@@ -1,5 +1,7 @@
-import stackedmarks { Bitmap, Font, Letter, Line, Rect, Style }
-import ../support/helpers { art, laid_out, parts_of, picture }
+// A line's letters, its headline and its bounds.
+
+import stackedmarks { Bitmap, Font, Letter, Rect, Style }
+import ../support/helpers { art, laid_out, picture }
 import ../support/stems { narrow_letter }
 
 test "the headline is drawn across letters and the gaps between clusters" {
@@ -41,18 +43,6 @@ test "the headline stops at a space, and starts again with the next word" {
     """
 }
 
-test "a letter's own opening in the headline is kept" {
-  var font = Font.new(Style { cluster_gap: 1 })
-  a = font.add_letter(narrow_letter())
-  open =
-    font.add_letter(Letter { bitmap: art(".#... .#.#. .###."), advance: 5, headline: :open(1, 3) })
-  expect picture(laid_out(font, [[a], [open], [a]])) == """
-    ######.######
-    .#...#.#...#.
-    .#...###...#.
-    """
-}
-
 test "bounds have ink that overhangs, and leave out spaces" {
   var font = Font.new()
   tail = font.add_letter(Letter { bitmap: art("....# ..#.. #....", 2, 1), advance: 1 })
@@ -61,31 +51,4 @@ test "bounds have ink that overhangs, and leave out spaces" {
   expect bounds == Rect { left: 7, top: -1, right: 12, bottom: 2 }
   expect laid_out(font, [[space]]).bounds is none
   expect laid_out(font, []).bounds is none
-}
-
-test "a letter has to fit in a row mask, with its headline and the gap" {
-  var font = Font.new(Style { cluster_gap: 2 })
-  expect font.add_letter(Letter { ..narrow_letter(), advance: 54 }) succeeds
-  expect font.add_letter(Letter { ..narrow_letter(), advance: 55 }) fails :letter_too_wide(57)
-  expect font.add_letter(Letter { ..narrow_letter(), advance: 9000, headline: :absent }) succeeds
-}
-
-test "an opening has to be inside its letter" {
-  var font = Font.new()
-  expect font.add_letter(Letter {
-    ..narrow_letter(),
-    headline: each(:open(1, 4), :open(2, 2), :open(2, 1)),
-  }) fails :bad_opening
-}
-
-test "a line that's refused leaves nothing of the one before" {
-  var font = Font.new()
-  a = font.add_letter(narrow_letter())
-  var line = Line.new(Frozen.of(font), 2)
-  line.lay_out(parts_of([[a], [a]]))
-  expect line.lay_out(parts_of([[a], [a], [a]])) fails :no_room(3)
-  expect line.size == 0 and line.bounds is none and not line.has_ink(0, 0)
-
-  later = font.add_letter(narrow_letter())
-  expect line.lay_out(parts_of([[a], [later]])) fails :unknown_piece(1)
 }

@@ -1,13 +1,12 @@
-// A mark that lies right across a letter's opening joins the two halves of its headline.
+// The gap that a letter such as भ has in its headline, and what may and may not close it.
 
 import stackedmarks {
-  Anchor, Bitmap, Clearance, Collision, Field, Font, Label, Letter, Mark, Nudge, PieceId, Point,
-  Screen, Style,
+  Anchor, Bitmap, Clearance, Collision, Field, Font, Letter, Mark, Nudge, PieceId, Point, Screen,
+  Style,
 }
-import ../support/helpers {
-  art, collisions, label_collisions, label_of, laid_out, parts_of, picture,
-}
-import ../support/tiny { rows_of }
+import ../support/helpers { art, collisions, label_collisions, label_of, laid_out, picture }
+import ../support/stems { narrow_letter, short_letter, tall_letter }
+import ../support/tiny { headlines, wrapped }
 
 // Adds a letter like भ, a dot, and a dash whose default place touches the dot.
 fn add_bha(edit font: Font, nudge: Nudge) -> List<PieceId> {
@@ -26,8 +25,71 @@ fn add_open(edit font: Font, x: i16 = 0, y: i16 = 0) -> PieceId {
   font.add_letter(Letter { bitmap: Bitmap.blank(), advance: 7, headline: :open(2, 5), anchors })
 }
 
+fn add_space(edit font: Font) -> PieceId {
+  font.add_letter(Letter { bitmap: Bitmap.blank(), advance: 2, headline: :absent })
+}
+
 fn add_fixed(edit font: Font, rows: Str) -> PieceId {
   font.add_mark(Mark { bitmap: art(rows), attaches_to: "top" })
+}
+
+test "a letter's own opening in the headline is kept" {
+  var font = Font.new(Style { cluster_gap: 1 })
+  a = font.add_letter(narrow_letter())
+  open =
+    font.add_letter(Letter { bitmap: art(".#... .#.#. .###."), advance: 5, headline: :open(1, 3) })
+  expect picture(laid_out(font, [[a], [open], [a]])) == """
+    ######.######
+    .#...#.#...#.
+    .#...###...#.
+    """
+}
+
+test "an opening has to be inside its letter" {
+  var font = Font.new()
+  expect font.add_letter(Letter {
+    ..narrow_letter(),
+    headline: each(:open(1, 4), :open(2, 2), :open(2, 1)),
+  }) fails :bad_opening
+}
+
+test "nor in a letter's opening, even where the letter has no ink around it" {
+  var font = Font.new()
+  a = font.add_letter(tall_letter())
+  open = font.add_letter(Letter { bitmap: art("..# ..#"), advance: 3, headline: :open(0, 2) })
+  in_opening = font.add_mark(Mark { bitmap: art("#", -2), attaches_to: "top" })
+  expect collisions(laid_out(font, [[a, in_opening], [open]])) == [(1, 2)]
+}
+
+test "a detached mark can't touch the loop that its letter has in place of the headline" {
+  var font = Font.new()
+  looped =
+    font.add_letter(Letter { ..tall_letter(), bitmap: art(".#. ... .#."), headline: :open(0, 2) })
+  dot = font.add_mark(Mark { bitmap: art("#", 0, 1), attaches_to: "top", is_detached: true })
+  expect collisions(laid_out(font, [[looped, dot]])) == [(0, 1)]
+}
+
+test "a mark isn't nudged into the opening that tells bha from ma" {
+  var font = Font.new()
+  bha = font.add_letter(Letter {
+    ..short_letter(),
+    bitmap: art("..... .#.#. .###."),
+    headline: :open(2, 3),
+  })
+
+  wide = font.add_mark(Mark { bitmap: art("##### #####", 2, 1), attaches_to: "top" })
+  free =
+    font.add_mark(Mark { bitmap: art("#"), attaches_to: "top", nudge: Nudge { up: 3, down: 2 } })
+  expect picture(laid_out(font, [[bha, wide, free]])) == """
+    ..#..
+    .....
+    #####
+    #####
+    .....
+    ##.##
+    .#.#.
+    .###.
+    """
 }
 
 test "a mark takes a longer nudge sooner than lie across an opening" {
@@ -92,10 +154,6 @@ test "so does a mark of another cluster" {
   expect collisions(laid_out(font, [[before, short], [open]])) == []
 }
 
-fn add_space(edit font: Font) -> PieceId {
-  font.add_letter(Letter { bitmap: Bitmap.blank(), advance: 2, headline: :absent })
-}
-
 test "two marks that bridge an opening together don't collide with its letter" {
   clearance = each<Clearance>(0, 1)
   var font = Font.new(Style { clearance })
@@ -118,12 +176,20 @@ test "a mark collides with an earlier cluster's letter if it lies right across i
   expect collisions(laid_out(font, [[open], [after, short]])) == []
 }
 
+test "a letter's overhang may fill the next letter's opening" {
+  var font = Font.new()
+  long = font.add_letter(Letter { bitmap: art("####"), advance: 3 })
+  open = font.add_letter(Letter { bitmap: Bitmap.blank(), advance: 3, headline: :open(0, 1) })
+  line = laid_out(font, [[long], [open]])
+  expect picture(line) == "######" and line.collision is none
+}
+
 test "a mark across an opening is reported in a label's later row" {
   var font = Font.new()
   (open, space) = (add_open(edit font, 2, -1), add_space(edit font))
   across = add_fixed(edit font, "###")
   label = label_of(font, [[open], [space], [open, across]], Field { width: 7, pitch: 4 })
-  expect rows_of(label).map(row => row.y) == [0, 4]
+  expect headlines(label) == [0, 4]
   expect label_collisions(label) == [(2, 3)]
 }
 
@@ -133,6 +199,11 @@ test "a row may lie across the next row's opening, but only at a clearance of 0"
   plain = font.add_letter(Letter { bitmap: Bitmap.blank(), advance: 7 })
   (space, open) = (add_space(edit font), add_open(edit font))
   label = label_of(font, [[plain], [space], [open]], Field { width: 7, pitch: 1 })
-  expect rows_of(label).map(row => row.y) == if clearance == 0 { [0, 1] } else { [0, 2] }
+  expect headlines(label) == if clearance == 0 { [0, 1] } else { [0, 2] }
   expect label.collision is none and label_collisions(label) == []
+}
+
+test "an opening counts as ink, in either row" {
+  expect headlines(wrapped("T+down _ O", 5, pitch: 3)) == [0, 6]
+  expect headlines(wrapped("danda ghost _ T+up", 5, pitch: 1)) == [0, 4]
 }

@@ -1,7 +1,7 @@
-import stackedmarks { Label, Rect }
-import ../support/tiny { rows_of, wrapped }
+// Where a label's rows go in the field.
 
-fn headlines(label: Label) -> List<Int> { rows_of(label).map(row => row.y) }
+import stackedmarks { Label, Rect }
+import ../support/tiny { headlines, rows_of, wrapped }
 
 fn starts(label: Label) -> List<Int> { rows_of(label).filter_map(row => row.bounds?.left) }
 
@@ -53,9 +53,4 @@ test "rows are stacked after they're aligned" {
 test "a row clears every earlier row, and not just the last" {
   expect headlines(wrapped("T T+tail _ T _ T T", 10)) == [0, 6, 13]
   expect headlines(wrapped("T T+tail _ O _ O _ O _ T T", 10, pitch: 1)) == [0, 4, 7, 10, 13]
-}
-
-test "an opening counts as ink, in either row" {
-  expect headlines(wrapped("T+down _ O", 5, pitch: 3)) == [0, 6]
-  expect headlines(wrapped("danda ghost _ T+up", 5, pitch: 1)) == [0, 4]
 }

@@ -1,6 +1,16 @@
-import stackedmarks { Anchor, Bitmap, Font, Letter, Line, Mark, Nudge, Point, Style }
+// Which way a mark that collides is moved, and where the search stops.
+
+import stackedmarks { Anchor, Bitmap, Font, Letter, Line, Mark, Nudge, PieceId, Point, Rect, Style }
 import ../support/helpers { art, collisions, laid_out, picture }
 import ../support/stems { short_letter }
+
+fn add_plain_letter(edit font: Font) -> PieceId {
+  anchors: List<Anchor> = [
+    Anchor { name: "top", x: 2, y: -2 },
+    Anchor { name: "high", x: 2, y: -5 },
+  ]
+  font.add_letter(Letter { bitmap: Bitmap.blank(), advance: 5, anchors })
+}
 
 fn dot(nudge: Nudge, x: i16 = 0) -> Mark {
   Mark { bitmap: art("#", -x, 0), attaches_to: "top", nudge }
@@ -154,28 +164,6 @@ test "a mark is nudged out of its letter, unless a clear mark is stacked in the 
   expect collisions(laid_out(font, [[tall, stacking, stacking]])) == [(0, 1)]
 }
 
-test "a mark isn't nudged into the opening that tells bha from ma" {
-  var font = Font.new()
-  bha = font.add_letter(Letter {
-    ..short_letter(),
-    bitmap: art("..... .#.#. .###."),
-    headline: :open(2, 3),
-  })
-
-  wide = font.add_mark(Mark { ..dash(), bitmap: art("##### #####", 2, 1) })
-  free = font.add_mark(dot(Nudge { up: 3, down: 2 }))
-  expect picture(laid_out(font, [[bha, wide, free]])) == """
-    ..#..
-    .....
-    #####
-    #####
-    .....
-    ##.##
-    .#.#.
-    .###.
-    """
-}
-
 test "two marks move apart when neither can go far enough alone" {
   var font = Font.new()
   a = font.add_letter(short_letter())
@@ -212,7 +200,43 @@ test "a run of wide marks is narrowed when no one or two of them would be enough
   expect [3, 5, 7].all(part => line.placement(part).variant is none)
 }
 
-test "a variant with no ink is refused, since choosing it would drop the mark" {
+test "a nudge may take a mark across the headline" {
   var font = Font.new()
-  expect font.add_mark(Mark { ..dash(), variants: [Bitmap.blank()] }) fails :blank_mark
+  pieces: List<PieceId> = [
+    add_plain_letter(edit font),
+    font.add_mark(dot(Nudge {})),
+    font.add_mark(dot(Nudge { down: 3 })),
+  ]
+  expect laid_out(font, [pieces]).placement(2).bounds?.top == 1
+}
+
+test "a stacked mark doesn't follow the mark under it" {
+  var font = Font.new()
+  (letter, fixed) = (add_plain_letter(edit font), font.add_mark(dot(Nudge {})))
+  anchors: List<Anchor> = [Anchor { name: "top", x: 0, y: -2 }]
+  lower = font.add_mark(Mark { ..dot(Nudge { right: 2 }), anchors })
+  line = laid_out(font, [[letter, fixed, lower, fixed]])
+  expect line.placement(2).nudge.x == 2
+  expect line.placement(3).bounds == Rect { left: 2, top: -4, right: 3, bottom: -3 }
+}
+
+test "three marks aren't searched together" {
+  var font = Font.new()
+  letter = add_plain_letter(edit font)
+  free =
+    font.add_mark(Mark { ..dot(Nudge { left: 1, right: 1, up: 1, down: 1 }), attaches_to: "high" })
+  expect laid_out(font, [[letter, free, free, free]]).collision is not none
+}
+
+test "so a longer nudge can leave a collision that a shorter one cleared" {
+  right = each<u8>(1, 2)
+  var font = Font.new()
+  anchors: List<Anchor> = [Anchor { name: "top", x: 5, y: -2 }]
+  pieces: List<PieceId> = [
+    font.add_letter(Letter { bitmap: Bitmap.blank(), advance: 11, anchors }),
+    font.add_mark(dot(Nudge { right: 2 })),
+    font.add_mark(dot(Nudge { left: 2, right })),
+    font.add_mark(Mark { ..dot(Nudge { right: 1 }), bitmap: art("#", 1) }),
+  ]
+  expect (laid_out(font, [pieces]).collision is none) == (right == 1)
 }

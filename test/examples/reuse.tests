@@ -2,6 +2,7 @@
 
 import stackedmarks { Anchor, Font, Letter, Line, Mark, Screen }
 import ../support/helpers { art, collisions, parts_of }
+import ../support/stems { narrow_letter }
 
 test "a collision is forgotten when the line is laid out again, or refused" {
   var font = Font.new()
@@ -18,4 +19,16 @@ test "a collision is forgotten when the line is laid out again, or refused" {
   expect line.collision is none and collisions(line) == []
   var pixels = [u8(0); 3]
   expect line.draw(Screen.new(8, 3), edit pixels, 0, 1) succeeds
+}
+
+test "a line that's refused leaves nothing of the one before" {
+  var font = Font.new()
+  a = font.add_letter(narrow_letter())
+  var line = Line.new(Frozen.of(font), 2)
+  line.lay_out(parts_of([[a], [a]]))
+  expect line.lay_out(parts_of([[a], [a], [a]])) fails :no_room(3)
+  expect line.size == 0 and line.bounds is none and not line.has_ink(0, 0)
+
+  later = font.add_letter(narrow_letter())
+  expect line.lay_out(parts_of([[a], [later]])) fails :unknown_piece(1)
 }

@@ -11,3 +11,5 @@ pub fn wrapped(spelling: Str, width: Int, pitch: Int = 6, alignment: Alignment =
 pub fn rows_of(label: Label) -> List<Row> {
   List.filled_by(label.row_count, number => label.row(number))
 }
+
+pub fn headlines(label: Label) -> List<Int> { rows_of(label).map(row => row.y) }
