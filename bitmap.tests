@@ -12,7 +12,7 @@ test "a stray character is refused, and not taken for a blank" {
   expect Bitmap.from_art("##.\n#.o") fails :bad_character(2, 1)
 }
 
-test "the limit is on the width of the ink, and not of the drawing" {
+test "a bitmap's limit is on the width of its ink, and not of its drawing" {
   widest = "#".repeat(max_width)
   expect Bitmap.from_art("........{widest}........").bounds.width() == 56
   expect Bitmap.from_art("{widest}#") fails :too_wide(57)

@@ -26,7 +26,7 @@ test "the longest label wraps in a narrow field" {
   expect label.lay_out(parts, Field { width: 40, pitch: 14 }) fails :word_too_wide(0, 43)
 }
 
-test "its bar spans the field and both rows" {
+test "the longest label's bar spans the field and both rows" {
   typeface = nepali.load()
   parts = typeface.spell(labels[0].1)
   var label = Label.new(typeface.font, parts.size)

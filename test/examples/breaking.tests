@@ -61,7 +61,7 @@ test "the first word that's too wide is refused, but only after what a line refu
   expect label.lay_out(face.spell("T T T _ _ up"), Field { width: 14, pitch: 6 }) fails :no_room(6)
 }
 
-test "a refusal leaves the label empty" {
+test "a refused layout leaves the label empty" {
   face = tiny_face()
   var label = Label.new(face.font, 5)
   label.lay_out(face.spell("T _ T+up+up"), Field { width: 5, pitch: 6 })

@@ -34,7 +34,7 @@ test "each kind of chain is cleared, whatever the line held before" {
   for part in 0..parts.size { expect reused.placement(part) == fresh.placement(part) }
 }
 
-test "so is one in which each pair that moves makes room for the next pair's partner" {
+test "a long line in which each pair makes room for the next pair's partner is resolved in time" {
   set_time_limit(60s)
   (font, parts) = line_of_pairs().repeated(each(1600, 6400))
   var line = Line.new(font, parts.size), label = Label.new(font, parts.size)
@@ -43,7 +43,7 @@ test "so is one in which each pair that moves makes room for the next pair's par
   expect line.collision is none and label.collision is none
 }
 
-test "and so is a stack of such pairs" {
+test "a tall stack in which each pair makes room for the next is resolved in time" {
   set_time_limit(60s)
   (font, parts) = stack_of_pairs().repeated(each(640, 2560) / 4)
   var line = Line.new(font, parts.size)

@@ -64,7 +64,7 @@ test "letters may run together in a cluster or along the headline, and nowhere e
   expect collisions(laid_out(font, [[half], [a]])) == [(0, 1)]
 }
 
-test "or run over a digit" {
+test "a letter's overhanging headline may run over a digit" {
   var font = Font.new()
   long = font.add_letter(Letter { bitmap: art("######"), advance: 3 })
   digit = font.add_letter(Letter { bitmap: art("#.# #.# ###"), advance: 3, headline: :absent })

@@ -18,7 +18,7 @@ test "a tall stack of marks that all collide is resolved in time" {
     is none
 }
 
-test "so is a long line in which each move makes room for the next" {
+test "a long line in which each move makes room for the next is resolved in time" {
   var font = Font.new()
   anchors: List<Anchor> = [Anchor { name: "top", x: 3, y: -4 }]
   a = font.add_letter(Letter { bitmap: Bitmap.blank(), advance: 3, anchors })

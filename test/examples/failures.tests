@@ -97,7 +97,7 @@ test "a failure's message says what to mend" {
   expect "{DrawError.does_not_fit(bounds)}" == "a line of 10 by 7 pixels would be clipped there"
 }
 
-test "so does a highlight's" {
+test "a highlight's failure has a message that says what to mend" {
   expect "{HighlightError.rise_too_large(6)}"
     == "the rise has to be less than the pitch, which is 6"
   expect "{HighlightError.bar_too_large}" == "the bar's width or height wouldn't fit in an Int"

@@ -33,7 +33,7 @@ test "a label shows as background on a bar of ink" {
   expect shown(screen, pixels) == reversed_t
 }
 
-test "that's so with either ink and over anything, and no other bit changes" {
+test "a highlight looks the same with either ink and over anything, and changes no other bit" {
   screen = Screen { width: 20, height: 8, stride: 4, ink: each(Ink.all) }
   var pixels = List.filled(32, each<u8>(0x00, 0xff, 0x5a))
   var expected = bits_of(screen, pixels)

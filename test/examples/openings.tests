@@ -53,7 +53,7 @@ test "an opening has to be inside its letter" {
   }) fails :bad_opening
 }
 
-test "nor in a letter's opening, even where the letter has no ink around it" {
+test "a mark can't hide in a letter's opening, even where the letter has no ink around it" {
   var font = Font.new()
   a = font.add_letter(tall_letter())
   open = font.add_letter(Letter { bitmap: art("..# ..#"), advance: 3, headline: :open(0, 2) })
@@ -109,7 +109,7 @@ test "a mark takes a longer nudge sooner than lie across an opening" {
   expect line.collision is none
 }
 
-test "if it has nowhere else to go, it stays in its default place and is reported" {
+test "a mark that could only move across an opening stays in its default place, and is reported" {
   var font = Font.new()
   pieces = add_bha(edit font, Nudge { down: 1 })
   var pixels = [u8(0); 6]
@@ -126,7 +126,7 @@ test "if it has nowhere else to go, it stays in its default place and is reporte
   expect label.draw(screen, edit pixels, 0, 3) fails :collision(Collision { first: 1, second: 2 })
 }
 
-test "a mark collides just if it has ink in every column, in a row next to the headline" {
+test "a mark beside the headline collides just if it has ink in every column of an opening" {
   (rows, x, y, collides) = each(
     ("###", 2, -1, true),
     ("###", 2, 2, true),
@@ -144,7 +144,7 @@ test "a mark collides just if it has ink in every column, in a row next to the h
   expect collisions(laid_out(font, [pieces])) == if collides { [(0, 1)] } else { [] }
 }
 
-test "so does a mark of another cluster" {
+test "a mark collides with a later cluster's letter if it lies right across its opening" {
   var font = Font.new()
   anchors: List<Anchor> = [Anchor { name: "top", x: 2, y: -1 }]
   before = font.add_letter(Letter { bitmap: Bitmap.blank(), advance: 3, anchors })
@@ -203,7 +203,7 @@ test "a row may lie across the next row's opening, but only at a clearance of 0"
   expect label.collision is none and label_collisions(label) == []
 }
 
-test "an opening counts as ink, in either row" {
+test "an opening counts as ink when rows are stacked, in either row" {
   expect headlines(wrapped("T+down _ O", 5, pitch: 3)) == [0, 6]
   expect headlines(wrapped("danda ghost _ T+up", 5, pitch: 1)) == [0, 4]
 }

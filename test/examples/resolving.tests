@@ -115,7 +115,7 @@ test "a collision is reported sooner than move a mark over the next letter" {
   expect line.placement(3).nudge == Point {}
 }
 
-test "that goes for a mark's ink, even while its origin is still on the letter" {
+test "a mark's ink isn't moved over the next letter, even while its origin stays on its own" {
   var font = Font.new()
   a = font.add_letter(Letter { ..short_letter(), anchors: [Anchor { name: "top", x: 2, y: -1 }] })
   offset = font.add_mark(each(dot(Nudge { right: 2 }, 2), dot(Nudge { left: 2 }, -2)))
@@ -228,7 +228,7 @@ test "three marks aren't searched together" {
   expect laid_out(font, [[letter, free, free, free]]).collision is not none
 }
 
-test "so a longer nudge can leave a collision that a shorter one cleared" {
+test "a longer nudge can leave a collision that a shorter one cleared" {
   right = each<u8>(1, 2)
   var font = Font.new()
   anchors: List<Anchor> = [Anchor { name: "top", x: 5, y: -2 }]

@@ -127,12 +127,12 @@ test "a random line keeps every rule" (seed: Int) {
   _ = check(bridging_sample(seed))
 }
 
-test "so does one in a font with extreme settings" (seed: Int) {
+test "a random line in a font with extreme settings keeps every rule" (seed: Int) {
   set_time_limit(120s)
   _ = check(extreme_sample(seed))
 }
 
-test "so do a thousand fixed ones, which have plenty of each outcome" {
+test "a thousand fixed lines keep every rule, with plenty of each outcome" {
   set_time_limit(120s)
   var narrowed = 0, nudged = 0, colliding = 0, clear_lines = 0
   for seed in 0..1000 {
@@ -149,12 +149,12 @@ test "so do a thousand fixed ones, which have plenty of each outcome" {
   expect narrowed > 100 and nudged > 100 and colliding > 100 and clear_lines > 100
 }
 
-test "and so do lines whose marks slide toward each other" {
+test "lines whose marks slide toward each other keep every rule" {
   set_time_limit(120s)
   for seed in 0..4000 { _ = check(sliding_sample(seed)) }
 }
 
-test "and lines whose marks lie along the headline, near its openings" {
+test "lines whose marks lie along the headline, near its openings, keep every rule" {
   set_time_limit(120s)
   for seed in 0..2000 { _ = check(bridging_sample(seed)) }
 }
