@@ -120,7 +120,9 @@ internal data Shape {
   // isn't headline.
   fence: Mask,
 
-  // The opening in a letter's headline, filled in. No mark may share a pixel with it.
+  // The opening in a letter's headline, filled in. A mark collides if it shares a pixel with this,
+  // or has ink in all of its columns in the row just above it or just below it. Between a label's
+  // rows, it counts as ink.
   opening: Bitmap = Bitmap.blank(),
 
   // The bounds of all three, and of the rows just above and below the opening.

@@ -107,7 +107,7 @@ test "a random label is highlighted as the plain version highlights it" (seed: I
   for sample in samples_of_each_kind(seed) { check(sample, seed, edit tally) }
 }
 
-test "a thousand fixed labels are highlighted as in the plain version, with plenty of each outcome" {
+test "a thousand fixed highlights match the plain version, with plenty of each outcome" {
   set_time_limit(120s)
   var tally = Tally {}
   for seed in 0..1000 { check(random_sample(seed), seed, edit tally) }

@@ -1,4 +1,4 @@
-// Checks the rules in NOTES.md on random lines, against the plain version.
+// Checks the rules in README.md and NOTES.md on random lines, against the plain version.
 
 import stackedmarks { Ink, Line, Screen }
 import ../support/helpers { collisions, laid_out }
