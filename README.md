@@ -1,24 +1,43 @@
 # stackedmarks
 
-Assembles letter clusters from your bitmap pieces, for scripts such as Devanagari that hang letters
-from a headline and add marks above and below. It keeps the headline unbroken, moves a mark that
-collides to a narrower variant or by a small nudge, reports the collisions that it can't resolve,
-wraps a label into a field, and draws it plain or highlighted on a screen with one bit for each
-pixel. It doesn't read Unicode or reorder text: you give it clusters in the order that they're
-drawn.
+This package draws text on small monochrome screens, in scripts such as Devanagari, whose letters
+hang from a horizontal headline and have marks above and below them. Simple font routines clip those
+marks or pile them together. This one keeps the headline unbroken, moves a mark that collides, and
+tells you of any collision that it can't resolve. It can also wrap a label into a form's field, and
+highlight it.
 
-## Using it
+You supply the bitmaps. The package doesn't read Unicode or reorder text, so you also give it the
+pieces of your text in the order that they're drawn.
 
-Add it to your project with `stet add PATH/TO/THIS/FOLDER local/stackedmarks`.
+## How a font is described
 
-**The first install on a machine takes one to two minutes on four cores,** and longer on fewer,
-because Stet proves there that the package's indexes and sums are safe. Later installs use its cache
-and take under a second, and a build doesn't repeat those proofs.
+A font is a set of pieces, and each piece is a letter or a mark.
 
-The install mentions 10 unproved guards and 11 loops that may not terminate. The claims below cover
-both: the loops end, and the guards are `Rect`'s sums, which the package's own calls never overflow.
-**Your calls can overflow them and panic, even on a `Rect` that the package gave you.**
-`stet prove deps` proves all of the claims in your project, in about a minute.
+- A **letter** moves the pen to the right, by a number of pixels that's called its **advance**. Half
+  forms, vowel stems, digits and spaces are letters too. The package draws the headline across a
+  letter's whole advance, unless the letter says that it has none, or has an opening in it.
+- A **mark**, such as a vowel sign or a dot, sits on a letter and doesn't move the pen.
+- An **anchor** is a named point on a letter where marks attach. A mark's **default place** has its
+  usual bitmap, with that bitmap's origin on the anchor. A mark may have anchors too, so that later
+  marks stack on it.
+- A **cluster** is a group of letters and marks that are written as one, which is usually a
+  syllable. A font may put a gap between clusters, and the headline is carried across that gap if
+  the letters on both sides have one.
+- The **clearance** is the number of blank pixels that a mark keeps from other marks, and from other
+  clusters' letters. It's 1 by default, since two marks that touch read as one, and it may be from 0
+  to 4. A mark may touch its own cluster's letters, unless you set `is_detached`, as for a dot.
+- A mark **collides** if it overlaps something, or is closer than the clearance allows. It may then
+  take a **variant**, which is a narrower bitmap, or a **nudge** of a few pixels, if you've allowed
+  those. NOTES.md has the exact rules for what collides, and for which way a mark is moved.
+
+## Laying out and drawing a line
+
+Add the package to your project with `stet add PATH/TO/THIS/FOLDER local/stackedmarks`. The first
+install on a machine takes a minute or two.
+
+Build a font, and make a `Line` with room for your longest text. Then lay out a list of **parts**,
+each of which names a piece and its cluster, and draw the line into a buffer that has one bit for
+each pixel.
 
 ```stet
 import local/stackedmarks { Anchor, Bitmap, Font, Letter, Line, Mark, Nudge, Part, Point, Screen }
@@ -72,27 +91,69 @@ That prints गें. The dot would have touched the vowel, so it was nudged to
     ##..#...
     ....#...
 
-demo/ has a small Nepali font and draws a form's labels, plain, wrapped and highlighted, as in
-demo/expected.txt. Build it with `stet build demo/main.stet -o tmp/demo`, and run `tmp/demo`.
-
 | Call | What it does |
 |-|-|
 | `Bitmap.from_art`, `Bitmap.from_bytes` | Read a piece's ink, which may be up to 56 pixels wide. |
 | `Font.new(style)` | Sets the headline's thickness, the gap between clusters and the marks' clearance. |
 | `font.add_letter` | Adds a piece that moves the pen: a letter, a half form, a vowel's stem or a space. |
 | `font.add_mark` | Adds a mark, with its variants, its nudges (up to 8 pixels each way), and any anchors for marks that stack on it. |
-| `line.lay_out(parts)` | Places a line. Parts in a row with the same `cluster` are one cluster, and a mark goes on the last letter before it. Use a piece's id only with the font that returned it, as another font may draw a different piece for it. |
+| `line.lay_out(parts)` | Places a line. Neighboring parts with the same `cluster` are one cluster, and a mark goes on the last letter before it. Use a piece's id only with the font that returned it, as another font may draw a different piece for it. |
 | `line.bounds`, `line.placement(i)` | Give the exact bounds of the ink, and where each part went. |
 | `line.collision`, `line.each_collision` | Give one collision that's left, or all of them. |
 | `line.draw` | Draws the whole line. It fails, and draws nothing, if there's a collision or any ink would be clipped. |
 | `line.draw_despite_collisions` | The same, but draws marks that collide in their default places. |
 
-NOTES.md says what counts as a collision, and which way a mark is moved.
+## Leaving an opening in the headline
+
+Some letters have a gap in their headline, which is what tells भ from म, and ध from घ. A gap in the
+bitmap isn't enough, because the package would draw the headline over it. Declare it with
+`headline: :open(from, to)`, and the columns from `from` up to but not including `to` are left as
+the bitmap has them. For a space, a digit or a danda, which has no headline, write `:absent`.
+
+```stet
+import local/stackedmarks { Bitmap, Font, Letter, Line, Part, Screen }
+
+fn main() {
+  var font = Font.new()
+  ma = font.add_letter(Letter {
+    bitmap: Bitmap.from_art("........ ..#...#. ..#...#. .######. .##...#. ......#."),
+    advance: 8,
+  })
+
+  bha = font.add_letter(Letter {
+    bitmap: Bitmap.from_art("..##.... .#.#..#. ...#..#. ..#####. ..##..#. ......#."),
+    advance: 8,
+    headline: :open(0, 5),
+  })
+
+  var line = Line.new(Frozen.of(font), capacity: 64)
+  var pixels = [u8(0); 12]
+  line.lay_out([Part { piece: ma, cluster: 0 }, Part { piece: bha, cluster: 1 }])
+  line.draw(Screen.new(16, 6), edit pixels, 0, 0)
+  for row in pixels.chunks(2) {
+    bits = row.map(byte => byte.to_radix(2, 8)).join("")
+    Console.print(bits.replace("0", ".").replace("1", "#"))
+  }
+}
+```
+
+That prints म and then भ:
+
+    ########..##.###
+    ..#...#..#.#..#.
+    ..#...#....#..#.
+    .######...#####.
+    .##...#...##..#.
+    ......#.......#.
+
+A mark that would close an opening collides with its letter, and so is moved or reported. Some other
+ways of bridging one aren't noticed, and "Openings" under "What's proved" lists them.
 
 ## Wrapping a label
 
 A `Label` takes the same parts as a `Line`, and breaks them at spaces into rows that fit a field. A
-space is a cluster with no ink and no headline.
+space is a cluster with no ink and no headline, and a word is a run of other clusters. A `Field` has
+a width, an alignment and a **pitch**, which is the usual distance from one headline to the next.
 
 ```stet
 import local/stackedmarks { Bitmap, Field, Font, Label, Letter, Part, Screen }
@@ -109,7 +170,7 @@ fn main() {
   var label = Label.new(Frozen.of(font), capacity: 64)
   var pixels = [u8(0); 24]
 
-  // The pitch is the usual distance between headlines. A row only drops lower to stay clear.
+  // A row only drops lower than the pitch to stay clear of those above it.
   label.lay_out(parts, Field { width: 16, pitch: 7, alignment: :center })
   bounds = label.bounds else return
   label.draw(Screen.new(16, 12), edit pixels, 0, -bounds.top)
@@ -195,6 +256,27 @@ touch the bar's edge, but it's easier to read with a pixel to spare.
 A plain draw only adds ink, so clear the bar's rectangle before you draw a label that has lost the
 focus.
 
+## The demo
+
+The program in demo/ draws a Nepali form's labels, plain, wrapped and highlighted, as in
+demo/expected.txt. Build it with `stet build demo/main.stet -o tmp/demo`, and run `tmp/demo`.
+
+**Its font is a small sample, which can't draw every syllable.** It has only the pieces that those
+labels need, and some of them collide. The reph (the hook that stands for र्) collides with ि on र
+and ठ, and with a dot or a moon on most letters. Those collisions are reported like any others.
+
+## What the install reports
+
+**The first install on a machine takes one to two minutes on four cores,** and longer on fewer,
+because Stet proves there that the package's indexes and sums are safe. Later installs use its cache
+and take under a second, and a build doesn't repeat those proofs.
+
+The install mentions 10 unproved guards, which are checks at run time, and 10 loops that may not
+terminate. The claims below cover both: the loops end, and the guards are `Rect`'s sums, which the
+package's own calls never overflow. **Your calls can overflow them and panic, even on a `Rect` that
+the package gave you.** `stet prove deps` proves all of the claims in your project, in about a
+minute.
+
 ## What's proved
 
 These hold for every font and every line, however often the line has been laid out before. Most are
@@ -210,7 +292,8 @@ choices.stet.
 - **Attachment.** Each mark belongs to the last letter before it, in its own cluster. Its default
   place is on that letter's anchor, or on the last earlier mark there that has the same anchor. No
   nudge or variant takes its origin, the middle of its ink or the whole of its ink sideways off that
-  letter, or further off than its font put it. Up and down, only its nudge limits hold it.
+  letter, or further off than its font put it. Up and down, only its nudge limits hold it, so
+  it may cross the headline.
 - **Defaults.** A mark is in its default place if that was clear before anything moved, or is clear
   at the end. Otherwise it takes its first choice of variant and nudge that's on its letter, and
   clear of where the other parts ended up. If there's none, it stays in its default place and
@@ -236,8 +319,8 @@ choices.stet.
 - **No allocation.** `lay_out`, `placement`, `has_ink`, `each_collision` and both ways to draw
   allocate no memory. The compiler checks this.
 
-These hold for every label and every field. They're claims on `Label`, in label.stet, and are worded
-in label_promises.stet and row.stet.
+These hold for every label and every field. They're claims on `Label`, in label.stet and label/,
+and are worded there and in label_promises.stet and row.stet.
 
 - **Each row keeps all that's said above of a line's** pieces, attachment, defaults, collisions,
   headline, openings and bounds. What's said of bounds, reporting collisions, drawing, panics, hangs
@@ -253,7 +336,7 @@ in label_promises.stet and row.stet.
   as much lower as its row needs to be clear below all earlier rows. No ink or opening of one row is
   within the clearance of another row's.
 
-These hold for every highlight, and are claims on `Label` too.
+These hold for every highlight, and are claims on `Label` too, in label/highlight.stet.
 
 - **The bar** has the edges that are described above, in the field of the latest layout. A label
   with no rows has no bar. For any other, `bar` is refused exactly when the rise isn't less than the
@@ -267,7 +350,8 @@ These hold for every highlight, and are claims on `Label` too.
 - **No ink is off the bar,** and none of the bar is off the screen. That's checked on every draw, so
   a label that can be drawn plain may still be refused. Ink on the bar's very edge is allowed, and
   merges with the background around the bar.
-- `bar` and both highlighted draws always end, never panic and allocate no memory.
+- **No panic, hang or allocation.** `bar` and both highlighted draws always end, never panic and
+  allocate no memory.
 
 What's said of `each_collision` is proved with one closure, which only counts (proved.stet). Yours
 may fail, panic or allocate.
@@ -287,7 +371,8 @@ version that works one pixel at a time (test/random/plain.tests):
 - The one line that hands a pair to your closure.
 - How a layout's time grows (test/growth.stet, test/chain_growth.stet and test/label_growth.stet).
 
-For labels, these are tested by examples, and most against a plain version in test/random/plain_labels.tests:
+For labels, these are tested by examples, and most also against a plain version
+(test/random/plain_labels.tests):
 
 - Where a row ends. The proofs say that it fits, and not that it took every word that it should.
 - When a label fails with a `FieldError`, and which part any failure names.

@@ -37,7 +37,7 @@ read_example() {
 }
 
 name=$(sed -n 's|.*`stet add PATH/TO/THIS/FOLDER \([^`]*\)`.*|\1|p' "$readme")
-read_example "Using it"
+read_example "Laying out and drawing a line"
 
 for project in first second; do
   expect_success stet new "$work/$project" tool empty
@@ -54,7 +54,7 @@ sed 's/from_art("#", /from_bytes([128], 1, /' "$work/example.stet" > src/main.st
 expect_success grep -q from_bytes src/main.stet
 expect_picture
 
-for section in "Wrapping a label" "Highlighting a label"; do
+for section in "Leaving an opening in the headline" "Wrapping a label" "Highlighting a label"; do
   read_example "$section"
   cp "$work/example.stet" src/main.stet
   expect_picture
