@@ -5,6 +5,8 @@ import ./helpers { art, parts_of }
 
 pub data Tiny { font: Frozen<Font>, pieces: Map<Text, PieceId> }
 
+pub data UnknownPiece { name: Text }
+
 pub fn tiny_face(style: Style = Style {}) -> Tiny {
   anchors: List<Anchor> = [
     Anchor { name: "above", x: 2, y: -1 },
@@ -43,5 +45,7 @@ pub fn tiny_face(style: Style = Style {}) -> Tiny {
 
 // Reads pieces' names, with + between those of one cluster and a space between clusters.
 pub fn Tiny.spell(self, spelling: Str) -> List<Part> {
-  parts_of(spelling.words().map(names => names.split('+').map(name => @pieces[name])))
+  parts_of(spelling.words().map(names => names.split('+').map(name => @piece(name))))
 }
+
+fn Tiny.piece(self, name: Str) -> PieceId { @pieces.get(name) else fail UnknownPiece { name } }

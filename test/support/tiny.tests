@@ -13,3 +13,7 @@ pub fn rows_of(label: Label) -> List<Row> {
 }
 
 pub fn headlines(label: Label) -> List<Int> { rows_of(label).map(row => row.y) }
+
+test "a name that the tiny font lacks is refused" {
+  expect tiny_face().spell("T .") fails UnknownPiece { name: "." }
+}
